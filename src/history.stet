@@ -1,0 +1,32 @@
+// What has been seen on one stretch of sidewalk. Sightings are kept as sets, so it makes no
+// difference in what order they arrive, or how often.
+
+// A kind of obstacle, such as "snowbank". Robots may report kinds that we haven't met before.
+pub type Obstacle = Text
+
+pub data Blockage { at: Moment, obstacle: Obstacle }
+
+pub type History {
+  pub readonly passages: Set<Moment> = Set(),
+  pub readonly blockages: Set<Blockage> = Set(),
+}
+
+pub fn History.new() -> History { History {} }
+
+pub spec fn History.was_passed_after(self, moment: Moment) -> Bool {
+  any passage in @passages { passage > moment }
+}
+
+pub fn History.add_passage(edit self, at: Moment) { @passages.add(at) }
+
+pub fn History.add_blockage(edit self, take blockage: Blockage) { @blockages.add(blockage) }
+
+// Only a strictly newer passage clears a blockage, so a tie leaves the stretch blocked.
+pub fn History.is_blocked(self) -> Bool {
+  claim result == any blockage in @blockages { not @was_passed_after(blockage.at) }
+
+  latest = @latest_passage() else return not @blockages.is_empty()
+  @blockages.any(blockage => blockage.at >= latest)
+}
+
+fn History.latest_passage(self) -> Moment? { @passages.keys().max() }

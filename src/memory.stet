@@ -1,0 +1,104 @@
+// All that's remembered from one run to the next: what robots saw, and what people closed.
+import ./history { Blockage, History, Obstacle }
+
+pub type Outcome = passed | blocked(Obstacle)
+
+// What a robot found. A report has no way to speak for a person.
+pub data Report { stretch: Text, at: Moment, outcome: Outcome }
+
+// Stretches are known by their ids, so the memory outlasts changes to the map.
+pub type Memory { pub readonly histories: Map<Text, History> = Map() }
+
+pub fn Memory.new() -> Memory { Memory {} }
+
+pub spec fn Memory.has_blockage(self, stretch: Text, blockage: Blockage) -> Bool {
+  @histories.get(stretch) is some(history) and history.blockages.has(blockage)
+}
+
+pub spec fn Memory.was_passed_after(self, stretch: Text, moment: Moment) -> Bool {
+  @histories.get(stretch) is some(history) and history.was_passed_after(moment)
+}
+
+spec fn Report.tells_of(self, stretch: Text, blockage: Blockage) -> Bool {
+  @stretch == stretch and @at == blockage.at and @outcome == :blocked(blockage.obstacle)
+}
+
+spec fn Report.is_passage_after(self, stretch: Text, moment: Moment) -> Bool {
+  @stretch == stretch and @at > moment and @outcome is :passed
+}
+
+pub fn Memory.is_closed(self, stretch: Text) -> Bool {
+  claim result == any blockage: Blockage {
+    @has_blockage(stretch, blockage) and not @was_passed_after(stretch, blockage.at)
+  }
+
+  @histories.get(stretch) is some(history) and history.is_blocked()
+}
+
+pub fn Memory.record_all(edit self, reports: [Report]) {
+  // The memory gains what the reports say and nothing else, and loses nothing.
+  claim every stretch: Text, blockage: Blockage {
+    @has_blockage(stretch, blockage)
+      == ((old self).has_blockage(stretch, blockage)
+        or any report in reports { report.tells_of(stretch, blockage) })
+  }
+
+  claim every stretch: Text, moment: Moment {
+    @was_passed_after(stretch, moment)
+      == ((old self).was_passed_after(stretch, moment)
+        or any report in reports { report.is_passage_after(stretch, moment) })
+  }
+
+  for done, report in reports {
+    invariant every stretch: Text, blockage: Blockage {
+      @has_blockage(stretch, blockage)
+        == ((old self).has_blockage(stretch, blockage)
+          or any earlier in reports[..done] { earlier.tells_of(stretch, blockage) })
+    }
+
+    invariant every stretch: Text, moment: Moment {
+      @was_passed_after(stretch, moment)
+        == ((old self).was_passed_after(stretch, moment)
+          or any earlier in reports[..done] { earlier.is_passage_after(stretch, moment) })
+    }
+
+    @record(report)
+  }
+}
+
+fn Memory.record(edit self, report: Report) {
+  claim every stretch: Text, blockage: Blockage {
+    @has_blockage(stretch, blockage)
+      == ((old self).has_blockage(stretch, blockage) or report.tells_of(stretch, blockage))
+  }
+
+  claim every stretch: Text, moment: Moment {
+    @was_passed_after(stretch, moment)
+      == ((old self).was_passed_after(stretch, moment) or report.is_passage_after(stretch, moment))
+  }
+
+  edit history = @histories.get_or_insert(report.stretch, History())
+  match report.outcome {
+    :passed => history.add_passage(report.at)
+    :blocked(obstacle) => history.add_blockage(Blockage { at: report.at, obstacle })
+  }
+}
+
+// The harm that must never happen: robots are sent into an obstacle because of stale good news.
+pub fn older_passage_never_overrides(
+  take memory: Memory,
+  stretch: Text,
+  passed_at: Moment,
+  blockage: Blockage,
+  passage_arrives_first: Bool,
+) -> Bool {
+  proved require passed_at <= blockage.at and not memory.was_passed_after(stretch, blockage.at)
+  claim result
+
+  passage = Report { stretch, at: passed_at, outcome: :passed }
+  failure = Report { stretch, at: blockage.at, outcome: :blocked(blockage.obstacle) }
+  memory.record(if passage_arrives_first { passage } else { failure })
+  memory.record(if passage_arrives_first { failure } else { passage })
+  prove memory.has_blockage(stretch, blockage)
+  memory.is_closed(stretch)
+}

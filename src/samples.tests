@@ -1,0 +1,19 @@
+// Short ways for tests to write times and reports.
+import ./memory { Memory, Report }
+
+// Counts hours from the start of 2025-01-13.
+pub fn hour(count: Int) -> Moment { Moment.from_seconds(1_736_726_400) + 1h * count }
+
+pub fn passed(stretch: Str, at: Int) -> Report {
+  Report { stretch, at: hour(at), outcome: :passed }
+}
+
+pub fn blocked(stretch: Str, at: Int, obstacle: Str = "scooter") -> Report {
+  Report { stretch, at: hour(at), outcome: :blocked(obstacle) }
+}
+
+pub fn memory_of(reports: [Report]) -> Memory {
+  var memory = Memory()
+  memory.record_all(reports)
+  memory
+}
