@@ -1,0 +1,71 @@
+// The map of the area that the fleet serves: junctions, the stretches of sidewalk between them, and
+// the addresses and depots that stand at them.
+import csv
+import ./rows { Problem, each_row }
+
+pub type Name = Text where not it.is_empty(), "can't be blank"
+pub type Meters = u32 where it >= 1
+
+// Robots can drive it in both directions. Its ends are positions in `Area.junctions`.
+pub data Stretch { id: Text, from: Size, to: Size, meters: Meters }
+
+// An address or a depot.
+pub data Place { name: Text, junction: Size }
+
+pub type Area {
+  pub readonly junctions: List<Text>,
+  pub readonly stretches: List<Stretch>,
+  pub readonly addresses: List<Place>,
+  pub readonly depots: List<Place>,
+  stretch_ids: Set<Text>,
+}
+
+data StretchRow { stretch: Name, from: Name, to: Name, meters: Meters }
+data PlaceRow { name: Name, junction: Name }
+
+StretchRow is csv.Csv
+PlaceRow is csv.Csv
+
+pub fn Area.parse(stretches_csv: Str, addresses_csv: Str, depots_csv: Str) -> Area {
+  var junctions = Map<Text, Size>(), stretches = List<Stretch>(), stretch_ids = Set<Text>()
+  each_row<StretchRow>("stretches.csv", stretches_csv, row => {
+    if stretch_ids.has(row.stretch) { fail Problem { message: "{row.stretch} is listed twice" } }
+    stretch_ids.add(row.stretch)
+    from = number_junction(edit junctions, row.from)
+    to = number_junction(edit junctions, row.to)
+    stretches.push(Stretch { id: row.stretch, from, to, meters: row.meters })
+  })
+
+  addresses = parse_places("addresses.csv", addresses_csv, junctions)
+  depots = parse_places("depots.csv", depots_csv, junctions)
+  if depots.is_empty() {
+    fail Problem { message: "depots.csv: there has to be a depot" }
+  }
+
+  Area { junctions: junctions.keys(), stretches, addresses, depots, stretch_ids }
+}
+
+// Junctions are numbered in the order in which they're first mentioned.
+fn number_junction(edit junctions: Map<Text, Size>, name: Str) -> Size {
+  next = junctions.size
+  junctions.get_or_insert(name, next)
+}
+
+fn parse_places(file: Str, text: Str, junctions: Map<Text, Size>) -> List<Place> {
+  var places = List<Place>(), names = Set<Text>()
+  each_row<PlaceRow>(file, text, row => {
+    if names.has(row.name) { fail Problem { message: "{row.name} is listed twice" } }
+    names.add(row.name)
+    junction = junctions.get(row.junction)
+      else fail Problem { message: "no stretch ends at {row.junction}" }
+    places.push(Place { name: row.name, junction })
+  })
+
+  places
+}
+
+pub fn Area.check_has_stretch(self, id: Str) {
+  if not @stretch_ids.has(id) {
+    fail Problem { message: "the map has no stretch named {id}" }
+  }
+}
