@@ -1,5 +1,6 @@
 // What has been seen on one stretch of sidewalk. Sightings are kept as sets, so it makes no
 // difference in what order they arrive, or how often.
+import json { Json }
 
 // A kind of obstacle, such as "snowbank". Robots may report kinds that we haven't met before.
 pub type Obstacle = Text
@@ -10,6 +11,8 @@ pub type History {
   pub readonly passages: Set<Moment> = Set(),
   pub readonly blockages: Set<Blockage> = Set(),
 }
+
+pub History is Json
 
 pub fn History.new() -> History { History {} }
 

@@ -1,4 +1,5 @@
 // All that's remembered from one run to the next: what robots saw, and what people closed.
+import json { Json }
 import ./history { Blockage, History, Obstacle }
 
 pub type Outcome = passed | blocked(Obstacle)
@@ -8,6 +9,8 @@ pub data Report { stretch: Text, at: Moment, outcome: Outcome }
 
 // Stretches are known by their ids, so the memory outlasts changes to the map.
 pub type Memory { pub readonly histories: Map<Text, History> = Map() }
+
+pub Memory is Json { is_saved = true }
 
 pub fn Memory.new() -> Memory { Memory {} }
 

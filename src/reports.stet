@@ -1,0 +1,38 @@
+// Reads the robots' reports.
+import csv
+import unicode
+import ./area { Area, Name }
+import ./history { Obstacle }
+import ./memory { Outcome, Report }
+import ./rows { Problem, each_row }
+
+type Verb = passed | blocked
+
+data Row { time: Moment, stretch: Name, outcome: Verb, obstacle: Text }
+
+Row is csv.Csv
+
+pub fn parse(file: Str, text: Str, area: Area, now: Moment) -> List<Report> {
+  var reports = List<Report>()
+  each_row<Row>(file, text, row => {
+    area.check_has_stretch(row.stretch)
+
+    // A passage from the future would override every blockage until that day came.
+    if row.time > now { fail Problem { message: "{row.time} is in the future" } }
+
+    reports.push(Report { stretch: row.stretch, at: row.time, outcome: row.to_outcome() })
+  })
+
+  reports
+}
+
+fn Row.to_outcome(self) -> Outcome {
+  match @outcome {
+    :passed => :passed
+    :blocked => :blocked(obstacle_named(@obstacle))
+  }
+}
+
+fn obstacle_named(name: Str) -> Obstacle {
+  if name.is_empty() { "unknown" } else { unicode.lower(name) }
+}

@@ -1,0 +1,30 @@
+import ./samples { blocked, hour, passed }
+
+fn parse_rows(rows: Str) -> List<Report> {
+  area = Area.parse("stretch,from,to,meters\nab,a,b,9", "name,junction", "name,junction\nD,a")
+  parse("day.csv", "time,stretch,outcome,obstacle\n{rows}", area, hour(12))
+}
+
+fn problem_with(rows: Str) -> Text {
+  _ = parse_rows(rows) catch e { return e.message }
+  "none"
+}
+
+test "a time may be in any zone, and as late as now" {
+  expect parse_rows("2025-01-13T03:00:00+02:00,ab,passed,") == [passed("ab", 1)]
+  expect parse_rows("2025-01-13T12:00:00Z,ab,passed,") == [passed("ab", 12)]
+}
+
+test "an obstacle may be of any kind, in any case, or not given" {
+  expect parse_rows("2025-01-13T01:00:00Z,ab,blocked,JÄÄ") == [blocked("ab", 1, "jää")]
+  expect parse_rows("2025-01-13T01:00:00Z,ab,blocked, ") == [blocked("ab", 1, "unknown")]
+}
+
+test "a report is refused if it's from the future, off the map or malformed" {
+  expect problem_with("2025-01-13T12:00:01Z,ab,passed,")
+    == "day.csv: 2025-01-13T12:00:01.000Z is in the future, on line 2"
+  expect problem_with("2025-01-13T01:00:00Z,zz,passed,")
+    == "day.csv: the map has no stretch named zz, on line 2"
+  expect problem_with("2025-01-13T01:00:00,ab,passed,").starts_with("day.csv: time: ")
+  expect problem_with("2025-01-13T01:00:00Z,ab,reopened,").starts_with("day.csv: outcome: ")
+}
