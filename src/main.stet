@@ -2,11 +2,13 @@
 import cli
 import io
 import system
-import ./area { Area }
-import ./memory { Memory, Report }
+import ./area { Area, Name }
+import ./memory { Change, Hold, Report }
 import ./reports
 import ./rows { Problem }
 import ./store
+
+claim never uses files except [files.read, store.change_memory]
 
 // Remembers which sidewalks are closed, and chooses which are worth trying again.
 data Options {
@@ -16,14 +18,23 @@ data Options {
 }
 
 type Command =
-  | update(reports: ReportFiles)  // learn from robots' reports (- is standard input)
-  | plan                          // print the plan, and change nothing
+  | update(reports: ReportFiles)   // learn from robots' reports (- is standard input)
+  | close(stretch: Text, Closing)  // close a stretch until a person reopens it
+  | reopen(stretch: Text)          // give your word that a stretch is open
+  | plan                           // print the plan, and change nothing
+
+data Closing {
+  by: Name,     // who is closing it
+  note: Text?,  // why
+}
 
 type ReportFiles = List<cli.FileOrDash> where it.size > 0
 
 Options is cli.Cli {
   area as "-a --area FOLDER", now as "--now TIME", command as "COMMAND"
 }
+
+Closing is cli.Cli { by as "--by NAME" }
 
 // The time of a change. Something dated in the future would outrank all news until then.
 fn time_of_change(options: Options) -> Moment {
@@ -36,7 +47,28 @@ fn time_of_change(options: Options) -> Moment {
   now
 }
 
-fn update(options: Options, area: Area, files: [cli.FileOrDash]) -> Memory {
+// Returns none for a command that changes nothing.
+fn change_for(options: Options, area: Area) -> Change? {
+  // Only a person's own command can reopen what a person closed.
+  claim if succeeds and result is some(:reopen(stretch, _)) {
+    options.command is :reopen(named) and named == stretch
+  }
+
+  match options.command {
+    :update(files) => :learn(read_reports(options, area, files))
+    :close(stretch, closing) => {
+      area.check_has_stretch(stretch)
+      :close(stretch, Hold { by: closing.by, at: time_of_change(options), note: closing.note })
+    }
+    :reopen(stretch) => {
+      area.check_has_stretch(stretch)
+      :reopen(stretch, time_of_change(options))
+    }
+    :plan => none
+  }
+}
+
+fn read_reports(options: Options, area: Area, files: [cli.FileOrDash]) -> List<Report> {
   // The clock is read last, since a pipe may deliver reports that were made after this run began.
   texts = files.map(file => read_text(file))
   now = time_of_change(options)
@@ -46,7 +78,7 @@ fn update(options: Options, area: Area, files: [cli.FileOrDash]) -> Memory {
     batch.append(reports.parse(file.text(), texts[i], area, now))
   }
 
-  store.change_memory(options.area.path(), (edit memory) => memory.record_all(batch))
+  batch
 }
 
 fn read_text(file: cli.FileOrDash) -> Text {
@@ -55,10 +87,11 @@ fn read_text(file: cli.FileOrDash) -> Text {
 }
 
 fn run(options: Options) -> Text {
-  area = store.load_area(options.area.path())
-  memory = match options.command {
-    :update(files) => update(options, area, files)
-    :plan => store.load_memory(options.area.path())
+  folder = options.area.path()
+  area = store.load_area(folder)
+  memory = match change_for(options, area) {
+    some(change) => store.change_memory(folder, change)
+    none => store.load_memory(folder)
   }
 
   closed = area.stretches.filter(stretch => memory.is_closed(stretch.id))

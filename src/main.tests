@@ -46,6 +46,25 @@ test "closures are remembered from one run to the next" with scenarios {
   })
 }
 
+test "what a person closes, only a person reopens" with scenarios {
+  with_town(() => {
+    expect run_command("--area town --now 2025-01-13T06:00:00Z close soo-1 --by Mari").exit_code
+      == 0
+    expect output_of("update later.csv").contains("soo-1")
+    expect not output_of("reopen soo-1").contains("soo-1")
+    expect not output_of("plan").contains("soo-1")
+  })
+}
+
+test "a person's word has to name a stretch, and a closure has to name the person" with scenarios {
+  with_town(() => {
+    expect run_command("{at_ten} close soo --by Mari")
+      == refusal("the map has no stretch named soo")
+    expect run_command("{at_ten} reopen soo") == refusal("the map has no stretch named soo")
+    expect run_command("{at_ten} close soo-1").exit_code == 2
+  })
+}
+
 test "one bad row means that nothing is saved" with scenarios {
   with_town(() => {
     write_file("bad.csv", "{header}2025-01-13T09:50:00+02:00,nowhere,passed,\n")
@@ -78,6 +97,8 @@ table Concurrent | arguments: Str {
   plan           | "plan"
   monday         | "update monday.csv"
   later          | "update later.csv"
+  close          | "close soo-1 --by Mari"
+  reopen         | "reopen soo-1"
 }
 
 test "two commands at once act as if one ran after the other" (
@@ -90,8 +111,9 @@ test "two commands at once act as if one ran after the other" (
 }
 
 test "whatever fails, the memory is the old one or the new one" with scenarios {
+  command = each("update monday.csv", "close soo-1 --by Mari")
   with_town(() => {
     _ = output_of("update later.csv")
-    check_all_or_nothing("{at_ten} update monday.csv", reads: ["{at_ten} plan"])
+    check_all_or_nothing("{at_ten} {command}", reads: ["{at_ten} plan"])
   })
 }

@@ -1,14 +1,26 @@
 // All that's remembered from one run to the next: what robots saw, and what people closed.
 import json { Json }
 import ./history { Blockage, History, Obstacle }
+import ./rows { Problem }
 
 pub type Outcome = passed | blocked(Obstacle)
 
 // What a robot found. A report has no way to speak for a person.
 pub data Report { stretch: Text, at: Moment, outcome: Outcome }
 
+// A person's closure of a stretch.
+pub data Hold { by: Text, at: Moment, note: Text? }
+
+pub type Change =
+  | learn(List<Report>)
+  | close(stretch: Text, hold: Hold)
+  | reopen(stretch: Text, at: Moment)
+
 // Stretches are known by their ids, so the memory outlasts changes to the map.
-pub type Memory { pub readonly histories: Map<Text, History> = Map() }
+pub type Memory {
+  pub readonly histories: Map<Text, History> = Map(),
+  pub readonly holds: Map<Text, Hold> = Map(),
+}
 
 pub Memory is Json { is_saved = true }
 
@@ -30,15 +42,51 @@ spec fn Report.is_passage_after(self, stretch: Text, moment: Moment) -> Bool {
   @stretch == stretch and @at > moment and @outcome is :passed
 }
 
-pub fn Memory.is_closed(self, stretch: Text) -> Bool {
-  claim result == any blockage: Blockage {
-    @has_blockage(stretch, blockage) and not @was_passed_after(stretch, blockage.at)
+// Whatever a person had closed is still closed, unless `change` is a person's word to reopen it.
+pub spec fn keeps_holds(was: Memory, now: Memory, change: Change) -> Bool {
+  every stretch, _ in was.holds {
+    now.holds.has(stretch) or (change is :reopen(reopened, _) and reopened == stretch)
   }
-
-  @histories.get(stretch) is some(history) and history.is_blocked()
 }
 
-pub fn Memory.record_all(edit self, reports: [Report]) {
+pub fn Memory.is_closed(self, stretch: Text) -> Bool {
+  claim result
+    == (@holds.has(stretch) or any blockage: Blockage {
+      @has_blockage(stretch, blockage) and not @was_passed_after(stretch, blockage.at)
+    })
+
+  @holds.has(stretch) or (@histories.get(stretch) is some(history) and history.is_blocked())
+}
+
+pub fn Memory.apply(edit self, change: Change) {
+  claim keeps_holds(old self, self, change)
+  claim if change is :close(stretch, _) { succeeds and @holds.has(stretch) }
+  claim if change is :reopen(stretch, _) and succeeds { not @holds.has(stretch) }
+
+  match change {
+    :learn(reports) => @record_all(reports)
+    :close(stretch, hold) => @close(stretch, hold)
+    :reopen(stretch, at) => @reopen(stretch, at)
+  }
+}
+
+// If several people close a stretch, the latest closure is the one that's kept.
+fn Memory.close(edit self, stretch: Text, hold: Hold) {
+  if @holds.get(stretch) is some(existing) and existing.at > hold.at { return }
+  @holds[stretch] = hold
+}
+
+// The person vouches that the stretch is clear, which counts as a passage at that time.
+fn Memory.reopen(edit self, stretch: Text, at: Moment) {
+  if @holds.get(stretch) is some(hold) and hold.at > at {
+    fail Problem { message: "{hold.by} closed {stretch} later than that, at {hold.at}" }
+  }
+
+  _ = @holds.swap_remove(stretch)
+  @record(Report { stretch, at, outcome: :passed })
+}
+
+fn Memory.record_all(edit self, reports: [Report]) {
   // The memory gains what the reports say and nothing else, and loses nothing.
   claim every stretch: Text, blockage: Blockage {
     @has_blockage(stretch, blockage)

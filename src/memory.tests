@@ -1,4 +1,4 @@
-import ./samples { blocked, hour, memory_of, passed }
+import ./samples { blocked, closed_by_mari, hour, memory_of, passed }
 
 test "a stretch is open until a robot is blocked there, and again once one passes" {
   expect not Memory().is_closed("a")
@@ -21,4 +21,30 @@ test "a late report of an old blockage doesn't close a stretch that was passed s
 test "neither the order of reports nor reading them twice matters" (reports: List<Report>) {
   expect memory_of(reports.reversed()) == memory_of(reports)
   expect memory_of(reports + reports) == memory_of(reports)
+}
+
+test "a person's closure outlasts any passage, and ends on a person's word" {
+  var memory = Memory()
+  memory.apply(closed_by_mari("a", 2))
+  memory.apply(:learn([passed("a", each(1, 2, 3))]))
+  memory.apply(:reopen("b", hour(4)))
+  expect memory.is_closed("a")
+
+  memory.apply(:reopen("a", hour(4)))
+  expect not memory.is_closed("a")
+}
+
+test "a reopening clears older blockages, and no others" {
+  blocked_at = each(1, 2, 3)
+  var memory = memory_of([blocked("a", blocked_at)])
+  memory.apply(:reopen("a", hour(2)))
+  expect memory.is_closed("a") == (blocked_at >= 2)
+}
+
+test "a reopening can't be dated before the latest closure" {
+  var memory = Memory()
+  memory.apply(closed_by_mari("a", 3))
+  memory.apply(closed_by_mari("a", 1))
+  expect memory.apply(:reopen("a", hour(2))) fails Problem { .. }
+  expect memory.is_closed("a")
 }

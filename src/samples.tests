@@ -1,5 +1,5 @@
 // Short ways for tests to write times and reports.
-import ./memory { Memory, Report }
+import ./memory { Change, Hold, Memory, Report }
 
 // Counts hours from the start of 2025-01-13.
 pub fn hour(count: Int) -> Moment { Moment.from_seconds(1_736_726_400) + 1h * count }
@@ -14,6 +14,10 @@ pub fn blocked(stretch: Str, at: Int, obstacle: Str = "scooter") -> Report {
 
 pub fn memory_of(reports: [Report]) -> Memory {
   var memory = Memory()
-  memory.record_all(reports)
+  memory.apply(:learn(copy reports))
   memory
+}
+
+pub fn closed_by_mari(stretch: Str, at: Int) -> Change {
+  :close(stretch, Hold { by: "Mari", at: hour(at), note: none })
 }

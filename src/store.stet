@@ -2,7 +2,7 @@
 import io
 import json
 import ./area { Area }
-import ./memory { Memory }
+import ./memory { Change, Memory, keeps_holds }
 import ./rows { Problem }
 
 pub fn load_area(folder: Path) -> Area {
@@ -24,11 +24,19 @@ pub fn load_memory(folder: Path) -> Memory {
   }
 }
 
-// Every change is saved here. Runs take turns, and nothing is saved if `change` fails.
-pub fn change_memory(folder: Path, change: fn(edit Memory) fails Problem) -> Memory {
+// Every change is saved here. Runs take turns, and nothing is saved if the change is refused.
+pub fn change_memory(folder: Path, change: Change) -> Memory {
+  claim before save_memory(_, now) {
+    last load_memory returned was and keeps_holds(was, now, change)
+  }
+
   _lock = io.lock("{folder}/")
   var memory = load_memory(folder)
-  change(edit memory)
-  io.save("{folder}/memory.json", json.encode(memory))
+  memory.apply(change)
+  save_memory(folder, memory)
   memory
+}
+
+fn save_memory(folder: Path, memory: Memory) {
+  io.save("{folder}/memory.json", json.encode(memory))
 }
