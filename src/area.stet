@@ -69,3 +69,11 @@ pub fn Area.check_has_stretch(self, id: Str) {
     fail Problem { message: "the map has no stretch named {id}" }
   }
 }
+
+pub fn Area.lengths(self) -> List<u32> { @stretches.map(stretch => u32(stretch.meters)) }
+
+pub fn Stretch.ends_at(self, junction: Size) -> Bool { @from == junction or @to == junction }
+
+pub fn Stretch.other_end(self, junction: Size) -> Size {
+  if @from == junction { @to } else { @from }
+}

@@ -1,4 +1,5 @@
-// Short ways for tests to write times and reports.
+// Short ways for tests to write maps, times and reports.
+import ./area { Area }
 import ./memory { Change, Hold, Memory, Report }
 
 // Counts hours from the start of 2025-01-13.
@@ -20,4 +21,15 @@ pub fn memory_of(reports: [Report]) -> Memory {
 
 pub fn closed_by_mari(stretch: Str, at: Int) -> Change {
   :close(stretch, Hold { by: "Mari", at: hour(at), note: none })
+}
+
+// Junctions are letters. A stretch is its two ends and its meters, as in "ab:100", and an address
+// or a depot is named after its junction.
+pub fn area_of(stretches: Str, addresses: Str = "", depots: Str = "a") -> Area {
+  rows = stretches.words().map(word => "{word[..2]},{word[..1]},{word[1..2]},{word[3..]}\n")
+  Area.parse("stretch,from,to,meters\n{rows.join("")}", places_csv(addresses), places_csv(depots))
+}
+
+fn places_csv(junctions: Str) -> Text {
+  "name,junction\n" + junctions.words().map(word => "{word},{word}\n").join("")
 }
