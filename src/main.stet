@@ -3,7 +3,9 @@ import cli
 import io
 import system
 import ./area { Area, Name }
+import ./display
 import ./memory { Change, Hold, Report }
+import ./plan { Plan }
 import ./reports
 import ./rows { Problem }
 import ./store
@@ -94,8 +96,7 @@ fn run(options: Options) -> Text {
     none => store.load_memory(folder)
   }
 
-  closed = area.stretches.filter(stretch => memory.is_closed(stretch.id))
-  closed.map(stretch => "{stretch.id} is closed\n").join("")
+  display.text(Plan(area, memory), area)
 }
 
 fn main() -> u8 {

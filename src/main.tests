@@ -46,6 +46,21 @@ test "closures are remembered from one run to the next" with scenarios {
   })
 }
 
+test "the plan lists closures and the addresses that they cut off" with scenarios {
+  with_town(() => {
+    expect output_of("close kalaranna-1 --by Mari --note parade") == """
+      Closures: 1
+        stretch      why
+        kalaranna-1  closed by Mari: parade
+
+      Addresses cut off: 2
+        Kalaranna 8
+        Kalaranna 21
+
+      """
+  })
+}
+
 test "what a person closes, only a person reopens" with scenarios {
   with_town(() => {
     expect run_command("--area town --now 2025-01-13T06:00:00Z close soo-1 --by Mari").exit_code
