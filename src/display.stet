@@ -1,16 +1,18 @@
 // The plan as a person reads it.
+import time
 import unicode
 import ./area { Area }
+import ./lifetimes { Lifetime }
 import ./plan { Closure, Plan }
 
 pub fn text(plan: Plan, area: Area) -> Text {
+  closures = plan.closures.map(closure => closure_row(closure, area))
+  lifetimes =
+    plan.lifetimes.by_obstacle.map((obstacle, lifetime) => lifetime_row(obstacle, lifetime))
   sections = [
-    section(
-      "Closures",
-      ["stretch", "why"],
-      plan.closures.map(closure => closure_row(closure, area)),
-    ),
+    section("Closures", ["stretch", "why", "since", "clear by now"], closures),
     section("Addresses cut off", [], plan.cut_off.map(name => [name])),
+    section("Kinds of obstacle", ["kind", "typically lasts", "seen", "cleared"], lifetimes),
   ]
   sections.join("\n")
 }
@@ -26,10 +28,34 @@ fn section(title: Str, headings: [Text], rows: [List<Text>]) -> Text {
 }
 
 fn closure_row(closure: Closure, area: Area) -> List<Text> {
-  why = match closure.cause {
-    :person(hold) => "closed by {hold.by}" + (hold.note.map(note => ": {note}") else "")
-    :robots => "blocked"
+  id = area.stretches[closure.stretch].id
+  match closure.cause {
+    :person(hold) => {
+      note = hold.note.map(note => ": {note}") else ""
+      [id, "closed by {hold.by}{note}", minute(hold.at), "-"]
+    }
+    :robots(belief) => {
+      obstacles = belief.spells.map(spell => spell.obstacle).join(", ")
+      [id, obstacles, minute(belief.spells[0].first_seen), percent(belief.chance_clear)]
+    }
   }
-
-  [area.stretches[closure.stretch].id, why]
 }
+
+fn lifetime_row(obstacle: Text, lifetime: Lifetime) -> List<Text> {
+  [obstacle, roughly(lifetime.typical), "{lifetime.seen}", "{lifetime.cleared}"]
+}
+
+fn minute(moment: Moment) -> Text {
+  clock = time.time_of_day(moment)
+  "{time.date(moment)} {clock.hour.zero_pad(2)}:{clock.minute.zero_pad(2)}Z"
+}
+
+fn percent(chance: F64) -> Text { "{(chance * 100.0).floor()}%" }
+
+fn roughly(duration: Duration) -> Text {
+  hours = duration.float_seconds() / 3600.0
+  if duration < 1h { return "{duration / 1m} min" }
+  if duration < 48h { "{hours.to_fixed(1)} hours" } else { "{(hours / 24.0).to_fixed(1)} days" }
+}
+
+expect [roughly(59m), roughly(90m), roughly(60h)] == ["59 min", "1.5 hours", "2.5 days"]

@@ -7,6 +7,9 @@ pub type Obstacle = Text
 
 pub data Blockage { at: Moment, obstacle: Obstacle }
 
+// The stay of one obstacle, which is all the blockages of one kind with no passage between them.
+pub data Spell { obstacle: Obstacle, first_seen: Moment, last_seen: Moment, cleared_by: Moment? }
+
 pub type History {
   pub readonly passages: Set<Moment> = Set(),
   pub readonly blockages: Set<Blockage> = Set(),
@@ -33,3 +36,22 @@ pub fn History.is_blocked(self) -> Bool {
 }
 
 fn History.latest_passage(self) -> Moment? { @passages.keys().max() }
+
+// In the order in which they began.
+pub fn History.spells(self) -> List<Spell> {
+  passages = @passages.keys().sorted()
+  var spells = Map<(Size, Obstacle), Spell>()
+  for blockage in @blockages.keys().sorted_by(each => (each.at, each.obstacle[..])) {
+    Blockage { at, obstacle } = blockage
+    next = passages.partition_point(passage => passage <= at)
+    first = Spell { obstacle, first_seen: at, last_seen: at, cleared_by: passages.get(next) }
+    spells.get_or_insert((next, obstacle), first).last_seen = at
+  }
+
+  spells.values()
+}
+
+// The obstacles that no robot has got past yet.
+pub fn History.current_spells(self) -> List<Spell> {
+  @spells().filter(spell => spell.cleared_by is none)
+}

@@ -96,7 +96,7 @@ fn run(options: Options) -> Text {
     none => store.load_memory(folder)
   }
 
-  display.text(Plan(area, memory), area)
+  display.text(Plan(area, memory, options.now else Clock.now()), area)
 }
 
 fn main() -> u8 {

@@ -50,12 +50,14 @@ test "the plan lists closures and the addresses that they cut off" with scenario
   with_town(() => {
     expect output_of("close kalaranna-1 --by Mari --note parade") == """
       Closures: 1
-        stretch      why
-        kalaranna-1  closed by Mari: parade
+        stretch      why                     since              clear by now
+        kalaranna-1  closed by Mari: parade  2025-01-13 08:00Z  -
 
       Addresses cut off: 2
         Kalaranna 8
         Kalaranna 21
+
+      Kinds of obstacle: none
 
       """
   })

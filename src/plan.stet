@@ -1,19 +1,25 @@
 // What a run tells the fleet. It's worked out afresh each time, from the map and the memory.
 import ./area { Area }
+import ./history { Spell }
+import ./lifetimes { Lifetimes }
 import ./memory { Hold, Memory }
 import ./reach { Reach, can_reach }
 
 pub data Plan {
   closures: List<Closure>,
   cut_off: List<Text>,  // addresses
+  lifetimes: Lifetimes,
 }
 
 // `stretch` is a position in the Area.
 pub data Closure { stretch: Size, cause: Cause }
 
-pub type Cause = person(Hold) | robots
+pub type Cause = person(Hold) | robots(Belief)
 
-pub fn Plan.new(area: Area, memory: Memory) -> Plan {
+// What's thought of a stretch where robots were blocked.
+pub data Belief { spells: List<Spell>, chance_clear: F64 }
+
+pub fn Plan.new(area: Area, memory: Memory, now: Moment) -> Plan {
   // Every cut-off address is listed, and no other.
   claim every address in area.addresses {
     can_reach(area, open_flags(area, memory), address.junction) or result.cut_off.has(address.name)
@@ -31,7 +37,9 @@ pub fn Plan.new(area: Area, memory: Memory) -> Plan {
   }
 
   reach = Reach(area, open_flags(area, memory))
-  Plan { closures: list_closures(reach, memory), cut_off: cut_off_addresses(reach) }
+  lifetimes = Lifetimes.learn(memory)
+  closures = list_closures(reach, memory, lifetimes, now)
+  Plan { closures, cut_off: cut_off_addresses(reach), lifetimes }
 }
 
 pub fn open_flags(area: Area, memory: Memory) -> List<Bool> {
@@ -47,7 +55,7 @@ fn cut_off_addresses(reach: Reach) -> List<Text> {
     .map(address => address.name)
 }
 
-fn list_closures(reach: Reach, memory: Memory) -> List<Closure> {
+fn list_closures(reach: Reach, memory: Memory, lifetimes: Lifetimes, now: Moment) -> List<Closure> {
   claim every i, is_open in reach.is_open {
     is_open == not any closure in result { closure.stretch == i }
   }
@@ -61,12 +69,17 @@ fn list_closures(reach: Reach, memory: Memory) -> List<Closure> {
     invariant every closure in closures { closure.stretch < i }
 
     if reach.is_open[i] { continue }
-    closures.push(Closure { stretch: i, cause: cause_of_closure(memory, stretch.id) })
+    closures.push(Closure {
+      stretch: i,
+      cause: cause_of_closure(memory, stretch.id, lifetimes, now),
+    })
   }
 
   closures
 }
 
-fn cause_of_closure(memory: Memory, stretch: Text) -> Cause {
-  if memory.holds.get(stretch) is some(hold) { :person(hold) } else { :robots }
+fn cause_of_closure(memory: Memory, stretch: Text, lifetimes: Lifetimes, now: Moment) -> Cause {
+  if memory.holds.get(stretch) is some(hold) { return :person(hold) }
+  spells = memory.histories[stretch].current_spells()
+  :robots(Belief { spells, chance_clear: lifetimes.chance_clear(spells, now) })
 }
