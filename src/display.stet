@@ -2,6 +2,7 @@
 import time
 import unicode
 import ./area { Area }
+import ./impact { Impact }
 import ./lifetimes { Lifetime }
 import ./plan { Closure, Plan }
 
@@ -10,7 +11,7 @@ pub fn text(plan: Plan, area: Area) -> Text {
   lifetimes =
     plan.lifetimes.by_obstacle.map((obstacle, lifetime) => lifetime_row(obstacle, lifetime))
   sections = [
-    section("Closures", ["stretch", "why", "since", "clear by now"], closures),
+    section("Closures", ["stretch", "why", "since", "effect", "clear by now"], closures),
     section("Addresses cut off", [], plan.cut_off.map(name => [name])),
     section("Kinds of obstacle", ["kind", "typically lasts", "seen", "cleared"], lifetimes),
   ]
@@ -29,15 +30,26 @@ fn section(title: Str, headings: [Text], rows: [List<Text>]) -> Text {
 
 fn closure_row(closure: Closure, area: Area) -> List<Text> {
   id = area.stretches[closure.stretch].id
+  effect = describe(closure.impact)
   match closure.cause {
     :person(hold) => {
       note = hold.note.map(note => ": {note}") else ""
-      [id, "closed by {hold.by}{note}", minute(hold.at), "-"]
+      [id, "closed by {hold.by}{note}", minute(hold.at), effect, "-"]
     }
     :robots(belief) => {
       obstacles = belief.spells.map(spell => spell.obstacle).join(", ")
-      [id, obstacles, minute(belief.spells[0].first_seen), percent(belief.chance_clear)]
+      [id, obstacles, minute(belief.spells[0].first_seen), effect, percent(belief.chance_clear)]
     }
+  }
+}
+
+fn describe(impact: Impact) -> Text {
+  match impact {
+    :cuts_off(addresses) => "cuts off {addresses.with_noun("address", "addresses")}"
+    :no_way_around => "no way around"
+    :detour(extra_meters) => "{extra_meters} m detour"
+    :dead_end => "dead end"
+    :out_of_reach => "out of reach"
   }
 }
 

@@ -1,6 +1,7 @@
 // What a run tells the fleet. It's worked out afresh each time, from the map and the memory.
 import ./area { Area }
 import ./history { Spell }
+import ./impact { Impact, Survey }
 import ./lifetimes { Lifetimes }
 import ./memory { Hold, Memory }
 import ./reach { Reach, can_reach }
@@ -12,7 +13,7 @@ pub data Plan {
 }
 
 // `stretch` is a position in the Area.
-pub data Closure { stretch: Size, cause: Cause }
+pub data Closure { stretch: Size, cause: Cause, impact: Impact }
 
 pub type Cause = person(Hold) | robots(Belief)
 
@@ -60,7 +61,7 @@ fn list_closures(reach: Reach, memory: Memory, lifetimes: Lifetimes, now: Moment
     is_open == not any closure in result { closure.stretch == i }
   }
 
-  var closures = List<Closure>()
+  var closures = List<Closure>(), survey = Survey(reach, memory)
   for i, stretch in reach.area.stretches {
     invariant every j in 0..i {
       reach.is_open[j] == not any closure in closures { closure.stretch == j }
@@ -69,10 +70,8 @@ fn list_closures(reach: Reach, memory: Memory, lifetimes: Lifetimes, now: Moment
     invariant every closure in closures { closure.stretch < i }
 
     if reach.is_open[i] { continue }
-    closures.push(Closure {
-      stretch: i,
-      cause: cause_of_closure(memory, stretch.id, lifetimes, now),
-    })
+    cause = cause_of_closure(memory, stretch.id, lifetimes, now)
+    closures.push(Closure { stretch: i, cause, impact: survey.impact_of(i) })
   }
 
   closures

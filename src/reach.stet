@@ -90,7 +90,7 @@ pub fn Reach.route_to(self, goal: Size) -> Route? {
 
 // The open sidewalks, with an edge for each stretch. A closed one becomes a loop that leads
 // nowhere, so that edges and stretches have the same numbers.
-pub fn open_network(area: Area, is_open: [Bool]) -> graph.Network {
+fn open_network(area: Area, is_open: [Bool]) -> graph.Network {
   edges = List.filled_by(area.stretches.size, i => {
     stretch = area.stretches[i]
     (Int(stretch.from), Int(if is_open[i] { stretch.to } else { stretch.from }))
