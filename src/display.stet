@@ -5,13 +5,20 @@ import ./area { Area }
 import ./impact { Impact }
 import ./lifetimes { Lifetime }
 import ./plan { Closure, Plan }
+import ./rechecks { Recheck }
 
 pub fn text(plan: Plan, area: Area) -> Text {
   closures = plan.closures.map(closure => closure_row(closure, area))
+  rechecks = plan.rechecks.map(recheck => recheck_row(recheck, area))
   lifetimes =
     plan.lifetimes.by_obstacle.map((obstacle, lifetime) => lifetime_row(obstacle, lifetime))
   sections = [
-    section("Closures", ["stretch", "why", "since", "effect", "clear by now"], closures),
+    section(
+      "Closures",
+      ["stretch", "why", "since", "effect", "clear by now", "next look"],
+      closures,
+    ),
+    section("Rechecks", ["stretch", "depot", "distance", "route"], rechecks),
     section("Addresses cut off", [], plan.cut_off.map(name => [name])),
     section("Kinds of obstacle", ["kind", "typically lasts", "seen", "cleared"], lifetimes),
   ]
@@ -34,13 +41,26 @@ fn closure_row(closure: Closure, area: Area) -> List<Text> {
   match closure.cause {
     :person(hold) => {
       note = hold.note.map(note => ": {note}") else ""
-      [id, "closed by {hold.by}{note}", minute(hold.at), effect, "-"]
+      [id, "closed by {hold.by}{note}", minute(hold.at), effect, "-", "-"]
     }
     :robots(belief) => {
       obstacles = belief.spells.map(spell => spell.obstacle).join(", ")
-      [id, obstacles, minute(belief.spells[0].first_seen), effect, percent(belief.chance_clear)]
+      since = minute(belief.spells[0].first_seen)
+      [id, obstacles, since, effect, percent(belief.chance_clear), minute(belief.next_look)]
     }
   }
+}
+
+fn recheck_row(recheck: Recheck, area: Area) -> List<Text> {
+  route = recheck.route
+  ids = route.stretches.map(i => area.stretches[i].id)
+  directions = if ids.is_empty() { "at the depot" } else { ids.join(" > ") }
+  [
+    area.stretches[recheck.stretch].id,
+    area.depots[route.depot].name,
+    "{route.meters} m",
+    directions,
+  ]
 }
 
 fn describe(impact: Impact) -> Text {

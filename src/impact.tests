@@ -5,7 +5,7 @@ import ./samples { area_of, blocked, closed_by_mari, hour, memory_of }
 fn impacts(area: Area, blocked_ids: Str, held_ids: Str = "") -> List<Impact> {
   var memory = memory_of(blocked_ids.words().map(id => blocked(id, 0)))
   for id in held_ids.words() { memory.apply(closed_by_mari(id, 0)) }
-  Plan(area, memory, hour(0)).closures.map(closure => closure.impact)
+  Plan(area, memory, hour(0), 9).closures.map(closure => closure.impact)
 }
 
 test "a detour is how much longer the shortest open way around is" {

@@ -10,6 +10,9 @@ import ./memory { Memory }
 // A starting guess counts for as much as this many obstacles that were timed exactly.
 const weight_of_guess = 2.0
 
+// A chance that's this close to the one that's needed has only missed it by rounding.
+const rounding = 1e-12
+
 table starting_guess(obstacle: Str) -> Duration {
   "scooter"   => 2h
   "snowbank"  => 72h
@@ -79,6 +82,12 @@ pub fn Lifetimes.chance_clear(self, spells: [Spell], now: Moment) -> F64 {
   }
 
   chance
+}
+
+// When `chance_clear` will have grown to `chance`, if there's no more news.
+pub fn Lifetimes.time_of_chance(self, spells: [Spell], chance: F64) -> Moment {
+  last_seen = spells.map(spell => spell.last_seen).max() else panic("a blocked stretch has a spell")
+  last_seen + fewest_minutes(wait => @chance_clear(spells, last_seen + wait) >= chance - rounding)
 }
 
 // The least whole number of minutes, from one up, that's enough. Any longer has to be enough too.

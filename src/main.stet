@@ -14,8 +14,9 @@ claim never uses files except [files.read, store.change_memory]
 
 // Remembers which sidewalks are closed, and chooses which are worth trying again.
 data Options {
-  area: cli.File,  // the folder that has the map and the memory
-  now: Moment?,    // act as if it were this time, such as 2025-01-13T10:00:00+02:00
+  area: cli.File,      // the folder that has the map and the memory
+  now: Moment?,        // act as if it were this time, such as 2025-01-13T10:00:00+02:00
+  rechecks: Size = 3,  // assign at most N rechecks
   command: Command,
 }
 
@@ -33,7 +34,10 @@ data Closing {
 type ReportFiles = List<cli.FileOrDash> where it.size > 0
 
 Options is cli.Cli {
-  area as "-a --area FOLDER", now as "--now TIME", command as "COMMAND"
+  area as "-a --area FOLDER",
+  now as "--now TIME",
+  rechecks as "-n --rechecks N",
+  command as "COMMAND"
 }
 
 Closing is cli.Cli { by as "--by NAME" }
@@ -96,7 +100,7 @@ fn run(options: Options) -> Text {
     none => store.load_memory(folder)
   }
 
-  display.text(Plan(area, memory, options.now else Clock.now()), area)
+  display.text(Plan(area, memory, options.now else Clock.now(), options.rechecks), area)
 }
 
 fn main() -> u8 {

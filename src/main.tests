@@ -50,8 +50,10 @@ test "the plan lists closures and the addresses that they cut off" with scenario
   with_town(() => {
     expect output_of("close kalaranna-1 --by Mari --note parade") == """
       Closures: 1
-        stretch      why                     since              effect                clear by now
-        kalaranna-1  closed by Mari: parade  2025-01-13 08:00Z  cuts off 2 addresses  -
+        stretch      why                     since              effect                clear by now  next look
+        kalaranna-1  closed by Mari: parade  2025-01-13 08:00Z  cuts off 2 addresses  -             -
+
+      Rechecks: none
 
       Addresses cut off: 2
         Kalaranna 8

@@ -1,14 +1,15 @@
 // What a run tells the fleet. It's worked out afresh each time, from the map and the memory.
 import ./area { Area }
-import ./history { Spell }
 import ./impact { Impact, Survey }
 import ./lifetimes { Lifetimes }
 import ./memory { Hold, Memory }
 import ./reach { Reach, can_reach }
+import ./rechecks { Belief, Candidate, Recheck }
 
 pub data Plan {
   closures: List<Closure>,
-  cut_off: List<Text>,  // addresses
+  rechecks: List<Recheck>,  // the most promising first
+  cut_off: List<Text>,      // addresses
   lifetimes: Lifetimes,
 }
 
@@ -17,10 +18,17 @@ pub data Closure { stretch: Size, cause: Cause, impact: Impact }
 
 pub type Cause = person(Hold) | robots(Belief)
 
-// What's thought of a stretch where robots were blocked.
-pub data Belief { spells: List<Spell>, chance_clear: F64 }
+pub fn Plan.new(area: Area, memory: Memory, now: Moment, max_rechecks: Size) -> Plan {
+  // Each recheck has a route over open sidewalks, to a closure that isn't a person's.
+  claim result.rechecks.size <= max_rechecks
+  claim every recheck in result.rechecks {
+    area.stretches.get(recheck.stretch) is some(stretch)
+      and memory.is_closed(stretch.id)
+      and not memory.holds.has(stretch.id)
+      and stretch.ends_at(recheck.junction)
+      and recheck.route.leads_to(area, open_flags(area, memory), recheck.junction)
+  }
 
-pub fn Plan.new(area: Area, memory: Memory, now: Moment) -> Plan {
   // Every cut-off address is listed, and no other.
   claim every address in area.addresses {
     can_reach(area, open_flags(area, memory), address.junction) or result.cut_off.has(address.name)
@@ -40,7 +48,16 @@ pub fn Plan.new(area: Area, memory: Memory, now: Moment) -> Plan {
   reach = Reach(area, open_flags(area, memory))
   lifetimes = Lifetimes.learn(memory)
   closures = list_closures(reach, memory, lifetimes, now)
-  Plan { closures, cut_off: cut_off_addresses(reach), lifetimes }
+  candidates = closures.filter_map(closure => closure.candidate())
+  chosen = rechecks.choose(candidates, reach, now, max_rechecks)
+  Plan { closures, rechecks: chosen, cut_off: cut_off_addresses(reach), lifetimes }
+}
+
+fn Closure.candidate(self) -> Candidate? {
+  match @cause {
+    :person(_) => none
+    :robots(belief) => Candidate { stretch: @stretch, belief, impact: @impact }
+  }
 }
 
 pub fn open_flags(area: Area, memory: Memory) -> List<Bool> {
@@ -61,6 +78,11 @@ fn list_closures(reach: Reach, memory: Memory, lifetimes: Lifetimes, now: Moment
     is_open == not any closure in result { closure.stretch == i }
   }
 
+  claim every closure in result {
+    reach.area.stretches.get(closure.stretch) is some(stretch)
+      and (closure.cause is :person(_)) == memory.holds.has(stretch.id)
+  }
+
   var closures = List<Closure>(), survey = Survey(reach, memory)
   for i, stretch in reach.area.stretches {
     invariant every j in 0..i {
@@ -70,15 +92,14 @@ fn list_closures(reach: Reach, memory: Memory, lifetimes: Lifetimes, now: Moment
     invariant every closure in closures { closure.stretch < i }
 
     if reach.is_open[i] { continue }
-    cause = cause_of_closure(memory, stretch.id, lifetimes, now)
-    closures.push(Closure { stretch: i, cause, impact: survey.impact_of(i) })
+    impact = survey.impact_of(i)
+    cause: Cause = match memory.holds.get(stretch.id) {
+      some(hold) => :person(hold)
+      none => :robots(Belief(memory.histories[stretch.id].current_spells(), impact, lifetimes, now))
+    }
+
+    closures.push(Closure { stretch: i, cause, impact })
   }
 
   closures
-}
-
-fn cause_of_closure(memory: Memory, stretch: Text, lifetimes: Lifetimes, now: Moment) -> Cause {
-  if memory.holds.get(stretch) is some(hold) { return :person(hold) }
-  spells = memory.histories[stretch].current_spells()
-  :robots(Belief { spells, chance_clear: lifetimes.chance_clear(spells, now) })
 }
