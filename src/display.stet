@@ -45,7 +45,7 @@ fn closure_row(closure: Closure, area: Area) -> List<Text> {
     }
     :robots(belief) => {
       obstacles = belief.spells.map(spell => spell.obstacle).join(", ")
-      since = minute(belief.spells[0].first_seen)
+      since = minute(belief.since())
       [id, obstacles, since, effect, percent(belief.chance_clear), minute(belief.next_look)]
     }
   }

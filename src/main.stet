@@ -4,6 +4,7 @@ import io
 import system
 import ./area { Area, Name }
 import ./display
+import ./export
 import ./memory { Change, Hold, Report }
 import ./plan { Plan }
 import ./reports
@@ -17,6 +18,7 @@ data Options {
   area: cli.File,      // the folder that has the map and the memory
   now: Moment?,        // act as if it were this time, such as 2025-01-13T10:00:00+02:00
   rechecks: Size = 3,  // assign at most N rechecks
+  json: Bool,          // print the plan as JSON
   command: Command,
 }
 
@@ -100,7 +102,8 @@ fn run(options: Options) -> Text {
     none => store.load_memory(folder)
   }
 
-  display.text(Plan(area, memory, options.now else Clock.now(), options.rechecks), area)
+  plan = Plan(area, memory, options.now else Clock.now(), options.rechecks)
+  if options.json { export.text(plan, area) } else { display.text(plan, area) }
 }
 
 fn main() -> u8 {

@@ -65,6 +65,18 @@ test "the plan lists closures and the addresses that they cut off" with scenario
   })
 }
 
+test "rechecks are limited by --rechecks, in text and in JSON" with scenarios {
+  with_town(() => {
+    expect output_of("update monday.csv --rechecks 1").contains("""
+      Rechecks: 1
+        stretch      depot       distance  route
+        kalaranna-1  Telliskivi  980 m     telliskivi-1 > kopli-2 > malmi-1 > volta-1
+
+      """)
+    expect output_of("plan --json -n 0").contains(`"rechecks":[],"cut_off":["Kalaranna 8",`)
+  })
+}
+
 test "what a person closes, only a person reopens" with scenarios {
   with_town(() => {
     expect run_command("--area town --now 2025-01-13T06:00:00Z close soo-1 --by Mari").exit_code

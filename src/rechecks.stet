@@ -29,6 +29,8 @@ pub fn Belief.new(
   Belief { spells, chance_clear, next_look }
 }
 
+pub fn Belief.since(self) -> Moment { @spells[0].first_seen }
+
 // The lowest comes first. Addresses outrank any detour, and within each class, what's at stake is
 // weighed by the chance of winning it back.
 fn Candidate.rank(self) -> (Int, F64, F64) {

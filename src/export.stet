@@ -1,0 +1,71 @@
+// The plan as JSON, for the fleet's own programs.
+import json { Json }
+import ./area { Area }
+import ./impact { Impact }
+import ./memory { Hold }
+import ./plan { Closure, Plan }
+import ./rechecks { Recheck }
+
+data Document {
+  closures: List<ClosureEntry>,
+  rechecks: List<RecheckEntry>,
+  cut_off: List<Text>,
+  obstacles: List<ObstacleEntry>,
+}
+
+// It has either `person` or `robots`.
+data ClosureEntry {
+  stretch: Text,
+  effect: Impact,
+  person: Hold? = none,
+  robots: BeliefEntry? = none,
+}
+
+data BeliefEntry { obstacles: List<Text>, since: Moment, chance_clear: F64, next_look: Moment }
+data RecheckEntry { stretch: Text, depot: Text, route: List<Text>, junction: Text, meters: Int }
+data ObstacleEntry { kind: Text, typical_minutes: Int, seen: Int, cleared: Int }
+
+Document is Json
+
+pub fn text(plan: Plan, area: Area) -> Text {
+  document = Document {
+    closures: plan.closures.map(closure => closure_entry(closure, area)),
+    rechecks: plan.rechecks.map(recheck => recheck_entry(recheck, area)),
+    cut_off: plan.cut_off,
+    obstacles: plan.lifetimes.by_obstacle.map((kind, lifetime) => ObstacleEntry {
+      kind,
+      typical_minutes: lifetime.typical / 1m,
+      seen: lifetime.seen,
+      cleared: lifetime.cleared,
+    }),
+  }
+
+  "{json.encode(document)}\n"
+}
+
+fn closure_entry(closure: Closure, area: Area) -> ClosureEntry {
+  entry = ClosureEntry { stretch: area.stretches[closure.stretch].id, effect: closure.impact }
+  match closure.cause {
+    :person(hold) => ClosureEntry { ..entry, person: hold }
+    :robots(belief) => {
+      robots = BeliefEntry {
+        obstacles: belief.spells.map(spell => spell.obstacle),
+        since: belief.since(),
+        chance_clear: belief.chance_clear,
+        next_look: belief.next_look,
+      }
+
+      ClosureEntry { ..entry, robots }
+    }
+  }
+}
+
+fn recheck_entry(recheck: Recheck, area: Area) -> RecheckEntry {
+  RecheckEntry {
+    stretch: area.stretches[recheck.stretch].id,
+    depot: area.depots[recheck.route.depot].name,
+    route: recheck.route.stretches.map(i => area.stretches[i].id),
+    junction: area.junctions[recheck.junction],
+    meters: recheck.route.meters,
+  }
+}

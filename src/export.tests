@@ -1,0 +1,17 @@
+import ./samples { area_of, blocked, closed_by_mari, hour, memory_of }
+
+test "the JSON has every part of the plan, by name" {
+  area = area_of("ab:10 bc:20 ad:5", addresses: "c")
+  var memory = memory_of([blocked("bc", 0)])
+  memory.apply(closed_by_mari("ad", 1))
+  expected = [
+    `{"closures":[{"stretch":"bc","effect":{"cuts_off":1},"robots":{"obstacles":["scooter"],`,
+    `"since":"2025-01-13T00:00:00.000Z","chance_clear":0.5,`,
+    `"next_look":"2025-01-13T01:00:00.000Z"}},`,
+    `{"stretch":"ad","effect":"dead_end","person":{"by":"Mari","at":"2025-01-13T01:00:00.000Z"}}],`,
+    `"rechecks":[{"stretch":"bc","depot":"a","route":["ab"],"junction":"b","meters":10}],`,
+    `"cut_off":["c"],`,
+    `"obstacles":[{"kind":"scooter","typical_minutes":120,"seen":1,"cleared":0}]}`,
+  ]
+  expect text(Plan(area, memory, hour(2), 3), area) == "{expected.join("")}\n"
+}
