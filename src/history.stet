@@ -55,3 +55,29 @@ pub fn History.spells(self) -> List<Spell> {
 pub fn History.current_spells(self) -> List<Spell> {
   @spells().filter(spell => spell.cleared_by is none)
 }
+
+// Most reports are of uneventful passages, which would fill the memory. Of those before `horizon`,
+// this keeps only the latest, and the nearest on each side of a blockage.
+pub fn History.forget_routine_passages(edit self, horizon: Moment) {
+  claim identical(@blockages, old @blockages)
+  claim every moment: Moment {
+    @was_passed_after(moment) == (old self).was_passed_after(moment)
+  }
+
+  latest = @latest_passage() else return
+  bounds = @passages_beside_blockages()
+  @passages.retain(passage => passage == latest or passage >= horizon or bounds.has(passage))
+  prove @passages.has(latest)
+}
+
+fn History.passages_beside_blockages(self) -> Set<Moment> {
+  passages = @passages.keys().sorted()
+  var beside = Set<Moment>()
+  for blockage in @blockages {
+    next = passages.partition_point(passage => passage <= blockage.at)
+    if next > 0 { beside.add(passages[next - 1]) }
+    if next < passages.size { beside.add(passages[next]) }
+  }
+
+  beside
+}

@@ -19,3 +19,15 @@ test "blockages of one kind make one spell until a passage comes between them" {
     Spell { obstacle: "scooter", first_seen: hour(9), last_seen: hour(9), cleared_by: none },
   ]
 }
+
+test "forgetting passages changes no spell" (passages: List<u8>, blockages: List<u8>, horizon: u8) {
+  var history = History()
+  for at in passages { history.add_passage(hour(at)) }
+  for at in blockages {
+    history.add_blockage(Blockage { at: hour(at), obstacle: "ice" })
+  }
+
+  spells = history.spells()
+  history.forget_routine_passages(hour(horizon))
+  expect history.spells() == spells
+}

@@ -63,7 +63,7 @@ fn change_for(options: Options, area: Area) -> Change? {
   }
 
   match options.command {
-    :update(files) => :learn(read_reports(options, area, files))
+    :update(files) => read_reports(options, area, files)
     :close(stretch, closing) => {
       area.check_has_stretch(stretch)
       :close(stretch, Hold { by: closing.by, at: time_of_change(options), note: closing.note })
@@ -76,7 +76,7 @@ fn change_for(options: Options, area: Area) -> Change? {
   }
 }
 
-fn read_reports(options: Options, area: Area, files: [cli.FileOrDash]) -> List<Report> {
+fn read_reports(options: Options, area: Area, files: [cli.FileOrDash]) -> Change {
   // The clock is read last, since a pipe may deliver reports that were made after this run began.
   texts = files.map(file => read_text(file))
   now = time_of_change(options)
@@ -86,7 +86,7 @@ fn read_reports(options: Options, area: Area, files: [cli.FileOrDash]) -> List<R
     batch.append(reports.parse(file.text(), texts[i], area, now))
   }
 
-  batch
+  :learn(batch, now)
 }
 
 fn read_text(file: cli.FileOrDash) -> Text {

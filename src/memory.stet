@@ -3,6 +3,9 @@ import json { Json }
 import ./history { Blockage, History, Obstacle }
 import ./rows { Problem }
 
+// For this long every passage is kept, so that a blockage that's reported late is timed exactly.
+const detail_period = 72h
+
 pub type Outcome = passed | blocked(Obstacle)
 
 // What a robot found. A report has no way to speak for a person.
@@ -12,7 +15,7 @@ pub data Report { stretch: Text, at: Moment, outcome: Outcome }
 pub data Hold { by: Text, at: Moment, note: Text? }
 
 pub type Change =
-  | learn(List<Report>)
+  | learn(reports: List<Report>, now: Moment)
   | close(stretch: Text, hold: Hold)
   | reopen(stretch: Text, at: Moment)
 
@@ -50,21 +53,35 @@ pub spec fn keeps_holds(was: Memory, now: Memory, change: Change) -> Bool {
 }
 
 pub fn Memory.is_closed(self, stretch: Text) -> Bool {
-  claim result
-    == (@holds.has(stretch) or any blockage: Blockage {
-      @has_blockage(stretch, blockage) and not @was_passed_after(stretch, blockage.at)
-    })
+  claim succeeds
+    and result
+      == (@holds.has(stretch) or any blockage: Blockage {
+        @has_blockage(stretch, blockage) and not @was_passed_after(stretch, blockage.at)
+      })
 
   @holds.has(stretch) or (@histories.get(stretch) is some(history) and history.is_blocked())
 }
 
 pub fn Memory.apply(edit self, change: Change) {
   claim keeps_holds(old self, self, change)
+
+  // A blockage stands exactly if no newer passage is known, whichever run brought each of them.
+  claim if change is :learn(reports, _) {
+    every stretch: Text, blockage: Blockage {
+      is_known = (old self).has_blockage(stretch, blockage)
+        or any report in reports { report.tells_of(stretch, blockage) }
+      is_outdated = (old self).was_passed_after(stretch, blockage.at)
+        or any report in reports { report.is_passage_after(stretch, blockage.at) }
+      (@has_blockage(stretch, blockage) and not @was_passed_after(stretch, blockage.at))
+        == (is_known and not is_outdated)
+    }
+  }
+
   claim if change is :close(stretch, _) { succeeds and @holds.has(stretch) }
   claim if change is :reopen(stretch, _) and succeeds { not @holds.has(stretch) }
 
   match change {
-    :learn(reports) => @record_all(reports)
+    :learn(reports, now) => @learn(reports, now)
     :close(stretch, hold) => @close(stretch, hold)
     :reopen(stretch, at) => @reopen(stretch, at)
   }
@@ -84,6 +101,23 @@ fn Memory.reopen(edit self, stretch: Text, at: Moment) {
 
   _ = @holds.swap_remove(stretch)
   @record(Report { stretch, at, outcome: :passed })
+}
+
+fn Memory.learn(edit self, reports: [Report], now: Moment) {
+  @record_all(reports)
+  @forget_routine_passages(now - detail_period)
+}
+
+fn Memory.forget_routine_passages(edit self, horizon: Moment) {
+  claim every stretch: Text, blockage: Blockage {
+    @has_blockage(stretch, blockage) == (old self).has_blockage(stretch, blockage)
+  }
+
+  claim every stretch: Text, moment: Moment {
+    @was_passed_after(stretch, moment) == (old self).was_passed_after(stretch, moment)
+  }
+
+  for _, edit history in @histories { history.forget_routine_passages(horizon) }
 }
 
 fn Memory.record_all(edit self, reports: [Report]) {
@@ -142,14 +176,16 @@ pub fn older_passage_never_overrides(
   passed_at: Moment,
   blockage: Blockage,
   passage_arrives_first: Bool,
+  now: Moment,
 ) -> Bool {
   proved require passed_at <= blockage.at and not memory.was_passed_after(stretch, blockage.at)
-  claim result
+  claim succeeds and result
 
   passage = Report { stretch, at: passed_at, outcome: :passed }
   failure = Report { stretch, at: blockage.at, outcome: :blocked(blockage.obstacle) }
-  memory.record(if passage_arrives_first { passage } else { failure })
-  memory.record(if passage_arrives_first { failure } else { passage })
+  (first, second) = if passage_arrives_first { (passage, failure) } else { (failure, passage) }
+  memory.apply(:learn([first], now))
+  memory.apply(:learn([second], now))
   prove memory.has_blockage(stretch, blockage)
   memory.is_closed(stretch)
 }

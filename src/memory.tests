@@ -26,7 +26,7 @@ test "neither the order of reports nor reading them twice matters" (reports: Lis
 test "a person's closure outlasts any passage, and ends on a person's word" {
   var memory = Memory()
   memory.apply(closed_by_mari("a", 2))
-  memory.apply(:learn([passed("a", each(1, 2, 3))]))
+  memory.apply(:learn([passed("a", each(1, 2, 3))], hour(3)))
   memory.apply(:reopen("b", hour(4)))
   expect memory.is_closed("a")
 
@@ -47,4 +47,14 @@ test "a reopening can't be dated before the latest closure" {
   memory.apply(closed_by_mari("a", 1))
   expect memory.apply(:reopen("a", hour(2))) fails Problem { .. }
   expect memory.is_closed("a")
+}
+
+test "old passages are forgotten, but for the latest and those beside a blockage" {
+  var memory = Memory()
+  passages = [1, 2, 4, 5, 6, 30, 31].map(at => passed("a", at))
+  memory.apply(:learn(passages + [blocked("a", 3)], hour(102)))
+  expect memory.histories["a"].passages == Set.of([2, 4, 30, 31].map(at => hour(at)))
+
+  memory.apply(:learn([], hour(999)))
+  expect memory.histories["a"].passages == Set.of([2, 4, 31].map(at => hour(at)))
 }

@@ -31,7 +31,7 @@ test "a failed recheck puts off the next, and one that gets through ends them" {
   expect chosen(two_loops(), memory, 26) == ""
   expect chosen(two_loops(), memory, 30) == "ab"
 
-  memory.apply(:learn([passed("ab", 30)]))
+  memory.apply(:learn([passed("ab", 30)], hour(30)))
   expect chosen(two_loops(), memory, 30) == ""
 }
 

@@ -15,7 +15,7 @@ pub fn blocked(stretch: Str, at: Int, obstacle: Str = "scooter") -> Report {
 
 pub fn memory_of(reports: [Report]) -> Memory {
   var memory = Memory()
-  memory.apply(:learn(copy reports))
+  memory.apply(:learn(copy reports, hour(0)))
   memory
 }
 
