@@ -64,8 +64,10 @@ fn parse_places(file: Str, text: Str, junctions: Map<Text, Size>) -> List<Place>
   places
 }
 
+pub fn Area.has_stretch(self, id: Str) -> Bool { @stretch_ids.has(id) }
+
 pub fn Area.check_has_stretch(self, id: Str) {
-  if not @stretch_ids.has(id) {
+  if not @has_stretch(id) {
     fail Problem { message: "the map has no stretch named {id}" }
   }
 }

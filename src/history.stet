@@ -10,14 +10,11 @@ pub data Blockage { at: Moment, obstacle: Obstacle }
 // The stay of one obstacle, which is all the blockages of one kind with no passage between them.
 pub data Spell { obstacle: Obstacle, first_seen: Moment, last_seen: Moment, cleared_by: Moment? }
 
-pub type History {
-  pub readonly passages: Set<Moment> = Set(),
-  pub readonly blockages: Set<Blockage> = Set(),
-}
+pub type History { pub readonly passages: Set<Moment>, pub readonly blockages: Set<Blockage> }
 
 pub History is Json
 
-pub fn History.new() -> History { History {} }
+pub fn History.new() -> History { History { passages: Set(), blockages: Set() } }
 
 pub spec fn History.was_passed_after(self, moment: Moment) -> Bool {
   any passage in @passages { passage > moment }

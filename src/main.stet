@@ -5,7 +5,7 @@ import system
 import ./area { Area, Name }
 import ./display
 import ./export
-import ./memory { Change, Hold, Report }
+import ./memory { Change, Hold, Memory, Report }
 import ./plan { Plan }
 import ./reports
 import ./rows { Problem }
@@ -69,7 +69,9 @@ fn change_for(options: Options, area: Area) -> Change? {
       :close(stretch, Hold { by: closing.by, at: time_of_change(options), note: closing.note })
     }
     :reopen(stretch) => {
-      area.check_has_stretch(stretch)
+      // A person's closure can be lifted even after its stretch has left the map.
+      is_held = store.load_memory(options.area.path()).holds.has(stretch)
+      if not is_held { area.check_has_stretch(stretch) }
       :reopen(stretch, time_of_change(options))
     }
     :plan => none
@@ -94,6 +96,16 @@ fn read_text(file: cli.FileOrDash) -> Text {
   reader.read_all().into_text() else fail Problem { message: "{file.text()}: it isn't UTF-8" }
 }
 
+// If the stretch was only renamed, robots would be using it again, and nobody would have said so.
+fn warn_of_holds_off_the_map(area: Area, memory: Memory) {
+  for stretch, hold in memory.holds {
+    if not area.has_stretch(stretch) {
+      warning = "{hold.by} closed {stretch}, which is no longer on the map"
+      Log.line("sidewalks: {system.unquoted_line(warning)}")
+    }
+  }
+}
+
 fn run(options: Options) -> Text {
   folder = options.area.path()
   area = store.load_area(folder)
@@ -102,6 +114,7 @@ fn run(options: Options) -> Text {
     none => store.load_memory(folder)
   }
 
+  warn_of_holds_off_the_map(area, memory)
   plan = Plan(area, memory, options.now else Clock.now(), options.rechecks)
   if options.json { export.text(plan, area) } else { display.text(plan, area) }
 }

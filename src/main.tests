@@ -106,11 +106,22 @@ test "one bad row means that nothing is saved" with scenarios {
 }
 
 test "a damaged memory is reported, and left as it is" with scenarios {
+  damaged = each(`{"histories":`, `{"histories":{}}`, `{"histories":{"soo-1":{}},"holds":{}}`)
   with_town(() => {
-    write_file("town/memory.json", `{"histories":`)
+    write_file("town/memory.json", damaged)
     result = run_command("{at_ten} update monday.csv")
     expect result.exit_code == 1 and result.stderr.contains("memory.json is damaged")
-    expect read_file("town/memory.json") == `{"histories":`
+    expect read_file("town/memory.json") == damaged
+  })
+}
+
+test "there's a warning while a person's closure is off the map" with scenarios {
+  with_town(() => {
+    _ = output_of("close soo-1 --by Mari")
+    write_file("town/stretches.csv", stretches_csv.replace("soo-1", "soo-2"))
+    expect run_command("{at_ten} plan").stderr
+      == "sidewalks: Mari closed soo-1, which is no longer on the map\n"
+    expect output_of("reopen soo-1").starts_with("Closures: none")
   })
 }
 

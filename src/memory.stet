@@ -19,15 +19,13 @@ pub type Change =
   | close(stretch: Text, hold: Hold)
   | reopen(stretch: Text, at: Moment)
 
-// Stretches are known by their ids, so the memory outlasts changes to the map.
-pub type Memory {
-  pub readonly histories: Map<Text, History> = Map(),
-  pub readonly holds: Map<Text, Hold> = Map(),
-}
+// Stretches are known by their ids, so the memory outlasts changes to the map. No field has a
+// default, since a saved memory that lacks one is damaged, and not empty.
+pub type Memory { pub readonly histories: Map<Text, History>, pub readonly holds: Map<Text, Hold> }
 
 pub Memory is Json { is_saved = true }
 
-pub fn Memory.new() -> Memory { Memory {} }
+pub fn Memory.new() -> Memory { Memory { histories: Map(), holds: Map() } }
 
 pub spec fn Memory.has_blockage(self, stretch: Text, blockage: Blockage) -> Bool {
   @histories.get(stretch) is some(history) and history.blockages.has(blockage)
