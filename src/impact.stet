@@ -60,6 +60,8 @@ pub fn Survey.impact_of(edit self, closed: Size) -> Impact {
 // It searches from the far end, so that a dead end is found out without searching the whole town.
 fn Survey.look_for_detour(edit self, closed: Size, near: Size, far: Size) -> Impact {
   var has_way_out = false
+
+  // allow(slow-guard): the list has one item
   @search.start([graph.Step { to: far, cost: 0 }])
   while @search.next() is some((at, meters)) {
     if at == near {

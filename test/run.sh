@@ -6,5 +6,17 @@ cp -R "$(dirname "$0")/../example" town
 rm -f town/memory.json
 
 "$PROGRAM" --area town update - < town/monday.csv > out
-grep -q soo-1 out
-"$PROGRAM" --area town plan | grep -q soo-1
+grep -qx 'Closures: 3' out
+grep -qx 'Addresses cut off: 2' out
+
+# Ten people each close a stretch at the same time, and none of their closures is lost.
+for stretch in $(tail -n +2 town/stretches.csv | cut -d, -f1); do
+  "$PROGRAM" --area town close "$stretch" --by Mari > /dev/null &
+done
+wait
+"$PROGRAM" --area town plan > out
+test "$(grep -c 'closed by Mari' out)" = 10
+grep -qx 'Rechecks: none' out
+
+"$PROGRAM" --area town reopen soo-1 > out
+grep -qx 'Closures: 9' out
