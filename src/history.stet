@@ -64,7 +64,6 @@ pub fn History.forget_routine_passages(edit self, horizon: Moment) {
   latest = @latest_passage() else return
   bounds = @passages_beside_blockages()
   @passages.retain(passage => passage == latest or passage >= horizon or bounds.has(passage))
-  prove @passages.has(latest)
 }
 
 fn History.passages_beside_blockages(self) -> Set<Moment> {

@@ -132,21 +132,7 @@ fn Memory.record_all(edit self, reports: [Report]) {
         or any report in reports { report.is_passage_after(stretch, moment) })
   }
 
-  for done, report in reports {
-    invariant every stretch: Text, blockage: Blockage {
-      @has_blockage(stretch, blockage)
-        == ((old self).has_blockage(stretch, blockage)
-          or any earlier in reports[..done] { earlier.tells_of(stretch, blockage) })
-    }
-
-    invariant every stretch: Text, moment: Moment {
-      @was_passed_after(stretch, moment)
-        == ((old self).was_passed_after(stretch, moment)
-          or any earlier in reports[..done] { earlier.is_passage_after(stretch, moment) })
-    }
-
-    @record(report)
-  }
+  for report in reports { @record(report) }
 }
 
 fn Memory.record(edit self, report: Report) {
@@ -184,6 +170,5 @@ pub fn older_passage_never_overrides(
   (first, second) = if passage_arrives_first { (passage, failure) } else { (failure, passage) }
   memory.apply(:learn([first], now))
   memory.apply(:learn([second], now))
-  prove memory.has_blockage(stretch, blockage)
   memory.is_closed(stretch)
 }

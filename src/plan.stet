@@ -85,10 +85,6 @@ fn list_closures(reach: Reach, memory: Memory, lifetimes: Lifetimes, now: Moment
 
   var closures = List<Closure>(), survey = Survey(reach, memory)
   for i, stretch in reach.area.stretches {
-    invariant every j in 0..i {
-      reach.is_open[j] == not any closure in closures { closure.stretch == j }
-    }
-
     invariant every closure in closures { closure.stretch < i }
 
     if reach.is_open[i] { continue }

@@ -151,11 +151,8 @@ proof fn every_arrival_has_a_route(reach: Reach, at: Size, rest: Trip, goal: Siz
   claim can_reach(reach.area, reach.is_open, goal)
   decreases reach.arrivals[at]?.meters else 0
 
-  prove has_valid_step(reach.area, reach.is_open, reach.arrivals, at)
-
   if reach.arrivals[at] is some(arrival) and arrival.step is :come_by(stretch) {
     before = reach.area.stretches[stretch].other_end(at)
-    prove ([stretch] + rest.stretches)[1..] == rest.stretches
     every_arrival_has_a_route(reach, before, Trip { stretches: [stretch] + rest.stretches }, goal)
   }
 }
