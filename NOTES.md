@@ -19,3 +19,25 @@ SPEC.md is a brief, so these were decided without the owner.
 4. Every address that robots can't reach is listed, and no other.
 5. A run is remembered completely or not at all, even if it crashes or another runs beside it.
 6. A report that's read twice counts once.
+
+## Other rules
+- A report is refused if it's dated after now, or names a stretch that isn't on the map. Only `plan`
+  takes a `--now` that's later than the clock.
+- `--now` doesn't rewind the memory. A plan uses every report that's known, and a person's closure
+  holds as soon as it's made.
+- Anyone may reopen a stretch, but not with a date before its latest closure. If several people
+  close one, the latest is shown, and one reopening lifts them all.
+- A stretch that leaves the map is still remembered. If a person had closed it, every run warns on
+  standard error until it's reopened or put back.
+- Rechecks aren't remembered. The same one is listed until a report answers it or a better one takes
+  its place, so a small detour can wait for as long as larger ones fill the list.
+- A detour is how much longer the shortest open way between the stretch's ends is than the stretch.
+- The addresses that a closure cuts off include those behind further blockages, but not those behind
+  a person's closure. If there are none, its detour supposes that those further blockages clear.
+- An address that the map never joins to a depot is listed as cut off.
+- An obstacle's name is put in lower case, and a blank one is `unknown`. Its lifetime runs from its
+  first report. Reports of one kind with no passage between them are taken for one obstacle.
+- Passages more than three days old are forgotten, except the latest on each stretch and those on
+  either side of a blockage. So a blockage that's reported later than that may be timed less
+  exactly. Blockages are never forgotten.
+- A folder with no `memory.json` starts with nothing closed. A damaged one is refused.
