@@ -46,6 +46,10 @@ Closing is cli.Cli { by as "--by NAME" }
 
 // The time of a change. Something dated in the future would outrank all news until then.
 fn time_of_change(options: Options) -> Moment {
+  claim if succeeds {
+    last Clock.now returned clock and result == (options.now else clock) and result <= clock
+  }
+
   clock = Clock.now()
   now = options.now else clock
   if now > clock {
@@ -55,11 +59,41 @@ fn time_of_change(options: Options) -> Moment {
   now
 }
 
+// Whether `change` is the one that the command asks for, apart from its time and its reports.
+spec fn Command.asks_for(self, change: Change?) -> Bool {
+  match self {
+    :update(_) => change is some(:learn(_, _))
+    :close(named, closing) => change is some(:close(stretch, hold))
+      and stretch == named
+      and hold.by == closing.by
+      and hold.note == closing.note
+    :reopen(named) => change is some(:reopen(stretch, _)) and stretch == named
+    :plan => change is none
+  }
+}
+
+spec fn time_of(change: Change) -> Moment {
+  match change {
+    :learn(_, now) => now
+    :close(_, hold) => hold.at
+    :reopen(_, at) => at
+  }
+}
+
 // Returns none for a command that changes nothing.
 fn change_for(options: Options, area: Area) -> Change? {
   // Only a person's own command can reopen what a person closed.
   claim if succeeds and result is some(:reopen(stretch, _)) {
     options.command is :reopen(named) and named == stretch
+  }
+
+  claim if succeeds { options.command.asks_for(result) }
+
+  // It's dated by --now, or else by the clock, and never in the future.
+  claim if succeeds and result is some(change) {
+    last Clock.now returned clock
+      and time_of(change) == (options.now else clock)
+      and time_of(change) <= clock
   }
 
   match options.command {
@@ -79,6 +113,14 @@ fn change_for(options: Options, area: Area) -> Change? {
 }
 
 fn read_reports(options: Options, area: Area, files: [cli.FileOrDash]) -> Change {
+  // Every file is parsed, and the batch has all of their reports and no others.
+  claim if succeeds { reports.parse.calls.size == files.size }
+  claim if succeeds and result is :learn(batch, _) {
+    every report: Report {
+      batch.has(report) == any reports.parse(_, _, _, _) returned parsed { parsed.has(report) }
+    }
+  }
+
   // The clock is read last, since a pipe may deliver reports that were made after this run began.
   texts = files.map(file => read_text(file))
   now = time_of_change(options)
@@ -107,6 +149,14 @@ fn warn_of_holds_off_the_map(area: Area, memory: Memory) {
 }
 
 fn run(options: Options) -> Text {
+  // Nothing is saved but the change that the command asks for, and that's saved if the run
+  // succeeds.
+  claim before store.change_memory(_, change) {
+    last change_for returned some(asked) and asked == change
+  }
+
+  claim if succeeds { options.command is :plan or store.change_memory returned _ }
+
   folder = options.area.path()
   area = store.load_area(folder)
   memory = match change_for(options, area) {

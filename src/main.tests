@@ -1,6 +1,7 @@
 // These tests run the real main on a simulated machine.
 import server/scenarios {
-  CommandResult, check_all_or_nothing, check_concurrent, read_file, run_command, write_file,
+  CommandResult, check_all_or_nothing, check_concurrent, read_file, run_command, start_command,
+  wait, write_file,
 }
 
 const stretches_csv: Str = embed "../example/stretches.csv"
@@ -29,6 +30,15 @@ fn output_of(command: Str, input: Str = "") -> Text {
   result.stdout
 }
 
+// The first column of the plan's first table.
+fn closed_stretches() -> List<Text> {
+  rows = output_of("plan").cut_text("\n\n").0.lines()
+  rows.last_items(max(rows.size - 2, 0)).map(row => copy row.trim().cut(' ').0)
+}
+
+// Reports from 2025-01-13, whose rows begin with the time of day.
+fn csv_of(rows: [Str]) -> Text { header + rows.map(row => "2025-01-13T{row}\n").join("") }
+
 fn refusal(message: Str, exit_code: u8 = 1) -> CommandResult {
   CommandResult { exit_code, stderr: "sidewalks: {message}\n" }
 }
@@ -43,6 +53,60 @@ test "closures are remembered from one run to the next" with scenarios {
     expect output_of("plan") == monday
     expect output_of("update monday.csv -", input: monday_csv) == monday
     expect not output_of("update later.csv").contains("soo-1")
+  })
+}
+
+test "an update learns from every file, in any order" with scenarios {
+  files = each("blockages.csv passages.csv -", "- passages.csv blockages.csv")
+  with_town(() => {
+    write_file("blockages.csv", csv_of(["06:00:00Z,soo-1,blocked,", "06:00:00Z,kopli-1,blocked,"]))
+    write_file("passages.csv", csv_of(["05:00:00Z,soo-1,passed,", "07:00:00Z,kopli-1,passed,"]))
+    _ = output_of("update {files}", input: csv_of(["06:00:00Z,volta-1,blocked,"]))
+    expect closed_stretches() == ["soo-1", "volta-1"]
+  })
+}
+
+test "a reopening that's dated by --now clears only older blockages" with scenarios {
+  // Monday's snowbank on soo-1 was reported at 07:15Z.
+  (time, is_cleared) = each(("07:14:59", false), ("07:15:00", false), ("07:15:01", true))
+  commands = ["{at_ten} update monday.csv", "--area town --now 2025-01-13T{time}Z reopen soo-1"]
+  with_town(() => {
+    for command in each(commands.map(text => text), commands.reversed()) {
+      expect run_command(command).exit_code == 0
+    }
+
+    expect closed_stretches().has("soo-1") == not is_cleared
+  })
+}
+
+test "a reopening that's dated before a person's closure is refused" with scenarios {
+  with_town(() => {
+    _ = output_of("close soo-1 --by Mari")
+    expect run_command("--area town --now 2025-01-13T07:59:59Z reopen soo-1")
+      == refusal("Mari closed soo-1 later than that, at 2025-01-13T08:00:00.000Z")
+    expect closed_stretches() == ["soo-1"]
+  })
+}
+
+test "without --now, a change and the plan go by the clock" with scenarios {
+  with_town(() => {
+    // The simulated clock is in 2027, so Monday's obstacles are long overdue for a look.
+    expect run_command("--area town update monday.csv").stdout.contains("Rechecks: 3")
+    expect run_command("--area town close kopli-1 --by Mari").stdout.contains("2027-03-01 09:00Z")
+    expect run_command("--area town reopen kopli-1").exit_code == 0
+    expect run_command("--area town reopen soo-1").exit_code == 0
+    expect closed_stretches() == ["vabriku-2", "kalaranna-1"]
+  })
+}
+
+test "a report is taken if it was made while the run waited for it" with scenarios {
+  with_town(() => {
+    update = start_command("--area town update -")
+    wait(10m)
+    update.type_text("{header}2027-03-01T09:05:00Z,soo-1,blocked,\n")
+    update.close_input()
+    expect update.wait_for_exit(1s) == 0
+    expect closed_stretches() == ["soo-1"]
   })
 }
 
@@ -129,7 +193,8 @@ test "a missing file and a change in the future are refused" with scenarios {
   with_town(() => {
     expect run_command("--area city plan")
       == refusal(`"city/stretches.csv": no such file or folder`, exit_code: 2)
-    expect run_command("--area town --now 2999-01-01T00:00:00Z update monday.csv")
+    change = each("update monday.csv", "close soo-1 --by Mari", "reopen soo-1")
+    expect run_command("--area town --now 2999-01-01T00:00:00Z {change}")
       == refusal("only plan can be given a --now in the future")
     expect run_command("--area town --now 2999-01-01T00:00:00Z plan").exit_code == 0
   })
