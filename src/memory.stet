@@ -35,6 +35,10 @@ pub spec fn Memory.was_passed_after(self, stretch: Text, moment: Moment) -> Bool
   @histories.get(stretch) is some(history) and history.was_passed_after(moment)
 }
 
+spec fn Memory.is_held_after(self, stretch: Text, moment: Moment) -> Bool {
+  @holds.get(stretch) is some(hold) and hold.at > moment
+}
+
 spec fn Report.tells_of(self, stretch: Text, blockage: Blockage) -> Bool {
   @stretch == stretch and @at == blockage.at and @outcome == :blocked(blockage.obstacle)
 }
@@ -43,11 +47,45 @@ spec fn Report.is_passage_after(self, stretch: Text, moment: Moment) -> Bool {
   @stretch == stretch and @at > moment and @outcome is :passed
 }
 
-// Whatever a person had closed is still closed, unless `change` is a person's word to reopen it.
-pub spec fn keeps_holds(was: Memory, now: Memory, change: Change) -> Bool {
-  every stretch, _ in was.holds {
-    now.holds.has(stretch) or (change is :reopen(reopened, _) and reopened == stretch)
+spec fn Change.tells_of(self, stretch: Text, blockage: Blockage) -> Bool {
+  self is :learn(reports, _) and any report in reports { report.tells_of(stretch, blockage) }
+}
+
+spec fn Change.has_passage_after(self, stretch: Text, moment: Moment) -> Bool {
+  match self {
+    :learn(reports, _) => any report in reports { report.is_passage_after(stretch, moment) }
+    :close(_, _) => false
+    :reopen(reopened, at) => reopened == stretch and at > moment
   }
+}
+
+// A person's closure stays just as it was made, until a person reopens that stretch or closes it
+// again no earlier. Nothing but `close` adds one.
+pub spec fn keeps_holds(was: Memory, now: Memory, change: Change) -> Bool {
+  every stretch: Text {
+    if change is :reopen(reopened, _) and reopened == stretch {
+      not now.holds.has(stretch)
+    } else if change is :close(closed, hold)
+        and closed == stretch
+        and not was.is_held_after(stretch, hold.at) {
+      now.holds.get(stretch) == hold
+    } else {
+      now.holds.get(stretch) == was.holds.get(stretch)
+    }
+  }
+}
+
+// The memory gains the blockages and the passages that the change brings, and no others. It loses
+// no blockage, and no passage that could clear one.
+pub spec fn keeps_sightings(was: Memory, now: Memory, change: Change) -> Bool {
+  (every stretch: Text, blockage: Blockage {
+    now.has_blockage(stretch, blockage)
+      == (was.has_blockage(stretch, blockage) or change.tells_of(stretch, blockage))
+  })
+    and every stretch: Text, moment: Moment {
+      now.was_passed_after(stretch, moment)
+        == (was.was_passed_after(stretch, moment) or change.has_passage_after(stretch, moment))
+    }
 }
 
 pub fn Memory.is_closed(self, stretch: Text) -> Bool {
@@ -61,7 +99,12 @@ pub fn Memory.is_closed(self, stretch: Text) -> Bool {
 }
 
 pub fn Memory.apply(edit self, change: Change) {
-  claim keeps_holds(old self, self, change)
+  claim if succeeds { keeps_holds(old self, self, change) }
+  claim if succeeds { keeps_sightings(old self, self, change) }
+
+  // All that's refused is a reopening that's dated before a person's closure.
+  claim fails == (change is :reopen(stretch, at) and (old self).is_held_after(stretch, at))
+  claim if fails { identical(self, old self) }
 
   // A blockage stands exactly if no newer passage is known, whichever run brought each of them.
   claim if change is :learn(reports, _) {
@@ -171,4 +214,22 @@ pub fn older_passage_never_overrides(
   memory.apply(:learn([first], now))
   memory.apply(:learn([second], now))
   memory.is_closed(stretch)
+}
+
+// Nor may a person's word on one stretch send robots into an obstacle on another, or into one that
+// was seen at that moment or later. And closing a stretch opens nothing.
+pub fn persons_word_hides_no_blockage(
+  take memory: Memory,
+  word: Change,
+  stretch: Text,
+  blockage: Blockage,
+) -> Bool {
+  proved require memory.has_blockage(stretch, blockage)
+    and not memory.was_passed_after(stretch, blockage.at)
+  proved require word is :close(_, _)
+    or (word is :reopen(reopened, at) and (reopened != stretch or at <= blockage.at))
+  claim result
+
+  memory.apply(word) catch _ {}
+  memory.histories.get(stretch) is some(history) and history.is_blocked()
 }

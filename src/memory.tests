@@ -49,6 +49,22 @@ test "a reopening can't be dated before the latest closure" {
   expect memory.is_closed("a")
 }
 
+test "of several closures the latest is kept, with its person and note" {
+  first = Hold { by: "Mari", at: hour(1), note: "parade" }
+  second = Hold { by: "Jaan", at: hour(2), note: none }
+  var memory = Memory()
+  for hold in each([first, second], [second, first]) { memory.apply(:close("a", hold)) }
+  memory.apply(:learn([blocked("a", 3), blocked("b", 3)], hour(3)))
+  expect memory.holds == Map.of_pairs([("a", second)])
+}
+
+test "a person's word leaves other stretches' blockages, and a closure hides none" {
+  var memory = memory_of([blocked("a", 2), blocked("b", 0)])
+  memory.apply(closed_by_mari("a", 1))
+  memory.apply(:reopen("a", hour(1)))
+  expect memory.is_closed("a") and memory.is_closed("b")
+}
+
 test "old passages are forgotten, but for the latest and those beside a blockage" {
   var memory = Memory()
   passages = [1, 2, 4, 5, 6, 30, 31].map(at => passed("a", at))

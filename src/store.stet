@@ -2,7 +2,7 @@
 import io
 import json
 import ./area { Area }
-import ./memory { Change, Memory, keeps_holds }
+import ./memory { Change, Memory, keeps_holds, keeps_sightings }
 import ./rows { Problem }
 
 pub fn load_area(folder: Path) -> Area {
@@ -27,7 +27,9 @@ pub fn load_memory(folder: Path) -> Memory {
 // Every change is saved here. Runs take turns, and nothing is saved if the change is refused.
 pub fn change_memory(folder: Path, change: Change) -> Memory {
   claim before save_memory(_, now) {
-    last load_memory returned was and keeps_holds(was, now, change)
+    last load_memory returned was
+      and keeps_holds(was, now, change)
+      and keeps_sightings(was, now, change)
   }
 
   _lock = io.lock("{folder}/")
