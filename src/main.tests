@@ -218,9 +218,10 @@ test "two commands at once act as if one ran after the other" (
 }
 
 test "whatever fails, the memory is the old one or the new one" with scenarios {
-  command = each("update monday.csv", "close soo-1 --by Mari")
+  command = each("update monday.csv", "close soo-1 --by Mari", "reopen kopli-1")
   with_town(() => {
     _ = output_of("update later.csv")
+    _ = output_of("close kopli-1 --by Jaan")
     check_all_or_nothing("{at_ten} {command}", reads: ["{at_ten} plan"])
   })
 }

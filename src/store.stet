@@ -13,7 +13,19 @@ pub fn load_area(folder: Path) -> Area {
   )
 }
 
+spec fn reads_back(saved: [u8], loaded: Memory) -> Bool {
+  every memory: Memory {
+    if json.spells(saved, memory) { loaded == memory }
+  }
+}
+
 pub fn load_memory(folder: Path) -> Memory {
+  // It's the memory that was written to the file, and only a missing file gives an empty memory.
+  claim if succeeds {
+    (last io.read(_, _) returned saved and reads_back(saved, result))
+      or (io.read failed io.Error { reason: :missing, .. } and result == Memory())
+  }
+
   saved = io.read("{folder}/memory.json") catch io.Error { reason: :missing, .. } {
     return Memory()
   }
@@ -32,6 +44,12 @@ pub fn change_memory(folder: Path, change: Change) -> Memory {
       and keeps_sightings(was, now, change)
   }
 
+  // The memory is read after the lock is taken, and the one that's returned has been saved.
+  claim before load_memory(_) { io.lock returned _ }
+  claim if succeeds {
+    last save_memory(_, saved) returned _ and identical(saved, result)
+  }
+
   _lock = io.lock("{folder}/")
   var memory = load_memory(folder)
   memory.apply(change)
@@ -40,5 +58,9 @@ pub fn change_memory(folder: Path, change: Change) -> Memory {
 }
 
 fn save_memory(folder: Path, memory: Memory) {
+  // What's written reads back as this memory.
+  claim before io.save(_, text, _) { json.spells(text, memory) }
+  claim if succeeds { io.save returned _ }
+
   io.save("{folder}/memory.json", json.encode(memory))
 }
