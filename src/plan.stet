@@ -25,9 +25,29 @@ pub fn Plan.new(area: Area, memory: Memory, now: Moment, max_rechecks: Size) -> 
     area.stretches.get(recheck.stretch) is some(stretch)
       and memory.is_closed(stretch.id)
       and not memory.holds.has(stretch.id)
-      and stretch.ends_at(recheck.junction)
+      and (recheck.junction == stretch.from or recheck.junction == stretch.to)
       and recheck.route.leads_to(area, open_flags(area, memory), recheck.junction)
   }
+
+  // No stretch is tried twice. While there's room, no blockage that's due and in reach is left out.
+  claim result.rechecks.all_distinct(recheck => recheck.stretch)
+  claim result.rechecks.size == max_rechecks or every closure in result.closures {
+    if closure.cause is :robots(belief)
+        and belief.next_look <= now
+        and area.stretches.get(closure.stretch) is some(stretch)
+        and (can_reach(area, open_flags(area, memory), stretch.from)
+          or can_reach(area, open_flags(area, memory), stretch.to)) {
+      rechecks.has_stretch(result.rechecks, closure.stretch)
+    }
+  }
+
+  claim rechecks.is_best_first(
+    result.rechecks,
+    candidates_among(result.closures),
+    area,
+    open_flags(area, memory),
+    now,
+  )
 
   // Every cut-off address is listed, and no other.
   claim every address in area.addresses {
@@ -45,19 +65,57 @@ pub fn Plan.new(area: Area, memory: Memory, now: Moment, max_rechecks: Size) -> 
     memory.is_closed(stretch.id) == any closure in result.closures { closure.stretch == i }
   }
 
+  // Each is listed once, as a person's closure exactly if it is one.
+  claim result.closures.all_distinct(closure => closure.stretch)
+  claim every closure in result.closures {
+    area.stretches.get(closure.stretch) is some(stretch)
+      and closure.names_hold(memory.holds.get(stretch.id))
+  }
+
   reach = Reach(area, open_flags(area, memory))
   lifetimes = Lifetimes.learn(memory)
   closures = list_closures(reach, memory, lifetimes, now)
-  candidates = closures.filter_map(closure => closure.candidate())
-  chosen = rechecks.choose(candidates, reach, now, max_rechecks)
+  chosen = rechecks.choose(candidates_among(closures), reach, now, max_rechecks)
   Plan { closures, rechecks: chosen, cut_off: cut_off_addresses(reach), lifetimes }
 }
 
-fn Closure.candidate(self) -> Candidate? {
+spec fn Closure.names_hold(self, hold: Hold?) -> Bool {
   match @cause {
-    :person(_) => none
-    :robots(belief) => Candidate { stretch: @stretch, belief, impact: @impact }
+    :person(named) => hold == named
+    :robots(_) => hold is none
   }
+}
+
+// One for each closure that isn't a person's.
+fn candidates_among(closures: [Closure]) -> List<Candidate> {
+  claim every closure in closures {
+    if closure.cause is :robots(belief) {
+      any candidate in result {
+        identical(candidate, Candidate { stretch: closure.stretch, belief, impact: closure.impact })
+      }
+    }
+  }
+
+  claim every candidate in result {
+    any closure in closures {
+      closure.stretch == candidate.stretch and closure.cause is :robots(_)
+    }
+  }
+
+  claim if closures.all_distinct(each => each.stretch) { result.all_distinct(each => each.stretch) }
+
+  var candidates = List<Candidate>()
+  for i, closure in closures {
+    invariant every candidate in candidates {
+      any each in closures[..i] { each.stretch == candidate.stretch }
+    }
+
+    if closure.cause is :robots(belief) {
+      candidates.push(Candidate { stretch: closure.stretch, belief, impact: closure.impact })
+    }
+  }
+
+  candidates
 }
 
 pub fn open_flags(area: Area, memory: Memory) -> List<Bool> {
@@ -80,8 +138,10 @@ fn list_closures(reach: Reach, memory: Memory, lifetimes: Lifetimes, now: Moment
 
   claim every closure in result {
     reach.area.stretches.get(closure.stretch) is some(stretch)
-      and (closure.cause is :person(_)) == memory.holds.has(stretch.id)
+      and closure.names_hold(memory.holds.get(stretch.id))
   }
+
+  claim result.all_distinct(closure => closure.stretch)
 
   var closures = List<Closure>(), survey = Survey(reach, memory)
   for i, stretch in reach.area.stretches {

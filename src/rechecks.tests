@@ -47,6 +47,24 @@ test "a closure that cuts off an address is tried sooner, and before any detour"
   expect chosen(area, memory, 2) == "ad ab af"
 }
 
+test "more addresses come first, then no way around, and then the longest detour" {
+  area = area_of("ab:1 ac:9000 cb:9000 ad:1 ae:1 af:1 fg:1", addresses: "e f g", depots: "a d")
+  memory = memory_of(["ab", "ad", "ae", "af"].map(id => blocked(id, 0)))
+  expect chosen(area, memory, 2) == "af ae ad ab"
+  expect chosen(area, memory, 2, limit: 3) == "af ae ad"
+}
+
+test "a much better chance outweighs one more address" {
+  area = area_of("ab:1 bc:1 ad:1", addresses: "b c d")
+  expect chosen(area, memory_of([blocked("ab", 9), blocked("ad", 0)]), 10) == "ad ab"
+}
+
+test "a closure that's out of reach takes no place in the list" {
+  area = area_of("ab:1 bc:1 ad:1")
+  memory = memory_of([blocked("ab", 0, "roadworks"), blocked("bc", 0), blocked("ad", 5)])
+  expect chosen(area, memory, 10, limit: 1) == "ad"
+}
+
 test "no robot is sent to what a person closed" {
   var memory = memory_of([blocked("ab", 0), blocked("ad", 0)])
   memory.apply(closed_by_mari("ad", 1))
