@@ -52,6 +52,9 @@ fn closure_row(closure: Closure, area: Area) -> List<Text> {
 }
 
 fn recheck_row(recheck: Recheck, area: Area) -> List<Text> {
+  claim result.get(0) == area.stretches.get(recheck.stretch)?.id
+  claim result.get(1) == area.depots.get(recheck.route.depot)?.name
+
   route = recheck.route
   ids = route.stretches.map(i => area.stretches[i].id)
   directions = if ids.is_empty() { "at the depot" } else { ids.join(" > ") }

@@ -27,8 +27,43 @@ data ObstacleEntry { kind: Text, typical_minutes: Int, seen: Int, cleared: Int }
 
 Document is Json
 
+spec fn Document.shows(self, plan: Plan, area: Area) -> Bool {
+  @cut_off == plan.cut_off
+    and @closures.size == plan.closures.size
+    and @rechecks.size == plan.rechecks.size
+    and (every i, entry in @closures { entry.shows(plan.closures[i], area) })
+    and every i, entry in @rechecks { entry.shows(plan.rechecks[i], area) }
+}
+
+spec fn ClosureEntry.shows(self, closure: Closure, area: Area) -> Bool {
+  area.stretches.get(closure.stretch)?.id == @stretch
+    and @effect == closure.impact
+    and match closure.cause {
+      :person(hold) => @person == hold and @robots is none
+      :robots(belief) => @person is none and @robots?.next_look == belief.next_look
+    }
+}
+
+// The depot, the stretches and the junction are those of the route that was proved to be open.
+spec fn RecheckEntry.shows(self, recheck: Recheck, area: Area) -> Bool {
+  area.stretches.get(recheck.stretch)?.id == @stretch
+    and area.depots.get(recheck.route.depot)?.name == @depot
+    and area.junctions.get(recheck.junction) == @junction
+    and @meters == recheck.route.meters
+    and @route.size == recheck.route.stretches.size
+    and every i, id in @route { area.stretches.get(recheck.route.stretches[i])?.id == id }
+}
+
 pub fn text(plan: Plan, area: Area) -> Text {
-  document = Document {
+  claim any document: Document { json.means(result, document) and document.shows(plan, area) }
+
+  "{json.encode(document_for(plan, area))}\n"
+}
+
+fn document_for(plan: Plan, area: Area) -> Document {
+  claim result.shows(plan, area)
+
+  Document {
     closures: plan.closures.map(closure => closure_entry(closure, area)),
     rechecks: plan.rechecks.map(recheck => recheck_entry(recheck, area)),
     cut_off: plan.cut_off,
@@ -39,8 +74,6 @@ pub fn text(plan: Plan, area: Area) -> Text {
       cleared: lifetime.cleared,
     }),
   }
-
-  "{json.encode(document)}\n"
 }
 
 fn closure_entry(closure: Closure, area: Area) -> ClosureEntry {

@@ -15,3 +15,13 @@ test "the JSON has every part of the plan, by name" {
   ]
   expect text(Plan(area, memory, hour(2), 3), area) == "{expected.join("")}\n"
 }
+
+test "each recheck names the depot that its route starts from" {
+  area = area_of("ab:10 bc:20 cd:30 de:40", depots: "a e")
+  plan = Plan(area, memory_of([blocked("bc", 0), blocked("cd", 0)]), hour(2), 3)
+  expected = [
+    `"rechecks":[{"stretch":"bc","depot":"a","route":["ab"],"junction":"b","meters":10},`,
+    `{"stretch":"cd","depot":"e","route":["de"],"junction":"d","meters":40}]`,
+  ]
+  expect text(plan, area).contains(expected.join(""))
+}
