@@ -1,5 +1,6 @@
 import json
-import ./memory { Change }
+import random
+import ./memory { Change, Report }
 import ./samples { area_of, blocked, closed_by_mari, hour, memory_of, passed }
 
 test "an address is cut off once every way to it is closed, by robots or by people" {
@@ -56,6 +57,39 @@ fn model_distances(area: Area, is_closed: [Bool], starts: [Size]) -> List<Int> {
   meters
 }
 
+fn model_impact(area: Area, is_closed: [Bool], is_held: [Bool], closed: Size) -> Impact {
+  depots = area.depots.map(depot => depot.junction)
+  is_reached = model_distances(area, is_closed, depots).map(meters => meters < unreachable)
+  stretch = area.stretches[closed]
+  if not is_reached[stretch.from] and not is_reached[stretch.to] { return :out_of_reach }
+
+  // What's behind it may be past further blockages, but not past a person's closure.
+  is_boundary = List.filled_by(is_closed.size, i => {
+    is_held[i] or is_reached[area.stretches[i].from] or is_reached[area.stretches[i].to]
+  })
+
+  far_ends = [stretch.from, stretch.to].filter(end => not is_reached[end])
+  is_behind = model_distances(area, is_boundary, far_ends).map(meters => meters < unreachable)
+  addresses = area.addresses.count(address => is_behind[address.junction])
+  if addresses > 0 { return :cuts_off(addresses) }
+
+  // A detour supposes that those further blockages clear.
+  stays_closed = List.filled_by(is_closed.size, i => {
+    is_further = is_behind[area.stretches[i].from] or is_behind[area.stretches[i].to]
+    i == closed or is_held[i] or (is_closed[i] and not is_further)
+  })
+
+  around = model_distances(area, stays_closed, [stretch.from])[stretch.to]
+  if around < unreachable { return :detour(max(around - stretch.meters, 0)) }
+
+  from_depots = model_distances(area, stays_closed, depots)
+  if max(from_depots[stretch.from], from_depots[stretch.to]) < unreachable {
+    :no_way_around
+  } else {
+    :dead_end
+  }
+}
+
 // Every junction has an address, and the depots are at the first link's start and the last one's.
 fn area_with(links: [Link], has_two_depots: Bool) -> Area {
   var stretches = "stretch,from,to,meters\n", junctions = Set<Int>()
@@ -83,7 +117,7 @@ fn change_for(event: Event, id: Text, now: Moment) -> Change {
 }
 
 // It's weeks later, so passages are being forgotten, and every closure is due for a look.
-test "the plan matches a simple model" (
+test "closures, routes and cut-off addresses match a simple model, after any events" (
   first: Link,
   others: List<Link>,
   has_two_depots: Bool,
@@ -123,6 +157,11 @@ test "the plan matches a simple model" (
       expect closure?.impact == :detour(max(around - stretch.meters, 0))
     }
 
+    if is_closed[i] {
+      expect closure?.impact
+        == model_impact(area, is_closed, logs.map(log => model_is_held(log)), i)
+    }
+
     rechecks_here = plan.rechecks.filter(each => each.stretch == i)
     is_wanted = is_closed[i] and not model_is_held(logs[i]) and nearest < unreachable
     expect rechecks_here.size == if is_wanted { 1 } else { 0 }
@@ -131,5 +170,107 @@ test "the plan matches a simple model" (
       expect recheck.route.stretches.sum(each => Int(area.stretches[each].meters)) == nearest
       expect recheck.route.stretches.all(each => not is_closed[each])
     }
+  }
+}
+
+// The rest of the model is for a town in the middle of its troubles, where many stretches are
+// closed, some closures aren't due yet, and there may be too few robots for the others.
+data Town { area: Area, blockages: List<Report>, held: List<Text> }
+
+fn random_town(edit rng: random.Rng) -> Town {
+  var stretches = "stretch,from,to,meters\n", junctions = Set<Int>()
+  var blockages = List<Report>(), held = List<Text>()
+  for i in 0..(1 + rng.below(12)) {
+    (from, to) = (rng.below(8), rng.below(8))
+    stretches.add("{i},{from},{to},{1 + rng.below(20)}\n")
+    junctions.extend([from, to])
+    if rng.below(8) == 0 { held.push("{i}") }
+    while rng.below(2) == 0 {
+      blockages.push(
+        blocked("{i}", rng.below(6), if rng.below(6) == 0 { "ice" } else { "scooter" })
+      )
+    }
+  }
+
+  addresses = random_places(edit rng, junctions.keys(), rng.below(7))
+  depots = random_places(edit rng, junctions.keys(), 1 + rng.below(3))
+  Town { area: Area.parse(stretches, addresses, depots), blockages, held }
+}
+
+fn random_places(edit rng: random.Rng, junctions: [Int], count: Int) -> Text {
+  var places = "name,junction\n"
+  for i in 0..count { places.add("{i},{junctions[rng.below(junctions.size)]}\n") }
+  places
+}
+
+// The typical lifetimes are taken from the plan. Fitting them is tested in lifetimes.tests.
+fn model_chance(blockages: [Report], lifetimes: Lifetimes, now: Moment) -> F64 {
+  var chance = 1.0
+  for kind, lifetime in lifetimes.by_obstacle {
+    times = blockages.filter(each => each.outcome == :blocked(kind)).map(each => each.at).sorted()
+    (some(first), some(last)) = (times.first(), times.last()) else continue
+    [typical, then, age] = [lifetime.typical, last - first, max(now, last) - first].map(
+      each => each.float_seconds().powi(2)
+    ) else panic("there are three")
+    chance *= (age - then) / (age + typical)
+  }
+
+  chance
+}
+
+// The highest is tried first.
+fn model_priority(impact: Impact, chance: F64) -> (Int, F64, F64) {
+  match impact {
+    :cuts_off(addresses) => (2, F64(addresses) * chance, chance)
+    :no_way_around => (1, chance, chance)
+    :detour(meters) => (0, F64(meters) * chance, chance)
+    :dead_end | :out_of_reach => (0, 0.0, chance)
+  }
+}
+
+fn compare_with_model(town: Town, now: Moment, limit: Size) {
+  area = town.area
+  var memory = memory_of(town.blockages)
+  for id in town.held { memory.apply(closed_by_mari(id, 0)) }
+  plan = Plan(area, memory, now, limit)
+
+  is_held = area.stretches.map(stretch => town.held.has(stretch.id))
+  is_closed = area.stretches.map(stretch => {
+    town.held.has(stretch.id) or town.blockages.any(report => report.stretch == stretch.id)
+  })
+
+  var waiting = List<(Size, (Int, F64, F64))>()
+  for closure in plan.closures {
+    impact = model_impact(area, is_closed, is_held, closure.stretch)
+    expect closure.impact == impact
+    :robots(belief) = closure.cause else continue
+
+    blockages = town.blockages.filter(each => each.stretch == area.stretches[closure.stretch].id)
+    chance = model_chance(blockages, plan.lifetimes, now)
+    expect (belief.chance_clear - chance).abs() < 1e-9
+    expect belief.since() == blockages.map(each => each.at).min()
+
+    needed = if impact is :cuts_off(_) { 0.2 } else { 0.5 }
+    expect model_chance(blockages, plan.lifetimes, belief.next_look - 1m) < needed
+    expect model_chance(blockages, plan.lifetimes, belief.next_look) > needed - 1e-9
+
+    // The plan's own chance is used from here, so that rounding can't turn a tie.
+    if chance > needed - 1e-9 and impact is not :out_of_reach {
+      waiting.push((closure.stretch, model_priority(impact, belief.chance_clear)))
+    }
+  }
+
+  var expected = List<Size>()
+  while expected.size < limit and waiting.find_max_by(each => each.1) is some(best) {
+    expected.push(waiting.remove(best).0)
+  }
+
+  expect plan.rechecks.map(recheck => recheck.stretch) == expected
+}
+
+test "effects, chances and the choice of rechecks match a simple model" (seed: u64) {
+  var rng = random.new(seed)
+  for _ in 0..30 {
+    compare_with_model(random_town(edit rng), hour(rng.below(30)), rng.below(6))
   }
 }
