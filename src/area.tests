@@ -42,3 +42,36 @@ test "a mistake in the places is named with its line" {
   expect problem_with(stretches, addresses, "name,junction\n")
     == "depots.csv: there has to be a depot"
 }
+
+// With so few junctions, stretches often run side by side or in a loop, and places share a
+// junction.
+type Junction = Int where 0 <= it < 3
+data Link { from: Junction, to: Junction, meters: Meters }
+
+test "every row of a map is kept, at its own junctions" (
+  first: Link,
+  others: List<Link>,
+  picks: List<u8>,
+) {
+  links = [first] + others
+  ends = links.flat_map(link => [link.from, link.to].map(end => "j{end}"))
+  junctions = [ends[0]] + picks.map(pick => ends[Int(pick) % ends.size])
+
+  var stretch_rows = "", place_rows = ""
+  for i, link in links {
+    stretch_rows.add("s{i},j{link.from},j{link.to},{link.meters}\n")
+  }
+
+  for i, junction in junctions { place_rows.add("p{i},{junction}\n") }
+  places = "name,junction\n{place_rows}"
+  area = Area.parse("stretch,from,to,meters\n{stretch_rows}", places, places)
+
+  names = area.junctions
+  expect Set.of(names).size == names.size
+  expect area.stretches
+      .map(each => "{each.id},{names[each.from]},{names[each.to]},{each.meters}\n")
+      .join("")
+    == stretch_rows
+  expect area.addresses.map(each => "{each.name},{names[each.junction]}\n").join("") == place_rows
+  expect area.depots == area.addresses
+}

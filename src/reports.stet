@@ -13,6 +13,10 @@ data Row { time: Moment, stretch: Name, outcome: Verb, obstacle: Text }
 Row is csv.Csv
 
 pub fn parse(file: Str, text: Str, area: Area, now: Moment) -> List<Report> {
+  claim if succeeds {
+    every report in result { report.at <= now and area.has_stretch(report.stretch) }
+  }
+
   var reports = List<Report>()
   each_row<Row>(file, text, row => {
     area.check_has_stretch(row.stretch)

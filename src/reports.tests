@@ -1,4 +1,4 @@
-import ./samples { blocked, hour, passed }
+import ./samples { area_of, blocked, hour, passed }
 
 fn parse_rows(rows: Str) -> List<Report> {
   area = Area.parse("stretch,from,to,meters\nab,a,b,9", "name,junction", "name,junction\nD,a")
@@ -27,4 +27,31 @@ test "a report is refused if it's from the future, off the map or malformed" {
     == "day.csv: the map has no stretch named zz, on line 2"
   expect problem_with("2025-01-13T01:00:00,ab,passed,").starts_with("day.csv: time: ")
   expect problem_with("2025-01-13T01:00:00Z,ab,reopened,").starts_with("day.csv: outcome: ")
+}
+
+// With so few values, rows often repeat, tie, or differ by only a microsecond.
+type Micros = Int where 0 <= it <= 2
+
+data Sighting {
+  is_on_ab: Bool,
+  is_a_minute_on: Bool,
+  micros: Micros,
+  is_blocked: Bool,
+  is_ice: Bool,
+}
+
+test "every row becomes one report, with its exact time" (sightings: List<Sighting>) {
+  var text = "time,stretch,outcome,obstacle\n", expected = List<Report>()
+  for each in sightings {
+    stretch = if each.is_on_ab { "ab" } else { "bc" }
+    minutes = if each.is_a_minute_on { 1 } else { 0 }
+    verb = if each.is_blocked { "blocked" } else { "passed" }
+    obstacle = if each.is_ice { "ice" } else { "scooter" }
+    text.add("2025-01-13T00:0{minutes}:00.00000{each.micros}Z,{stretch},{verb},{obstacle}\n")
+
+    outcome: Outcome = if each.is_blocked { :blocked(obstacle) } else { :passed }
+    expected.push(Report { stretch, at: hour(0) + 1m * minutes + 1us * each.micros, outcome })
+  }
+
+  expect parse("day.csv", text, area_of("ab:1 bc:1"), hour(1)) == expected
 }
