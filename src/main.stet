@@ -89,6 +89,8 @@ fn change_for(options: Options, area: Area) -> Change? {
 
   claim if succeeds { options.command.asks_for(result) }
 
+  claim if succeeds and result is some(:close(stretch, _)) { area.has_stretch(stretch) }
+
   // It's dated by --now, or else by the clock, and never in the future.
   claim if succeeds and result is some(change) {
     last Clock.now returned clock
@@ -156,6 +158,18 @@ fn run(options: Options) -> Text {
   }
 
   claim if succeeds { options.command is :plan or store.change_memory returned _ }
+
+  // The plan is made from the memory as it's saved, and is what gets printed.
+  claim before Plan.new(_, memory, _, _) {
+    if options.command is :plan {
+      last store.load_memory returned saved and identical(saved, memory)
+    } else {
+      last store.change_memory returned saved and identical(saved, memory)
+    }
+  }
+
+  claim before export.text(plan, _) { last Plan.new returned made and identical(made, plan) }
+  claim before display.text(plan, _) { last Plan.new returned made and identical(made, plan) }
 
   folder = options.area.path()
   area = store.load_area(folder)

@@ -208,10 +208,8 @@ table Concurrent | arguments: Str {
   reopen         | "reopen soo-1"
 }
 
-test "two commands at once act as if one ran after the other" (
-  first: Concurrent,
-  second: Concurrent,
-) with scenarios {
+test "two commands at once act as if one ran after the other" with scenarios {
+  (first, second) = (each(Concurrent.all), each(Concurrent.all))
   with_town(() => {
     check_concurrent("{at_ten} {first.arguments}", "{at_ten} {second.arguments}")
   })
@@ -223,5 +221,16 @@ test "whatever fails, the memory is the old one or the new one" with scenarios {
     _ = output_of("update later.csv")
     _ = output_of("close kopli-1 --by Jaan")
     check_all_or_nothing("{at_ten} {command}", reads: ["{at_ten} plan"])
+  })
+}
+
+test "if the plan can't be printed, the exit code says so and the change is kept" with scenarios {
+  with_town(() => {
+    update = start_command("{at_ten} update -")
+    update.close_output()
+    update.type_text(monday_csv)
+    update.close_input()
+    expect update.wait_for_exit(1s) == 3
+    expect closed_stretches() == ["vabriku-2", "soo-1", "kalaranna-1"]
   })
 }
