@@ -40,7 +40,11 @@ spec fn ClosureEntry.shows(self, closure: Closure, area: Area) -> Bool {
     and @effect == closure.impact
     and match closure.cause {
       :person(hold) => @person == hold and @robots is none
-      :robots(belief) => @person is none and @robots?.next_look == belief.next_look
+      :robots(belief) => @person is none
+        and @robots is some(entry)
+        and entry.next_look == belief.next_look
+        and entry.since == belief.spells.first()?.first_seen
+        and identical(entry.chance_clear, belief.chance_clear)
     }
 }
 

@@ -1,4 +1,4 @@
-import ./samples { area_of, blocked, closed_by_mari, hour, memory_of }
+import ./samples { area_of, blocked, closed_by_mari, hour, memory_of, passed }
 
 test "the JSON has every part of the plan, by name" {
   area = area_of("ab:10 bc:20 ad:5", addresses: "c")
@@ -24,4 +24,18 @@ test "each recheck names the depot that its route starts from" {
     `{"stretch":"cd","depot":"e","route":["de"],"junction":"d","meters":40}]`,
   ]
   expect text(plan, area).contains(expected.join(""))
+}
+
+test "a closure lists only the obstacles that are still there" {
+  area = area_of("ab:10")
+  memory = memory_of([
+    blocked("ab", 0, "ice"),
+    passed("ab", 1),
+    blocked("ab", 2),
+    blocked("ab", 3),
+    blocked("ab", 3, "moose"),
+  ])
+  printed = text(Plan(area, memory, hour(3), 3), area)
+  expect printed.contains(`"obstacles":["scooter","moose"],"since":"2025-01-13T02:00:00.000Z"`)
+  expect printed.contains(`"seen":1,"cleared":1},{"kind":"moose"`)
 }

@@ -37,6 +37,55 @@ grep -qx "Closures: $(cat closed)" first
 grep -qx 'Rechecks: 50' first
 grep -qx '  House 0-0' first
 
+# Working from the input files alone, drive each route as it's printed, and find every address that's
+# cut off. A stretch's name is its two ends, and a house is named after its junction.
+awk '
+function root(junction) {
+  while (junction in parent) {
+    if (parent[junction] in parent) parent[junction] = parent[parent[junction]]
+    junction = parent[junction]
+  }
+
+  return junction
+}
+
+function wrong(message) { print message; is_wrong = 1 }
+
+FILENAME ~ /csv$/ { if (FNR == 1) next; split($0, cell, ",") }
+FILENAME ~ /reports/ && cell[3] == "blocked" { blocked[cell[2]] }
+FILENAME ~ /depots/ { depot[cell[1]] = cell[2] }
+FILENAME ~ /addresses/ { house[cell[2]] }
+FILENAME ~ /stretches/ && !(cell[1] in blocked) {
+  open_meters[cell[1]] = cell[4]
+  from = root(cell[2]); to = root(cell[3])
+  if (from != to) parent[from] = to
+}
+
+FILENAME != "first" || NF == 0 || $1 == "stretch" { next }
+/^[A-Z]/ { section = $1; next }
+section == "Closures:" { listed_closure[$1] }
+section == "Addresses" { listed_house[$2] }
+section == "Rechecks:" {
+  at = depot[$2]; meters = 0; rechecks++
+  for (i = 5; $3 > 0 && i <= NF; i += 2) {
+    split($i, end, "_")
+    if (!($i in open_meters) || (at != end[1] && at != end[2])) wrong("no robot can drive " $i)
+    at = at == end[1] ? end[2] : end[1]
+    meters += open_meters[$i]
+  }
+
+  split($1, end, "_")
+  if ((at != end[1] && at != end[2]) || meters != $3) wrong("the route to " $1 " is wrong")
+}
+
+END {
+  if (rechecks != 50) wrong("there are " rechecks " rechecks")
+  for (id in blocked) if (!(id in listed_closure)) wrong(id " is missing")
+  for (name in depot) served[root(depot[name])]
+  for (at in house) if ((root(at) in served) == (at in listed_house)) wrong("House " at " is wrong")
+  exit is_wrong
+}' reports.csv city/depots.csv city/addresses.csv city/stretches.csv first
+
 # Only the last passage on each stretch is worth keeping, and reading it all again changes nothing.
 test "$(wc -c < city/memory.json)" -lt 10000000
 "$PROGRAM" --area city --now 2025-01-20T00:00:00Z --rechecks 50 update reports.csv > second
