@@ -44,6 +44,8 @@ pub fn change_memory(folder: Path, change: Change) -> Memory {
       and keeps_sightings(was, now, change)
   }
 
+  claim never uses files except [files.read, io.lock, save_memory]
+
   // The memory is read after the lock is taken, and the one that's returned has been saved.
   claim before load_memory(_) { io.lock returned _ }
   claim if succeeds {
@@ -58,6 +60,8 @@ pub fn change_memory(folder: Path, change: Change) -> Memory {
 }
 
 fn save_memory(folder: Path, memory: Memory) {
+  claim never uses files except [io.save]
+
   // What's written reads back as this memory.
   claim before io.save(_, text, _) { json.spells(text, memory) }
   claim if succeeds { io.save returned _ }
