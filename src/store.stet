@@ -23,7 +23,9 @@ pub fn load_memory(folder: Path) -> Memory {
   // It's the memory that was written to the file, and only a missing file gives an empty memory.
   claim if succeeds {
     (last io.read(_, _) returned saved and reads_back(saved, result))
-      or (io.read failed io.Error { reason: :missing, .. } and result == Memory())
+      or (io.read failed io.Error { reason: :missing, .. }
+        and result.holds.is_empty()
+        and result.histories.is_empty())
   }
 
   saved = io.read("{folder}/memory.json") catch io.Error { reason: :missing, .. } {
