@@ -58,20 +58,43 @@ comes back as an ordinary report.
   and then the longest detours. Addresses and meters are weighed by the chance that it's clear.
 
 ## What's proved, and what's tested
+The proofs start from the command line, the map and each file's reports once they've been read, and
+end at the memory that's saved and the JSON that's printed. They cover runs that don't panic.
+
 **Proved:**
-- No command but `reopen`, for that stretch, saves a memory that has lost a person's closure. Such a
-  stretch counts as closed, and is never chosen for a recheck.
-- After an update, a blockage stands exactly if no strictly newer passage or reopening is known,
-  whichever run brought each. Forgetting old passages never changes that.
-- The plan lists every closed stretch on the map, and no other.
+- A command that succeeds has saved the change that it asks for, and no other. The change is dated
+  by `--now` or else the clock, and never in the future. An update takes every report that was read
+  from its files. The plan is made from the memory as it was saved.
+- A person's closure keeps its person, time and note, until `reopen` for that stretch or a `close`
+  that's dated no earlier. Only `close` adds one. Such a stretch counts as closed, and is never
+  chosen for a recheck. A reopening that's dated before it is refused, and changes nothing.
+- No command loses a blockage, or adds one that wasn't reported. A blockage stands exactly if no
+  strictly newer passage or reopening of its own stretch is known, whichever run brought each.
+  Neither reading a report twice nor forgetting old passages changes that.
+- The JSON that's saved reads back as the same memory. If `memory.json` can't be read, the run
+  starts afresh only if the file is missing.
+- The plan lists every closed stretch on the map once, and no other.
+- The JSON has all of the plan's closures, rechecks and cut-off addresses. Each recheck has its own
+  stretch, depot and route there, and its own stretch and depot in its row of the text.
 
 **Checked on every run:** the search for routes isn't proved, so its answer is checked, and the
-program stops if it's wrong. It's proved that once this check passes:
+program stops if it's wrong. It stops too if a chance isn't between 0 and 1. It's proved that once
+these checks pass:
 - Each recheck's route runs from a depot, over open stretches alone, to an end of the closed one.
 - An address is listed as cut off exactly if no such route leads to it.
+- The rechecks are the best of the robots' closures that are due and in reach, in the order above.
+  None is listed twice, and none is left out while there's room. That takes each closure's effect,
+  chance and next look as given, and working those out is only tested.
 
-**Only tested:** reading the files, the saved memory reading back, and printing the plan; the
-lifetimes, chances and detours; which rechecks are chosen, and that their routes are the shortest;
-that a repeated report counts once; and that a crash or a second run can't spoil a change. The tests
-include a slow model of the whole plan, and a city of 80,000 stretches with a million reports, which
-takes about a second and 200 MB.
+**Only tested:**
+- Reading the command line and the CSV files, that each file and folder is the one that was named,
+  and the rest of what's printed.
+- The lifetimes, chances, next looks, detours, and the number of addresses behind each closure.
+- That routes are the shortest, and how ties between rechecks are broken.
+- That a repeated report doesn't change the lifetimes.
+- That a crash or a second run can't spoil a change.
+
+A slow model checks the closures and their effects, the chances and next looks, the choice of
+rechecks, the routes' lengths and the cut-off addresses. It takes the typical lifetimes from the
+program, so those have tests of their own. A script checks the printed routes and cut-off addresses
+of a city of 80,000 stretches with a million reports, which takes about a second and 200 MB.
