@@ -31,8 +31,8 @@ SPEC.md is a brief, so these were decided without the owner.
   standard error until it's reopened or put back.
 - Rechecks aren't remembered. The same one is listed until a report answers it or a better one takes
   its place, so a small detour can wait for as long as larger ones fill the list.
-- A dead end ranks as a detour of 0 m. Of two rechecks that rank the same, the one that's likelier to
-  be clear comes first, and then the one that's earlier in `stretches.csv`.
+- A dead end ranks as a detour of 0 m. Of two rechecks that rank the same, the one that's likelier
+  to be clear comes first, and then the one that's earlier in `stretches.csv`.
 - A detour is how much longer the shortest open way between the stretch's ends is than the stretch.
 - The addresses that a closure cuts off include those behind further blockages, but not those behind
   a person's closure. If there are none, its detour supposes that those further blockages clear.

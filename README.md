@@ -71,8 +71,8 @@ end at the memory that's saved and the JSON that's printed. They cover runs that
 - No command loses a blockage, or adds one that wasn't reported. A blockage stands exactly if no
   strictly newer passage or reopening of its own stretch is known, whichever run brought each.
   Neither reading a report twice nor forgetting old passages changes that.
-- The JSON that's saved reads back as the same memory. If `memory.json` can't be read, the run
-  starts afresh only if the file is missing.
+- The JSON that's saved reads back as the same memory. A `memory.json` that's there, but can't be
+  read or decoded, is never taken for an empty one.
 - The plan lists every closed stretch on the map once, and no other.
 - The JSON has all of the plan's closures, rechecks and cut-off addresses. Each recheck has its own
   stretch, depot and route there, and its own stretch and depot in its row of the text.

@@ -91,6 +91,12 @@ fn change_for(options: Options, area: Area) -> Change? {
 
   claim if succeeds and result is some(:close(stretch, _)) { area.has_stretch(stretch) }
 
+  claim if succeeds and options.command is :update(files) {
+    last read_reports(_, _, given) returned learned
+      and given.size == files.size
+      and result == learned
+  }
+
   // It's dated by --now, or else by the clock, and never in the future.
   claim if succeeds and result is some(change) {
     last Clock.now returned clock
@@ -170,6 +176,9 @@ fn run(options: Options) -> Text {
 
   claim before export.text(plan, _) { last Plan.new returned made and identical(made, plan) }
   claim before display.text(plan, _) { last Plan.new returned made and identical(made, plan) }
+  claim if succeeds {
+    if options.json { export.text returned result } else { display.text returned result }
+  }
 
   folder = options.area.path()
   area = store.load_area(folder)
@@ -184,6 +193,8 @@ fn run(options: Options) -> Text {
 }
 
 fn main() -> u8 {
+  claim before io.write_stdout(printed) { last run returned output and printed == output.bytes }
+
   options = cli.read<Options>("sidewalks") catch e { return cli.report(e) }
   output = run(options) catch e {
     return match e {

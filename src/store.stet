@@ -28,6 +28,8 @@ pub fn load_memory(folder: Path) -> Memory {
         and result.histories.is_empty())
   }
 
+  claim if succeeds { json.decode_saved<Memory> never failed }
+
   saved = io.read("{folder}/memory.json") catch io.Error { reason: :missing, .. } {
     return Memory()
   }

@@ -37,8 +37,8 @@ grep -qx "Closures: $(cat closed)" first
 grep -qx 'Rechecks: 50' first
 grep -qx '  House 0-0' first
 
-# Working from the input files alone, drive each route as it's printed, and find every address that's
-# cut off. A stretch's name is its two ends, and a house is named after its junction.
+# Working from the input files alone, drive each route as it's printed, and find every address
+# that's cut off. A stretch's name is its two ends, and a house is named after its junction.
 awk '
 function root(junction) {
   while (junction in parent) {
