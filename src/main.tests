@@ -1,4 +1,5 @@
 // These tests run the real main on a simulated machine.
+import file_details
 import server/scenarios {
   CommandResult, check_all_or_nothing, check_concurrent, read_file, run_command, start_command,
   wait, write_file,
@@ -176,6 +177,21 @@ test "a damaged memory is reported, and left as it is" with scenarios {
     result = run_command("{at_ten} update monday.csv")
     expect result.exit_code == 1 and result.stderr.contains("memory.json is damaged")
     expect read_file("town/memory.json") == damaged
+  })
+}
+
+test "a memory that's a broken link isn't taken for an empty one" with scenarios {
+  command = each("plan", "update monday.csv", "close soo-1 --by Mari", "reopen soo-1")
+  with_town(() => {
+    scenarios.main_host().edit_disk(disk => {
+      with Fs, Disk, FileInfo, FileControl = edit disk {
+        file_details.make_symlink("moved.json", "town/memory.json")
+      }
+    })
+
+    expect run_command("{at_ten} {command}")
+      == refusal(`"town/memory.json": no such file or folder`, exit_code: 2)
+    expect read_file("town/moved.json") is none
   })
 }
 
