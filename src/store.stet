@@ -20,12 +20,11 @@ spec fn reads_back(saved: [u8], loaded: Memory) -> Bool {
 }
 
 pub fn load_memory(folder: Path) -> Memory {
-  // It's the memory that was written to the file, and only a missing file gives an empty memory.
+  // It's the memory that was written to the file. An empty one is only made up if nothing at all
+  // has that name, not even a broken link.
   claim if succeeds {
     (last io.read(_, _) returned saved and reads_back(saved, result))
-      or (io.read failed io.Error { reason: :missing, .. }
-        and result.holds.is_empty()
-        and result.histories.is_empty())
+      or (io.exists returned false and result.holds.is_empty() and result.histories.is_empty())
   }
 
   claim if succeeds { json.decode_saved<Memory> never failed }
