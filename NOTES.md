@@ -42,4 +42,5 @@ SPEC.md is a brief, so these were decided without the owner.
 - Passages more than three days old are forgotten, except the latest on each stretch and those on
   either side of a blockage. So a blockage that's reported later than that may be timed less
   exactly. Blockages are never forgotten.
-- A folder with no `memory.json` starts with nothing closed. A damaged one is refused.
+- A folder with no `memory.json` starts with nothing closed. A damaged one, or a broken link, is
+  refused.

@@ -29,11 +29,11 @@ pub fn load_memory(folder: Path) -> Memory {
 
   claim if succeeds { json.decode_saved<Memory> never failed }
 
-  saved = io.read("{folder}/memory.json") catch io.Error { reason: :missing, .. } {
-    return Memory()
-  }
+  file: Path = "{folder}/memory.json"
+  if not io.exists(file) { return Memory() }
 
-  // Starting afresh here would reopen everything that people have closed.
+  // Starting afresh from here on would reopen everything that people have closed.
+  saved = io.read(file)
   json.decode_saved<Memory>(saved) catch e {
     fail Problem { message: "memory.json is damaged: {e}" }
   }
