@@ -67,6 +67,28 @@ test "an update learns from every file, in any order" with scenarios {
   })
 }
 
+fn warning_of_late_blockages(since: Str) -> Text {
+  "sidewalks: some blockages came over three days late, so the lifetimes may be wrong until you "
+    + "update again with the passages since {since}\n"
+}
+
+test "blockages that come after their passages were forgotten get a warning" with scenarios {
+  // Two scooters, a week apart, that had each gone within the hour.
+  blockages = [1, 8].map(day => "2025-01-0{day}T06:00:00Z,soo-1,blocked,scooter\n").join("")
+  passages = [1, 8].map(day => "2025-01-0{day}T07:00:00Z,soo-1,passed,\n").join("")
+  with_town(() => {
+    _ = output_of("update -", input: header + passages)
+    result = run_command("{at_ten} update -", input: header + blockages)
+    expect (result.exit_code, result.stderr)
+      == (0, warning_of_late_blockages("2025-01-01T06:00:00.000Z"))
+
+    // It's mended as the warning says, and the same blockages don't bring it back.
+    mended = output_of("update -", input: header + passages)
+    expect mended.ends_with("scooter  1.1 hours        2     2\n")
+    expect output_of("update -", input: header + blockages) == mended
+  })
+}
+
 test "a reopening that's dated by --now clears only older blockages" with scenarios {
   // Monday's snowbank on soo-1 was reported at 07:15Z.
   (time, is_cleared) = each(("07:14:59", false), ("07:15:00", false), ("07:15:01", true))
