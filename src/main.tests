@@ -1,5 +1,6 @@
 // These tests run the real main on a simulated machine.
 import file_details
+import random
 import server/scenarios {
   CommandResult, check_all_or_nothing, check_concurrent, read_file, run_command, start_command,
   wait, write_file,
@@ -86,6 +87,38 @@ test "blockages that come after their passages were forgotten get a warning" wit
     mended = output_of("update -", input: header + passages)
     expect mended.ends_with("scooter  1.1 hours        2     2\n")
     expect output_of("update -", input: header + blockages) == mended
+  })
+}
+
+// A report on one of two stretches, from the first twelve days of 2025.
+fn random_row(edit rng: random.Rng) -> Text {
+  time = "2025-01-{(1 + rng.below(12)).zero_pad(2)}T{(8 * rng.below(3)).zero_pad(2)}:00:00Z"
+  stretch = if rng.below(4) == 0 { "kopli-1" } else { "soo-1" }
+  outcome = if rng.below(3) == 0 { "blocked,scooter" } else { "passed," }
+  "{time},{stretch},{outcome}\n"
+}
+
+test "how reports are split among runs changes no plan, once warnings are heeded" (seed: u64)
+    with scenarios {
+  var rng = random.new(seed)
+  batches = List.filled_by(4, _ => List.filled_by(rng.below(7), _ => random_row(edit rng)))
+  with_town(() => {
+    var rows = List<Text>()
+    for batch in batches {
+      rows.extend(batch)
+      result = run_command("{at_ten} update -", input: header + batch.join(""))
+      expect result.exit_code == 0
+      if result.stderr.is_empty() { continue }
+
+      since = result.stderr.trim().cut_last(' ').1 else panic("it has several words")
+      expect result.stderr == warning_of_late_blockages(since)
+      passages = rows.filter(row => row.contains("passed") and row[..19] >= since[..19])
+      _ = output_of("update -", input: header + passages.join(""))
+    }
+
+    piecemeal = output_of("plan --json")
+    write_file("town/memory.json", `{"histories":{},"holds":{}}`)
+    expect output_of("update - --json", input: header + rows.join("")) == piecemeal
   })
 }
 
