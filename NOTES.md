@@ -3,6 +3,10 @@
 ## Open questions
 SPEC.md is a brief, so these were decided without the owner.
 
+- **Should every passage be kept?** Old ones are forgotten, to keep the memory small. So blockages
+  that come over three days late can teach a wrong lifetime: with a month's passages read before
+  its blockages, scooters "last" 11 days and not 1.8 hours. The run warns, and reading the passages
+  again mends it. Keeping them all would need no mending, but adds about 27 MB for each million.
 - **Should a robot's closure ever lapse by itself?** It doesn't. However likely the obstacle is to
   have gone, the stretch stays closed until a robot passes or a person reopens it.
 - **What if a passage and a blockage have the same time?** The blockage wins.
@@ -40,7 +44,8 @@ SPEC.md is a brief, so these were decided without the owner.
 - An obstacle's name is put in lower case, and a blank one is `unknown`. Its lifetime runs from its
   first report. Reports of one kind with no passage between them are taken for one obstacle.
 - Passages more than three days old are forgotten, except the latest on each stretch and those on
-  either side of a blockage. So a blockage that's reported later than that may be timed less
-  exactly. Blockages are never forgotten.
+  either side of a blockage. Blockages are never forgotten. If a new one is older than that, and a
+  later passage is known, the run warns on standard error and says which passages to read again.
+  Its age is counted from that run's `--now`, so turning `--now` back can hide the warning.
 - A folder with no `memory.json` starts with nothing closed. A damaged one, or a broken link, is
   refused.

@@ -49,6 +49,10 @@ An area is a folder. You write its map, and the program keeps `memory.json` besi
 Other columns are ignored. Reports may come in any order, and more than once. A robot's recheck
 comes back as an ordinary report.
 
+Give reports that are over three days old to one `update`, or oldest day first. Old passages are
+forgotten, so blockages that follow them in a later run can teach wrong lifetimes. That run warns
+you, and says which passages to read again. What's closed doesn't depend on this.
+
 ## How rechecks are chosen
 - Each kind of obstacle has a typical lifetime. It starts as a guess (2 hours for a `scooter`, 3 days
   for a `snowbank`, 14 for `roadworks` and 1 for anything else), and is then fitted to the reports.
@@ -91,7 +95,8 @@ these checks pass:
   and the rest of what's printed.
 - The lifetimes, chances, next looks, detours, and the number of addresses behind each closure.
 - That routes are the shortest, and how ties between rechecks are broken.
-- That a repeated report doesn't change the lifetimes.
+- That repeating reports, or splitting them among runs, doesn't change the lifetimes, once you've
+  done what any warning of late blockages says.
 - That a crash or a second run can't spoil a change.
 
 A slow model checks the closures and their effects, the chances and next looks, the choice of

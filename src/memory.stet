@@ -98,6 +98,21 @@ pub fn Memory.is_closed(self, stretch: Text) -> Bool {
   @holds.has(stretch) or (@histories.get(stretch) is some(history) and history.is_blocked())
 }
 
+// The time of the earliest new blockage that's so late that passages after it may be forgotten.
+// Without those, several short-lived obstacles look like one that stayed.
+pub fn Memory.earliest_late_blockage(self, change: Change) -> Moment? {
+  :learn(reports, now) = change else return none
+  late = reports.filter(report => {
+    :blocked(obstacle) = report.outcome else return false
+    history = @histories.get(report.stretch) else return false
+    report.at < now - detail_period
+      and not history.blockages.has(Blockage { at: report.at, obstacle })
+      and history.passages.any(passage => passage > report.at)
+  })
+
+  late.map(report => report.at).min()
+}
+
 pub fn Memory.apply(edit self, change: Change) {
   claim if succeeds { keeps_holds(old self, self, change) }
   claim if succeeds { keeps_sightings(old self, self, change) }

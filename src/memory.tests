@@ -74,3 +74,18 @@ test "old passages are forgotten, but for the latest and those beside a blockage
   memory.apply(:learn([], hour(999)))
   expect memory.histories["a"].passages == Set.of([2, 4, 31].map(at => hour(at)))
 }
+
+test "a blockage is late if it's new, over three days old, and has a known passage after it" {
+  memory = memory_of([blocked("a", 1), passed("a", 50), passed("b", 3)])
+  in_time: List<Report> = [
+    blocked("a", 1),
+    blocked("a", 28),
+    blocked("b", 3),
+    blocked("c", 0),
+    passed("a", 0),
+  ]
+  expect memory.earliest_late_blockage(:learn(in_time, hour(100))) is none
+  expect memory.earliest_late_blockage(:learn([blocked("a", 27)], hour(100))) == hour(27)
+  expect memory.earliest_late_blockage(:learn([blocked("a", 27), blocked("b", 2)], hour(100)))
+    == hour(2)
+}

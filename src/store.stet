@@ -1,6 +1,7 @@
 // An area's folder, which has the map that people keep and the memory that this program keeps.
 import io
 import json
+import system
 import ./area { Area }
 import ./memory { Change, Memory, keeps_holds, keeps_sightings }
 import ./rows { Problem }
@@ -57,9 +58,18 @@ pub fn change_memory(folder: Path, change: Change) -> Memory {
 
   _lock = io.lock("{folder}/")
   var memory = load_memory(folder)
+  warn_of_late_blockages(memory, change)
   memory.apply(change)
   save_memory(folder, memory)
   memory
+}
+
+// This has to come before the save, since the same blockages aren't late a second time.
+fn warn_of_late_blockages(memory: Memory, change: Change) {
+  since = memory.earliest_late_blockage(change) else return
+  warning = "some blockages came over three days late, so the lifetimes may be wrong until you "
+    + "update again with the passages since {since}"
+  Log.line("sidewalks: {system.unquoted_line(warning)}")
 }
 
 fn save_memory(folder: Path, memory: Memory) {
