@@ -20,6 +20,16 @@ test "an obstacle may be of any kind, in any case, or not given" {
   expect parse_rows("2025-01-13T01:00:00Z,ab,blocked, ") == [blocked("ab", 1, "unknown")]
 }
 
+test "an obstacle's kind doesn't depend on how its accents and spaces were typed" {
+  (typed, kind) = each(
+    ("ja\u{308}a\u{308}", "jää"),
+    ("snowbank\u{a0}", "snowbank"),
+    ("\u{a0}", "unknown"),
+    ("\u{200b}", "unknown"),
+  )
+  expect parse_rows("2025-01-13T01:00:00Z,ab,blocked,{typed}") == [blocked("ab", 1, kind)]
+}
+
 test "a report is refused if it's from the future, off the map or malformed" {
   expect problem_with("2025-01-13T12:00:01Z,ab,passed,")
     == "day.csv: 2025-01-13T12:00:01.000Z is in the future, on line 2"
