@@ -41,8 +41,10 @@ SPEC.md is a brief, so these were decided without the owner.
 - The addresses that a closure cuts off include those behind further blockages, but not those behind
   a person's closure. If there are none, its detour supposes that those further blockages clear.
 - An address that the map never joins to a depot is listed as cut off.
-- An obstacle's name is put in lower case, and a blank one is `unknown`. Its lifetime runs from its
-  first report. Reports of one kind with no passage between them are taken for one obstacle.
+- Obstacles' names are the same if they differ only in case, in spaces at the ends, or in how an
+  accent is encoded, and a blank one is `unknown`. Stretches and junctions have to match exactly.
+- An obstacle's lifetime runs from its first report. Reports of one kind with no passage between
+  them are taken for one obstacle.
 - Passages more than three days old are forgotten, except the latest on each stretch and those on
   either side of a blockage. Blockages are never forgotten. If a new one is older than that, and a
   later passage is known, the run warns on standard error and says which passages to read again.

@@ -38,5 +38,5 @@ fn Row.to_outcome(self) -> Outcome {
 }
 
 fn obstacle_named(name: Str) -> Obstacle {
-  if name.is_empty() { "unknown" } else { unicode.lower(name) }
+  if name.is_blank() { "unknown" } else { unicode.name_key(name) }
 }
