@@ -213,6 +213,8 @@ test "a person's word has to name a stretch, and a closure has to name the perso
       == refusal("the map has no stretch named soo")
     expect run_command("{at_ten} reopen soo") == refusal("the map has no stretch named soo")
     expect run_command("{at_ten} close soo-1").exit_code == 2
+    expect run_command("{at_ten} close soo-1 --by '{each("", " ", "\u{a0}")}'")
+      == refusal("--by: can't be blank (see --help)", exit_code: 2)
   })
 }
 
