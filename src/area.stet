@@ -3,7 +3,7 @@
 import csv
 import ./rows { Problem, each_row }
 
-pub type Name = Text where not it.is_empty(), "can't be blank"
+pub type Name = Text where not it.is_blank(), "can't be blank"
 pub type Meters = u32 where it >= 1
 
 // Robots can drive it in both directions. Its ends are positions in `Area.junctions`.
