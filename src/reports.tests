@@ -30,6 +30,11 @@ test "an obstacle's kind doesn't depend on how its accents and spaces were typed
   expect parse_rows("2025-01-13T01:00:00Z,ab,blocked,{typed}") == [blocked("ab", 1, kind)]
 }
 
+test "other columns are ignored, even if two have the same name" {
+  text = "id,time,stretch,id,outcome,obstacle,ID\n1,2025-01-13T01:00:00Z,ab,2,blocked,scooter,3\n"
+  expect parse("day.csv", text, area_of("ab:1"), hour(1)) == [blocked("ab", 1)]
+}
+
 test "a report is refused if it's from the future, off the map or malformed" {
   expect problem_with("2025-01-13T12:00:01Z,ab,passed,")
     == "day.csv: 2025-01-13T12:00:01.000Z is in the future, on line 2"
