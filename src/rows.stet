@@ -17,9 +17,11 @@ pub fn each_row<T: csv.Csv + Owned>(file: Str, text: Str, handle: fn(T) fails Pr
 }
 
 fn read_rows<T: csv.Csv + Owned>(text: Str, handle: fn(T) fails Problem) {
-  var reader = csv.named_reader(text, ',')
-  reader.rename_columns(name => name.trim().lower_ascii())
-  for column in csv.column_names<T>() {
+  needed = csv.column_names<T>()
+  readable = blank_repeated_headings(text, needed)
+  var reader = csv.named_reader(readable else text, ',')
+  reader.rename_columns(column_name)
+  for column in needed {
     if not reader.names.has(column) { fail Problem { message: "there's no column named {column}" } }
   }
 
@@ -28,5 +30,24 @@ fn read_rows<T: csv.Csv + Owned>(text: Str, handle: fn(T) fails Problem) {
     handle(row) catch e {
       fail Problem { message: "{e.message}, on line {reader.line}" }
     }
+  }
+}
+
+fn column_name(heading: Str) -> Text { heading.trim().lower_ascii() }
+
+// The reader refuses any repeated heading but a blank one, even of a column that isn't needed.
+// Returns none if there's nothing to blank.
+fn blank_repeated_headings(text: Str, needed: [Text]) -> Text? {
+  var header = csv.reader(text, ','), seen = Set<Text>(), changes = List<csv.Change>()
+  if not header.next() { return none }
+  for i, heading in header.row {
+    name = column_name(heading)
+    if seen.has(name) and not needed.has(name) { changes.push(:set(header.row_number, i, "")) }
+    seen.add(name)
+  }
+
+  if changes.is_empty() { return none }
+  csv.with_changes(text, csv.Writer.for_programs(','), changes) catch csv.MissingRow(_) {
+    panic("the header was just read")
   }
 }
