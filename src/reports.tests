@@ -44,6 +44,10 @@ test "a report is refused if it's from the future, off the map or malformed" {
   expect problem_with("2025-01-13T01:00:00Z,ab,reopened,").starts_with("day.csv: outcome: ")
 }
 
+test "a time that couldn't be printed is refused" {
+  expect problem_with("0000-01-01T00:00:00+02:00,ab,blocked,").starts_with("day.csv: time: ")
+}
+
 // With so few values, rows often repeat, tie, or differ by only a microsecond.
 type Micros = Int where 0 <= it <= 2
 
