@@ -44,6 +44,24 @@ test "a report is refused if it's from the future, off the map or malformed" {
   expect problem_with("2025-01-13T01:00:00Z,ab,reopened,").starts_with("day.csv: outcome: ")
 }
 
+type Second = Int where 0 <= it < 4
+type Tenth = Int where 0 <= it <= 9
+
+data Tick { second: Second, tenth: Tenth, is_local: Bool }
+
+// The seconds around the leap second of 2016 are in order, in UTC or in Estonia.
+fn Tick.read_as(self) -> Moment {
+  utc = ["2016-12-31T23:59:58", "2016-12-31T23:59:59", "2016-12-31T23:59:60", "2017-01-01T00:00:00"]
+  local = ["01:59:58", "01:59:59", "01:59:60", "02:00:00"].map(time => "2017-01-01T{time}")
+  time = if @is_local { "{local[@second]}.{@tenth}+02:00" } else { "{utc[@second]}.{@tenth}Z" }
+  parse_rows("{time},ab,passed,")[0].at
+}
+
+test "times keep their order, though those within a leap second may tie" (a: Tick, b: Tick) {
+  if (a.second, a.tenth) <= (b.second, b.tenth) { expect a.read_as() <= b.read_as() }
+  if a.second < b.second { expect a.read_as() < b.read_as() }
+}
+
 test "a time that couldn't be printed is refused" {
   expect problem_with("0000-01-01T00:00:00+02:00,ab,blocked,").starts_with("day.csv: time: ")
 }
