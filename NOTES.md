@@ -27,6 +27,8 @@ SPEC.md is a brief, so these were decided without the owner.
 ## Other rules
 - A report is refused if it's dated after now, or names a stretch that isn't on the map. Only `plan`
   takes a `--now` that's later than the clock.
+- Times are kept to the microsecond, and all of a leap second counts as the last microsecond of its
+  minute.
 - `--now` doesn't rewind the memory. A plan uses every report that's known, and a person's closure
   holds as soon as it's made.
 - Anyone may reopen a stretch, but not with a date before its latest closure. If several people

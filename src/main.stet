@@ -9,6 +9,7 @@ import ./memory { Change, Hold, Memory, Report }
 import ./plan { Plan }
 import ./reports
 import ./rows { Problem }
+import ./stamp { Stamp }
 import ./store
 
 claim never uses files except [files.read, store.change_memory]
@@ -16,7 +17,7 @@ claim never uses files except [files.read, store.change_memory]
 // Remembers which sidewalks are closed, and chooses which are worth trying again.
 data Options {
   area: cli.File,      // the folder that has the map and the memory
-  now: Moment?,        // act as if it were this time, such as 2025-01-13T10:00:00+02:00
+  now: Stamp?,         // act as if it were this time, such as 2025-01-13T10:00:00+02:00
   rechecks: Size = 3,  // assign at most N rechecks
   json: Bool,          // print the plan as JSON
   command: Command,
@@ -47,11 +48,11 @@ Closing is cli.Cli { by as "--by NAME" }
 // The time of a change. Something dated in the future would outrank all news until then.
 fn time_of_change(options: Options) -> Moment {
   claim if succeeds {
-    last Clock.now returned clock and result == (options.now else clock) and result <= clock
+    last Clock.now returned clock and result == (options.now?.moment else clock) and result <= clock
   }
 
   clock = Clock.now()
-  now = options.now else clock
+  now = options.now?.moment else clock
   if now > clock {
     fail Problem { message: "only plan can be given a --now in the future" }
   }
@@ -100,7 +101,7 @@ fn change_for(options: Options, area: Area) -> Change? {
   // It's dated by --now, or else by the clock, and never in the future.
   claim if succeeds and result is some(change) {
     last Clock.now returned clock
-      and time_of(change) == (options.now else clock)
+      and time_of(change) == (options.now?.moment else clock)
       and time_of(change) <= clock
   }
 
@@ -188,7 +189,7 @@ fn run(options: Options) -> Text {
   }
 
   warn_of_holds_off_the_map(area, memory)
-  plan = Plan(area, memory, options.now else Clock.now(), options.rechecks)
+  plan = Plan(area, memory, options.now?.moment else Clock.now(), options.rechecks)
   if options.json { export.text(plan, area) } else { display.text(plan, area) }
 }
 

@@ -5,10 +5,11 @@ import ./area { Area, Name }
 import ./history { Obstacle }
 import ./memory { Outcome, Report }
 import ./rows { Problem, each_row }
+import ./stamp { Stamp }
 
 type Verb = passed | blocked
 
-data Row { time: Moment, stretch: Name, outcome: Verb, obstacle: Text }
+data Row { time: Stamp, stretch: Name, outcome: Verb, obstacle: Text }
 
 Row is csv.Csv
 
@@ -22,9 +23,10 @@ pub fn parse(file: Str, text: Str, area: Area, now: Moment) -> List<Report> {
     area.check_has_stretch(row.stretch)
 
     // A passage from the future would override every blockage until that day came.
-    if row.time > now { fail Problem { message: "{row.time} is in the future" } }
+    at = row.time.moment
+    if at > now { fail Problem { message: "{at} is in the future" } }
 
-    reports.push(Report { stretch: row.stretch, at: row.time, outcome: row.to_outcome() })
+    reports.push(Report { stretch: row.stretch, at, outcome: row.to_outcome() })
   })
 
   reports

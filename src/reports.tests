@@ -15,6 +15,11 @@ test "a time may be in any zone, and as late as now" {
   expect parse_rows("2025-01-13T12:00:00Z,ab,passed,") == [passed("ab", 12)]
 }
 
+test "a time may be spelled as other programs export it" {
+  time = each("2025-01-13T01:00Z", "2025-01-13 01:00:00 UTC", "2025-01-13 03:00:00 +0200")
+  expect parse_rows("{time},ab,passed,") == [passed("ab", 1)]
+}
+
 test "an obstacle may be of any kind, in any case, or not given" {
   expect parse_rows("2025-01-13T01:00:00Z,ab,blocked,JÄÄ") == [blocked("ab", 1, "jää")]
   expect parse_rows("2025-01-13T01:00:00Z,ab,blocked, ") == [blocked("ab", 1, "unknown")]
