@@ -59,6 +59,43 @@ test "it finds the true lifetime from looks that are far apart" {
   expect 27h < typical("scooter", reports) < 33h
 }
 
+// It's written from the distribution, and shares nothing with the fit, which follows its slope.
+fn log_likelihood(minutes: F64, stays: [Stay]) -> F64 {
+  // The starting guess is two scooters that each lasted exactly 2 hours.
+  var total = 2.0 * (minutes.powi(2) / (minutes.powi(2) + 120.0 * 120.0).powi(2)).ln()
+  for stay in stays {
+    [seen, gone] = [stay.seen_for, stay.seen_for + (stay.passed_after else 0)].map(hours => {
+      minutes.powi(2) / (minutes.powi(2) + F64(60 * hours).powi(2))
+    }) else panic("there are two")
+
+    total += (if stay.passed_after is none { seen } else { seen - gone }).ln()
+  }
+
+  total
+}
+
+type Hours = Int where 0 <= it <= 100
+type Wait = Int where 1 <= it <= 100
+
+data Stay { seen_for: Hours, passed_after: Wait? }
+
+test "the typical lifetime is the likeliest one, rounded up to a minute" (
+  first: Stay,
+  others: List<Stay>,
+) {
+  stays = [first] + others
+  var reports = List<Report>()
+  for i, stay in stays {
+    reports.extend([blocked("{i}", 0), blocked("{i}", stay.seen_for)])
+    if stay.passed_after is some(wait) { reports.push(passed("{i}", stay.seen_for + wait)) }
+  }
+
+  // The likelihood has one peak. It's still rising a minute earlier, and is falling by now.
+  minutes = F64(typical("scooter", reports) / 1m)
+  expect log_likelihood(minutes - 1.01, stays) < log_likelihood(minutes - 1.0, stays)
+  expect log_likelihood(minutes, stays) > log_likelihood(minutes + 0.01, stays)
+}
+
 test "the chance grows from the last report, and needs every obstacle to have gone" {
   memory = memory_of([blocked("a", 0), blocked("a", 0, "moose")])
   lifetimes = Lifetimes.learn(memory)
