@@ -68,7 +68,8 @@ end at the memory that's saved and the JSON that's printed. They cover runs that
 **Proved:**
 - A command that succeeds has saved the change that it asks for, and no other. The change is dated
   by `--now` or else the clock, and never in the future. An update takes every report that was read
-  from its files. The plan is made from the memory as it was saved.
+  from its files. The plan is made from the memory as it was saved, for that `--now` or else the
+  clock, and with room for as many rechecks as were asked for.
 - A person's closure keeps its person, time and note, until `reopen` for that stretch or a `close`
   that's dated no earlier. Only `close` adds one. Such a stretch counts as closed, and is never
   chosen for a recheck. A reopening that's dated before it is refused, and changes nothing.

@@ -91,6 +91,10 @@ fn change_for(options: Options, area: Area) -> Change? {
   claim if succeeds { options.command.asks_for(result) }
 
   claim if succeeds and result is some(:close(stretch, _)) { area.has_stretch(stretch) }
+  claim if succeeds and result is some(:reopen(stretch, _)) {
+    area.has_stretch(stretch)
+      or (last store.load_memory returned memory and memory.holds.has(stretch))
+  }
 
   claim if succeeds and options.command is :update(files) {
     last read_reports(_, _, given) returned learned
@@ -175,8 +179,27 @@ fn run(options: Options) -> Text {
     }
   }
 
-  claim before export.text(plan, _) { last Plan.new returned made and identical(made, plan) }
-  claim before display.text(plan, _) { last Plan.new returned made and identical(made, plan) }
+  // It's for the map that was read, at the time and with the number of rechecks that were asked
+  // for.
+  claim before Plan.new(planned, _, now, max_rechecks) {
+    last store.load_area returned loaded
+      and identical(loaded, planned)
+      and max_rechecks == options.rechecks
+      and if options.now is some(given) { now == given.moment } else { last Clock.now returned now }
+  }
+
+  claim before export.text(plan, shown) {
+    last Plan.new(planned, _, _, _) returned made
+      and identical(made, plan)
+      and identical(planned, shown)
+  }
+
+  claim before display.text(plan, shown) {
+    last Plan.new(planned, _, _, _) returned made
+      and identical(made, plan)
+      and identical(planned, shown)
+  }
+
   claim if succeeds {
     if options.json { export.text returned result } else { display.text returned result }
   }
