@@ -59,31 +59,30 @@ test "it finds the true lifetime from looks that are far apart" {
   expect 27h < typical("scooter", reports) < 33h
 }
 
-// It's written from the distribution, and shares nothing with the fit, which follows its slope.
-fn log_likelihood(minutes: F64, stays: [Stay]) -> F64 {
-  // The starting guess is two scooters that each lasted exactly 2 hours.
-  var total = 2.0 * (minutes.powi(2) / (minutes.powi(2) + 120.0 * 120.0).powi(2)).ln()
-  for stay in stays {
-    [seen, gone] = [stay.seen_for, stay.seen_for + (stay.passed_after else 0)].map(hours => {
-      minutes.powi(2) / (minutes.powi(2) + F64(60 * hours).powi(2))
-    }) else panic("there are two")
-
-    total += (if stay.passed_after is none { seen } else { seen - gone }).ln()
-  }
-
-  total
-}
-
 type Hours = Int where 0 <= it <= 100
 type Wait = Int where 1 <= it <= 100
 
 data Stay { seen_for: Hours, passed_after: Wait? }
 
-test "the typical lifetime is the likeliest one, rounded up to a minute" (
-  first: Stay,
-  others: List<Stay>,
-) {
-  stays = [first] + others
+// How the log of m² + t² grows, for an age t, when the typical lifetime m is 0.01 minutes longer.
+fn growth(minutes: F64, age_in_hours: Int) -> F64 {
+  (0.01 * (2.0 * minutes + 0.01) / (minutes.powi(2) + F64(60 * age_in_hours).powi(2))).log1p()
+}
+
+// It's written from the distribution, and shares nothing with the fit. To outlast a has a
+// likelihood of m² / (m² + a²), and to have gone by b too, a constant times that over m² + b².
+fn is_longer_likelier(minutes: F64, stays: [Stay]) -> Bool {
+  // The starting guess is two scooters that each lasted exactly 2 hours.
+  var gain = 2.0 * (growth(minutes, 0) - 2.0 * growth(minutes, 2))
+  for stay in stays {
+    gain += growth(minutes, 0) - growth(minutes, stay.seen_for)
+    if stay.passed_after is some(wait) { gain -= growth(minutes, stay.seen_for + wait) }
+  }
+
+  gain > 0.0
+}
+
+fn expect_likeliest_lifetime(stays: [Stay]) {
   var reports = List<Report>()
   for i, stay in stays {
     reports.extend([blocked("{i}", 0), blocked("{i}", stay.seen_for)])
@@ -92,8 +91,19 @@ test "the typical lifetime is the likeliest one, rounded up to a minute" (
 
   // The likelihood has one peak. It's still rising a minute earlier, and is falling by now.
   minutes = F64(typical("scooter", reports) / 1m)
-  expect log_likelihood(minutes - 1.01, stays) < log_likelihood(minutes - 1.0, stays)
-  expect log_likelihood(minutes, stays) > log_likelihood(minutes + 0.01, stays)
+  expect is_longer_likelier(minutes - 1.01, stays) and not is_longer_likelier(minutes, stays)
+}
+
+test "the typical lifetime is the likeliest one, rounded up to a minute" (
+  first: Stay,
+  others: List<Stay>,
+) {
+  expect_likeliest_lifetime([first] + others)
+}
+
+test "the likeliest lifetime is found where the peak is very flat" {
+  staying = List.filled(210, Stay { seen_for: 93, passed_after: none })
+  expect_likeliest_lifetime([Stay { seen_for: 56, passed_after: 2 }] + staying)
 }
 
 test "the chance grows from the last report, and needs every obstacle to have gone" {
