@@ -7,14 +7,30 @@ SPEC.md is a brief, so these were decided without the owner.
   that come over three days late can teach a wrong lifetime: with a month's passages read before
   its blockages, scooters "last" 11 days and not 1.8 hours. The run warns, and reading the passages
   again mends it. Keeping them all would need no mending, but adds about 27 MB for each million.
+- **How old may a report be?** Any age, so a robot whose clock was reset is believed. Its blockage
+  from "1970" is outranked by any known passage, so the stretch stays open, with only the warning
+  above. Where none is known, that and a fresh blockage look like one obstacle of 57 years, which
+  put a look that would free two addresses off until 2033. `--now 1971-01-01T00:00:00Z reopen`
+  mends that, unless a person has closed it. Refusing reports before some date needs that date.
+- **Should the program stop if a closed stretch leaves the map?** It doesn't. So renaming one in
+  `stretches.csv` opens it under its new name, and routes may use it. For a person's closure there's
+  a warning on standard error, but the exit code is 0 and the JSON is silent. For a robot's there's
+  none. Stopping would be safer, but a sidewalk that's really gone would first have to be reopened.
+- **Should a new area have to be declared?** It needn't be, so a `memory.json` that's deleted or
+  left behind reopens everything without a word. An `init` command could tell the two apart.
+- **May one person lift another's closure?** Yes. One `reopen` lifts them all, and doesn't record
+  who gave it. Keeping one closure for each person would need `reopen --by`.
 - **Should a robot's closure ever lapse by itself?** It doesn't. However likely the obstacle is to
   have gone, the stretch stays closed until a robot passes or a person reopens it.
 - **What if a passage and a blockage have the same time?** The blockage wins.
 - **Does a person's reopening also clear what robots reported?** Yes, if they reported it earlier. A
   blockage from that moment or later keeps the stretch closed.
 - **Who is a recheck assigned to?** To the nearest depot, since nothing says where the robots are.
+- **Should every closure get a turn?** The best come first on every run, so a small detour waits for
+  as long as larger ones fill the list. Taking turns would delay the larger ones.
 - **What happens to a batch with one bad row?** All of it is refused. Skipping the row could drop a
-  blockage and keep the older passage beside it.
+  blockage and keep the older passage beside it. But one robot whose clock is a second fast holds up
+  everyone's reports, until they're read again.
 
 ## Rules that must always hold
 1. A stretch that a person closed reopens only on a person's word, and no robot is sent to try it.
@@ -22,7 +38,7 @@ SPEC.md is a brief, so these were decided without the owner.
 3. A robot can get to every recheck from a depot, over open sidewalks alone.
 4. Every address that robots can't reach is listed, and no other.
 5. A run is remembered completely or not at all, even if it crashes or another runs beside it.
-6. A report that's read twice counts once.
+6. A report that's read twice counts once, though it may bring back a passage that was forgotten.
 
 ## Other rules
 - A report is refused if it's dated after now, or names a stretch that isn't on the map. Only `plan`
@@ -36,7 +52,7 @@ SPEC.md is a brief, so these were decided without the owner.
 - A stretch that leaves the map is still remembered. If a person had closed it, every run warns on
   standard error until it's reopened or put back.
 - Rechecks aren't remembered. The same one is listed until a report answers it or a better one takes
-  its place, so a small detour can wait for as long as larger ones fill the list.
+  its place.
 - A dead end ranks as a detour of 0 m. Of two rechecks that rank the same, the one that's likelier
   to be clear comes first, and then the one that's earlier in `stretches.csv`.
 - A detour is how much longer the shortest open way between the stretch's ends is than the stretch.

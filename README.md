@@ -47,7 +47,8 @@ An area is a folder. You write its map, and the program keeps `memory.json` besi
 | reports, for `update` | `time` (RFC 3339), `stretch`, `outcome` (`passed` or `blocked`), `obstacle` (any name, or blank) |
 
 Other columns are ignored. Reports may come in any order, and more than once. A robot's recheck
-comes back as an ordinary report.
+comes back as an ordinary report. A stretch is known by its name, so one that you rename is open
+until it's closed or reported under the new name.
 
 Give reports that are over three days old to one `update`, or oldest day first. Old passages are
 forgotten, so blockages that follow them in a later run can teach wrong lifetimes. That run warns
@@ -103,4 +104,6 @@ these checks pass:
 A slow model checks the closures and their effects, the chances and next looks, the choice of
 rechecks, the routes' lengths and the cut-off addresses. It takes the typical lifetimes from the
 program, so those have tests of their own. A script checks the printed routes and cut-off addresses
-of a city of 80,000 stretches with a million reports, which takes about a second and 200 MB.
+of a city of 80,000 stretches with a million reports, which takes about a second and 200 MB. Each
+detour takes its own search, so a city that's contrived to have 40,000 very long ones takes about
+20 seconds.
