@@ -263,13 +263,103 @@ test "a memory that's a broken link isn't taken for an empty one" with scenarios
   })
 }
 
-test "there's a warning while a person's closure is off the map" with scenarios {
+fn rename(from: Str, to: Str) {
+  stretches = read_file("town/stretches.csv") else panic("the town has a map")
+  write_file("town/stretches.csv", stretches.replace(from, to))
+}
+
+// Each closure is a person and a stretch.
+fn held_back(closures: [(Str, Str)], exit_code: u8 = 1) -> CommandResult {
+  lines = closures.map(((by, stretch)) => {
+    "sidewalks: {by} closed {stretch}, which is no longer on the map\n"
+  })
+
+  advice = "sidewalks: plan and update are refused until each such stretch is back on the map or "
+    + "reopened. If it was renamed, close the new name and then reopen the old one\n"
+  CommandResult { exit_code, stderr: lines.join("") + advice }
+}
+
+test "there's no plan or update while a person's closure is off the map" with scenarios {
+  // Monday's reports name soo-1, so they have a bad row too.
+  stretch = each("volta-1", "soo-1")
+  command = each("plan", "plan --json", "update later.csv", "update monday.csv", "update gone.csv")
   with_town(() => {
-    _ = output_of("close soo-1 --by Mari")
-    write_file("town/stretches.csv", stretches_csv.replace("soo-1", "soo-2"))
-    expect run_command("{at_ten} plan").stderr
-      == "sidewalks: Mari closed soo-1, which is no longer on the map\n"
-    expect output_of("reopen soo-1").starts_with("Closures: none")
+    _ = output_of("update monday.csv")
+    plan = output_of("close {stretch} --by Mari")
+    saved = read_file("town/memory.json")
+    rename(stretch, "uus-1")
+    expect run_command("{at_ten} {command}") == held_back([("Mari", stretch)])
+    expect read_file("town/memory.json") == saved
+
+    rename("uus-1", stretch)
+    expect output_of("plan") == plan
+  })
+}
+
+test "a closure moves to a new name by closing that and reopening the old one" with scenarios {
+  with_town(() => {
+    _ = output_of("close volta-1 --by Mari")
+    _ = output_of("close soo-1 --by Jaan")
+    rename("volta-1", "volta-2")
+    rename("soo-1", "soo-2")
+    expect run_command("{at_ten} close volta-2 --by Mari")
+      == held_back([("Mari", "volta-1"), ("Jaan", "soo-1")], exit_code: 0)
+    expect run_command("{at_ten} reopen volta-1 --json")
+      == held_back([("Jaan", "soo-1")], exit_code: 0)
+    expect run_command("{at_ten} close soo-1 --by Jaan")
+      == refusal("the map has no stretch named soo-1")
+    expect output_of("reopen soo-1").starts_with("Closures: 1")
+    expect closed_stretches() == ["volta-2"]
+  })
+}
+
+const at_nine = "--area town --now 2025-01-13T09:00:00Z"
+
+const scooter_at_six =
+  `{"passages":[],"blockages":[{"at":"2025-01-13T06:00:00.000Z","obstacle":"scooter"}]}`
+
+// Three stretches lead from the depot to the market, the school and the harbor.
+fn with_street(second: Str, third: Str, scene: fn()) {
+  stretches = "stretch,from,to,meters\npikk-1,depot,market,100\n{second},market,school,200\n"
+    + "{third},school,harbor,300\n"
+  files: [(Str, [u8])] = [
+    ("town/stretches.csv", stretches),
+    ("town/addresses.csv", "name,junction\nTuru 2,market\nSadama 5,harbor\n"),
+    ("town/depots.csv", "name,junction\nHub,depot\n"),
+  ]
+  scenarios.run(main, autostart: false, files: files, scene)
+}
+
+test "a saved closure that's off the map holds back the plan until it's reopened" with scenarios {
+  holds = `{"pikk-2":{"by":"Mari","at":"2025-01-13T07:00:00.000Z"}}`
+  with_street("vene-1", "lai-1", () => {
+    write_file(
+      "town/memory.json",
+      "\{\"histories\":\{\"lai-1\":{scooter_at_six}},\"holds\":{holds}}",
+    )
+    expect run_command("{at_nine} --json plan") == held_back([("Mari", "pikk-2")])
+    expect run_command("{at_nine} update -", input: csv_of(["08:30:00Z,pikk-1,blocked,snowbank"]))
+      == held_back([("Mari", "pikk-2")])
+    expect run_command("{at_nine} close vene-1 --by Jaan")
+      == held_back([("Mari", "pikk-2")], exit_code: 0)
+    expect run_command("{at_nine} reopen pikk-2") == CommandResult {
+      stdout: """
+        Closures: 2
+          stretch  why             since              effect              clear by now  next look
+          vene-1   closed by Jaan  2025-01-13 09:00Z  cuts off 1 address  -             -
+          lai-1    scooter         2025-01-13 06:00Z  out of reach        69%           2025-01-13 08:00Z
+
+        Rechecks: none
+
+        Addresses cut off: 1
+          Sadama 5
+
+        Kinds of obstacle: 1
+          kind     typically lasts  seen  cleared
+          scooter  2.0 hours        1     0
+
+        """,
+    }
   })
 }
 
