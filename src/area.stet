@@ -19,6 +19,9 @@ pub type Area {
   pub readonly depots: List<Place>,
   stretch_ids: Set<Text>,
 }
+  claim every id: Text {
+    @stretch_ids.has(id) == any stretch in @stretches { stretch.id == id }
+  }
 
 data StretchRow { stretch: Name, from: Name, to: Name, meters: Meters }
 data PlaceRow { name: Name, junction: Name }

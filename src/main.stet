@@ -14,6 +14,9 @@ import ./store
 
 claim never uses files except [files.read, store.change_memory]
 
+// A plan could send robots through a closure that it can't find, so none is made without them all.
+claim before Plan.new(area, memory, _, _) { memory.has_every_hold_on(area) }
+
 // Remembers which sidewalks are closed, and chooses which are worth trying again.
 data Options {
   area: cli.File,      // the folder that has the map and the memory

@@ -1,5 +1,6 @@
 // All that's remembered from one run to the next: what robots saw, and what people closed.
 import json { Json }
+import ./area { Area }
 import ./history { Blockage, History, Obstacle }
 import ./rows { Problem }
 
@@ -33,6 +34,12 @@ pub spec fn Memory.has_blockage(self, stretch: Text, blockage: Blockage) -> Bool
 
 pub spec fn Memory.was_passed_after(self, stretch: Text, moment: Moment) -> Bool {
   @histories.get(stretch) is some(history) and history.was_passed_after(moment)
+}
+
+pub spec fn Memory.has_every_hold_on(self, area: Area) -> Bool {
+  every id, _ in @holds {
+    any stretch in area.stretches { stretch.id == id }
+  }
 }
 
 spec fn Memory.is_held_after(self, stretch: Text, moment: Moment) -> Bool {
