@@ -12,10 +12,6 @@ SPEC.md is a brief, so these were decided without the owner.
   above. Where none is known, that and a fresh blockage look like one obstacle of 57 years, which
   put a look that would free two addresses off until 2033. `--now 1971-01-01T00:00:00Z reopen`
   mends that, unless a person has closed it. Refusing reports before some date needs that date.
-- **Should the program stop if a closed stretch leaves the map?** It doesn't. So renaming one in
-  `stretches.csv` opens it under its new name, and routes may use it. For a person's closure there's
-  a warning on standard error, but the exit code is 0 and the JSON is silent. For a robot's there's
-  none. Stopping would be safer, but a sidewalk that's really gone would first have to be reopened.
 - **Should a new area have to be declared?** It needn't be, so a `memory.json` that's deleted or
   left behind reopens everything without a word. An `init` command could tell the two apart.
 - **May one person lift another's closure?** Yes. One `reopen` lifts them all, and doesn't record
@@ -39,6 +35,9 @@ SPEC.md is a brief, so these were decided without the owner.
 4. Every address that robots can't reach is listed, and no other.
 5. A run is remembered completely or not at all, even if it crashes or another runs beside it.
 6. A report that's read twice counts once, though it may bring back a passage that was forgotten.
+7. No plan is ever printed while a stretch that a person closed is missing from the map.
+8. Whatever has left the map, `close` and `reopen` can get back to a plan, with no edit to
+   `memory.json`.
 
 ## Other rules
 - A report is refused if it's dated after now, or names a stretch that isn't on the map. Only `plan`
@@ -49,8 +48,9 @@ SPEC.md is a brief, so these were decided without the owner.
   holds as soon as it's made.
 - Anyone may reopen a stretch, but not with a date before its latest closure. If several people
   close one, the latest is shown, and one reopening lifts them all.
-- A stretch that leaves the map is still remembered. If a person had closed it, every run warns on
-  standard error until it's reopened or put back.
+- A stretch that leaves the map is still remembered. An `update` that's refused because a person had
+  closed it says so in place of any fault in its reports. A map that's itself wrong, such as one
+  with an address that no stretch leads to, is refused by every command until it's mended.
 - Rechecks aren't remembered. The same one is listed until a report answers it or a better one takes
   its place.
 - A dead end ranks as a detour of 0 m. Of two rechecks that rank the same, the one that's likelier

@@ -33,9 +33,10 @@ addresses that are cut off.
     tmp/sidewalks --area example plan --rechecks 5 --json
     tmp/sidewalks --area example reopen volta-1
 
-Every command prints the plan, with times in UTC. `plan` changes nothing, and with a `--now` in the
-future it's a forecast. The exit code is 1 for refused input, 2 for a wrong command line or a file
-that can't be read or saved, and 3 if the plan couldn't be printed.
+Every command prints the plan, with times in UTC, unless a person's closure has left the map (see
+below). `plan` changes nothing, and with a `--now` in the future it's a forecast. The exit code is 1
+for refused input, 2 for a wrong command line or a file that can't be read or saved, and 3 if the
+plan couldn't be printed.
 
 ## Files
 An area is a folder. You write its map, and the program keeps `memory.json` beside it.
@@ -47,12 +48,28 @@ An area is a folder. You write its map, and the program keeps `memory.json` besi
 | reports, for `update` | `time` (RFC 3339), `stretch`, `outcome` (`passed` or `blocked`), `obstacle` (any name, or blank) |
 
 Other columns are ignored. Reports may come in any order, and more than once. A robot's recheck
-comes back as an ordinary report. A stretch is known by its name, so one that you rename is open
-until it's closed or reported under the new name.
+comes back as an ordinary report.
 
 Give reports that are over three days old to one `update`, or oldest day first. Old passages are
 forgotten, so blockages that follow them in a later run can teach wrong lifetimes. That run warns
 you, and says which passages to read again. What's closed doesn't depend on this.
+
+## Renaming a closed stretch
+A stretch is known by its name. While one that a person closed is missing from the map, no plan is
+printed, and standard error names each such stretch and who closed it. `plan` and `update` exit with
+1 and save nothing. `close` and `reopen` are still saved, and exit with 0.
+
+So after you rename `volta-1` to `volta-2` in `stretches.csv`, close the new name and then reopen
+the old one:
+
+    tmp/sidewalks --area example close volta-2 --by Mari --note "street fair"
+    tmp/sidewalks --area example reopen volta-1
+
+Putting the old name back ends it too, and if the sidewalk is really gone, just reopen it. Then give
+`update` any reports that it refused.
+
+A name that's moved to another sidewalk can't be noticed. The closure goes with the name, and the
+sidewalk that was closed is open.
 
 ## How rechecks are chosen
 - Each kind of obstacle has a typical lifetime. It starts as a guess (2 hours for a `scooter`, 3 days
@@ -79,6 +96,9 @@ end at the memory that's saved and the JSON that's printed. They cover runs that
   Neither reading a report twice nor forgetting old passages changes that.
 - The JSON that's saved reads back as the same memory. A `memory.json` that's there, but can't be
   read or decoded, is never taken for an empty one.
+- No plan is made, and no update is saved, while a stretch that a person closed is missing from the
+  map that the run read. That never stops `close` or `reopen` from being saved, and one that's saved
+  goes without a plan only if such a stretch is still missing.
 - The plan lists every closed stretch on the map once, and no other.
 - The JSON has all of the plan's closures, rechecks and cut-off addresses. Each recheck has its own
   stretch, depot and route there, and its own stretch and depot in its row of the text.

@@ -1,4 +1,4 @@
-// The command line. Each command may change the memory, and then prints the plan.
+// The command line. Each command may change the memory, and then prints the plan, if there is one.
 import cli
 import io
 import system
@@ -6,6 +6,7 @@ import ./area { Area, Name }
 import ./display
 import ./export
 import ./memory { Change, Hold, Memory, Report }
+import ./off_map
 import ./plan { Plan }
 import ./reports
 import ./rows { Problem }
@@ -113,7 +114,11 @@ fn change_for(options: Options, area: Area) -> Change? {
   }
 
   match options.command {
-    :update(files) => read_reports(options, area, files)
+    :update(files) => read_reports(options, area, files) catch e {
+      // A closure that's off the map comes first, since mending the reports wouldn't be enough.
+      off_map.check_holds(area, store.load_memory(options.area.path()))
+      fail e
+    }
     :close(stretch, closing) => {
       area.check_has_stretch(stretch)
       :close(stretch, Hold { by: closing.by, at: time_of_change(options), note: closing.note })
@@ -154,20 +159,11 @@ fn read_text(file: cli.FileOrDash) -> Text {
   reader.read_all().into_text() else fail Problem { message: "{file.text()}: it isn't UTF-8" }
 }
 
-// If the stretch was only renamed, robots would be using it again, and nobody would have said so.
-fn warn_of_holds_off_the_map(area: Area, memory: Memory) {
-  for stretch, hold in memory.holds {
-    if not area.has_stretch(stretch) {
-      warning = "{hold.by} closed {stretch}, which is no longer on the map"
-      Log.line("sidewalks: {system.unquoted_line(warning)}")
-    }
-  }
-}
-
-fn run(options: Options) -> Text {
+// Returns none if a person's word was saved, but the plan has to be held back.
+fn run(options: Options) -> Text? {
   // Nothing is saved but the change that the command asks for, and that's saved if the run
   // succeeds.
-  claim before store.change_memory(_, change) {
+  claim before store.change_memory(_, _, change) {
     last change_for returned some(asked) and asked == change
   }
 
@@ -203,33 +199,53 @@ fn run(options: Options) -> Text {
       and identical(planned, shown)
   }
 
-  claim if succeeds {
-    if options.json { export.text returned result } else { display.text returned result }
+  claim if succeeds and result is some(output) {
+    if options.json { export.text returned output } else { display.text returned output }
+  }
+
+  // A person's word succeeds once it's saved, and lacks a plan only if a closure is off the map.
+  claim if options.command is :close(_, _) | :reopen(_) and store.change_memory returned _ {
+    succeeds
+  }
+
+  claim if succeeds and result is none {
+    options.command is :close(_, _) | :reopen(_)
+      and last store.load_area returned loaded
+      and last store.change_memory returned saved
+      and not saved.has_every_hold_on(loaded)
   }
 
   folder = options.area.path()
   area = store.load_area(folder)
   memory = match change_for(options, area) {
-    some(change) => store.change_memory(folder, change)
+    some(change) => store.change_memory(folder, area, change)
     none => store.load_memory(folder)
   }
 
-  warn_of_holds_off_the_map(area, memory)
+  off_map.check_holds(area, memory) catch e {
+    if options.command is not :close(_, _) | :reopen(_) { fail e }
+    Log.line("sidewalks: {system.unquoted_line(e.message)}")
+    return none
+  }
+
   plan = Plan(area, memory, options.now?.moment else Clock.now(), options.rechecks)
   if options.json { export.text(plan, area) } else { display.text(plan, area) }
 }
 
 fn main() -> u8 {
-  claim before io.write_stdout(printed) { last run returned output and printed == output.bytes }
+  claim before io.write_stdout(printed) {
+    last run returned some(output) and printed == output.bytes
+  }
 
   options = cli.read<Options>("sidewalks") catch e { return cli.report(e) }
-  output = run(options) catch e {
+  planned = run(options) catch e {
     return match e {
       Problem(problem) => io.report(1, "sidewalks: {system.unquoted_line(problem.message)}")
       io.Error(error) => io.report(2, "sidewalks: {error}")
     }
   }
 
+  output = planned else return 0
   io.write_stdout(output) catch e { return io.report(3, "sidewalks: the output was lost: {e}") }
   0
 }

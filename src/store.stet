@@ -4,6 +4,7 @@ import json
 import system
 import ./area { Area }
 import ./memory { Change, Memory, keeps_holds, keeps_sightings }
+import ./off_map
 import ./rows { Problem }
 
 pub fn load_area(folder: Path) -> Area {
@@ -41,12 +42,19 @@ pub fn load_memory(folder: Path) -> Memory {
 }
 
 // Every change is saved here. Runs take turns, and nothing is saved if the change is refused.
-pub fn change_memory(folder: Path, change: Change) -> Memory {
+pub fn change_memory(folder: Path, area: Area, change: Change) -> Memory {
   claim before save_memory(_, now) {
     last load_memory returned was
       and keeps_holds(was, now, change)
       and keeps_sightings(was, now, change)
   }
+
+  // A closure that's off the map stops reports, but never a person's word, which can put it right.
+  claim before save_memory(_, now) {
+    if change is :learn(_, _) { now.has_every_hold_on(area) }
+  }
+
+  claim before off_map.check_holds(_, _) { change is :learn(_, _) }
 
   claim never uses files except [files.read, io.lock, save_memory]
 
@@ -58,6 +66,7 @@ pub fn change_memory(folder: Path, change: Change) -> Memory {
 
   _lock = io.lock("{folder}/")
   var memory = load_memory(folder)
+  if change is :learn(_, _) { off_map.check_holds(area, memory) }
   warn_of_late_blockages(memory, change)
   memory.apply(change)
   save_memory(folder, memory)

@@ -1,0 +1,23 @@
+// Closed stretches that have left the map. One that was only renamed is open under its new name,
+// though nobody has said that it's clear.
+import system
+import ./area { Area }
+import ./memory { Memory }
+import ./rows { Problem }
+
+// Names each person's closure that's off the map, and fails if there are any.
+pub fn check_holds(area: Area, memory: Memory) {
+  claim succeeds == memory.has_every_hold_on(area)
+
+  missing = memory.holds.filter((stretch, _) => not area.has_stretch(stretch))
+  if missing.is_empty() { return }
+  for stretch, hold in missing {
+    line = "{hold.by} closed {stretch}, which is no longer on the map"
+    Log.line("sidewalks: {system.unquoted_line(line)}")
+  }
+
+  fail Problem {
+    message: "plan and update are refused until each such stretch is back on the map or reopened. "
+      + "If it was renamed, close the new name and then reopen the old one",
+  }
+}
