@@ -363,6 +363,27 @@ test "a saved closure that's off the map holds back the plan until it's reopened
   })
 }
 
+fn warning_of_blockage(stretch: Str) -> Text {
+  "sidewalks: robots found {stretch} blocked, and it's no longer on the map. If it was renamed, "
+    + "it's open under its new name. Reopen the old name to end this warning\n"
+}
+
+test "a blockage that's off the map gets a warning until it's reopened" with scenarios {
+  nothing_closed = "Closures: none\n\nRechecks: none\n\nAddresses cut off: none\n\n"
+    + "Kinds of obstacle: 1\n  kind     typically lasts  seen  cleared\n"
+  with_street("pikk-2", "uus-1", () => {
+    write_file("town/memory.json", "\{\"histories\":\{\"lai-1\":{scooter_at_six}},\"holds\":\{}}")
+    expect run_command("{at_nine} plan") == CommandResult {
+      stdout: nothing_closed + "  scooter  2.0 hours        1     0\n",
+      stderr: warning_of_blockage("lai-1"),
+    }
+
+    expect run_command("{at_nine} reopen lai-1")
+      == CommandResult { stdout: nothing_closed + "  scooter  1.8 hours        1     1\n" }
+    expect run_command("{at_nine} reopen lai-1") == refusal("the map has no stretch named lai-1")
+  })
+}
+
 test "a missing file and a change in the future are refused" with scenarios {
   with_town(() => {
     expect run_command("--area city plan")
