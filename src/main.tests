@@ -5,6 +5,7 @@ import server/scenarios {
   CommandResult, check_all_or_nothing, check_concurrent, read_file, run_command, start_command,
   wait, write_file,
 }
+import ./samples { hour }
 
 const stretches_csv: Str = embed "../example/stretches.csv"
 const addresses_csv: Str = embed "../example/addresses.csv"
@@ -384,6 +385,97 @@ test "a blockage that's off the map gets a warning until it's reopened" with sce
   })
 }
 
+table Listed | id: Str {
+  soo        | "soo-1"
+  kopli      | "kopli-1"
+  volta      | "volta-1"
+}
+
+// `toggle` renames a stretch, or puts its name back.
+type Step = toggle(Listed) | block(Listed) | pass(Listed) | close(Listed) | reopen(Listed) | plan
+
+// The rules for stretches that leave the map, if each step comes later than the last.
+type Model { missing: Set<Listed> = Set(), held: Set<Listed> = Set(), blocked: Set<Listed> = Set() }
+
+// Returns the exit code, whether a plan is printed, and the lines on standard error in any order.
+fn Model.run(edit self, step: Step) -> (u8, Bool, Text) {
+  is_word = step is :close(_) | :reopen(_)
+  if not is_word and @held.has_any(@missing) { return (1, false, @complaint()) }
+
+  is_known = match step {
+    :block(one) | :pass(one) | :close(one) => not @missing.has(one)
+    :reopen(one) => not @missing.has(one) or @held.has(one) or @blocked.has(one)
+    :toggle(_) | :plan => true
+  }
+
+  match step {
+    :block(one) | :pass(one) if not is_known => {
+      return (1, false, refusal("-: the map has no stretch named {one.id}, on line 2").stderr)
+    }
+    :close(one) | :reopen(one) if not is_known => {
+      return (1, false, refusal("the map has no stretch named {one.id}").stderr)
+    }
+    :block(one) => @blocked.add(one)
+    :pass(one) => @blocked.retain(other => other != one)
+    :close(one) => @held.add(one)
+    :reopen(one) => {
+      @held.retain(other => other != one)
+      @blocked.retain(other => other != one)
+    }
+    :toggle(_) | :plan => {}
+  }
+
+  if @held.has_any(@missing) { return (0, false, @complaint()) }
+  (0, true, @blocked.intersection(@missing).map(one => warning_of_blockage(one.id)).join(""))
+}
+
+fn Model.complaint(self) -> Text {
+  held_back(@held.intersection(@missing).map(one => ("Mari", one.id))).stderr
+}
+
+fn Step.run(self, now: Moment, format: Str) -> CommandResult {
+  (command, row) = match self {
+    :block(one) => ("update -", "{now},{one.id},blocked,ice\n")
+    :pass(one) => ("update -", "{now},{one.id},passed,\n")
+    :close(one) => ("close {one.id} --by Mari", "")
+    :reopen(one) => ("reopen {one.id}", "")
+    :toggle(_) | :plan => ("plan", "")
+  }
+
+  run_command("--area town --now {now} {format} {command}", input: header + row)
+}
+
+test "no closed stretch leaves the map unannounced" (steps: List<Step>, is_json: Bool)
+    with scenarios {
+  with_town(() => {
+    write_file("town/memory.json", `{"histories":{},"holds":{}}`)
+    var model = Model {}
+
+    // Whatever came before, reopening what's missing gets back to a plan with no warning.
+    way_back = Listed.all.map(one => Step.reopen(one))
+    for i, step in steps + way_back {
+      if step is :toggle(one) {
+        if model.missing.has(one) {
+          rename("new-{one.name}", one.id)
+          model.missing.retain(other => other != one)
+        } else {
+          rename(one.id, "new-{one.name}")
+          model.missing.add(one)
+        }
+      }
+
+      saved = read_file("town/memory.json")
+      (exit_code, has_plan, stderr) = model.run(step)
+      result = step.run(hour(0) + 1m * i, if is_json { "--json" } else { "" })
+      expect (result.exit_code, not result.stdout.is_empty()) == (exit_code, has_plan)
+      expect result.stderr.lines().sorted() == stderr.lines().sorted()
+      if exit_code != 0 { expect read_file("town/memory.json") == saved }
+    }
+
+    expect output_of("plan").starts_with("Closures: none")
+  })
+}
+
 test "a missing file and a change in the future are refused" with scenarios {
   with_town(() => {
     expect run_command("--area city plan")
@@ -406,6 +498,17 @@ table Concurrent | arguments: Str {
 test "two commands at once act as if one ran after the other" with scenarios {
   (first, second) = (each(Concurrent.all), each(Concurrent.all))
   with_town(() => {
+    check_concurrent("{at_ten} {first.arguments}", "{at_ten} {second.arguments}")
+  })
+}
+
+test "two commands at once take turns while a closed stretch is off the map" with scenarios {
+  (first, second) = (each(Concurrent.all), each(Concurrent.all))
+  with_town(() => {
+    _ = output_of("update -", input: csv_of(["06:00:00Z,soo-1,blocked,"]))
+    if each(false, true) { _ = output_of("close soo-1 --by Jaan") }
+    rename("soo-1", "soo-2")
+    write_file("monday.csv", monday_csv.replace("soo-1", "soo-2"))
     check_concurrent("{at_ten} {first.arguments}", "{at_ten} {second.arguments}")
   })
 }
