@@ -68,6 +68,10 @@ the old one:
 Putting the old name back ends it too, and if the sidewalk is really gone, just reopen it. Then give
 `update` any reports that it refused.
 
+A stretch that only robots had found blocked doesn't stop the plan. It's open under its new name,
+until it's closed or reported there. Every run that prints a plan warns of it on standard error,
+until you `reopen` the old name. As always, that counts as a passage, so the lifetimes learn from it.
+
 A name that's moved to another sidewalk can't be noticed. The closure goes with the name, and the
 sidewalk that was closed is open.
 
@@ -119,6 +123,7 @@ these checks pass:
 - That routes are the shortest, and how ties between rechecks are broken.
 - That repeating reports, or splitting them among runs, doesn't change the lifetimes, once you've
   done what any warning of late blockages says.
+- The warning of blockages that have left the map, and that `reopen` then gets back to a plan.
 - That a crash or a second run can't spoil a change.
 
 A slow model checks the closures and their effects, the chances and next looks, the choice of

@@ -95,10 +95,6 @@ fn change_for(options: Options, area: Area) -> Change? {
   claim if succeeds { options.command.asks_for(result) }
 
   claim if succeeds and result is some(:close(stretch, _)) { area.has_stretch(stretch) }
-  claim if succeeds and result is some(:reopen(stretch, _)) {
-    area.has_stretch(stretch)
-      or (last store.load_memory returned memory and memory.holds.has(stretch))
-  }
 
   claim if succeeds and options.command is :update(files) {
     last read_reports(_, _, given) returned learned
@@ -123,12 +119,7 @@ fn change_for(options: Options, area: Area) -> Change? {
       area.check_has_stretch(stretch)
       :close(stretch, Hold { by: closing.by, at: time_of_change(options), note: closing.note })
     }
-    :reopen(stretch) => {
-      // A person's closure can be lifted even after its stretch has left the map.
-      is_held = store.load_memory(options.area.path()).holds.has(stretch)
-      if not is_held { area.check_has_stretch(stretch) }
-      :reopen(stretch, time_of_change(options))
-    }
+    :reopen(stretch) => :reopen(stretch, time_of_change(options))
     :plan => none
   }
 }
@@ -165,6 +156,10 @@ fn run(options: Options) -> Text? {
   // succeeds.
   claim before store.change_memory(_, _, change) {
     last change_for returned some(asked) and asked == change
+  }
+
+  claim before store.change_memory(_, area, _) {
+    last store.load_area returned loaded and identical(loaded, area)
   }
 
   claim if succeeds { options.command is :plan or store.change_memory returned _ }
@@ -228,6 +223,7 @@ fn run(options: Options) -> Text? {
     return none
   }
 
+  off_map.warn_of_blockages(area, memory)
   plan = Plan(area, memory, options.now?.moment else Clock.now(), options.rechecks)
   if options.json { export.text(plan, area) } else { display.text(plan, area) }
 }

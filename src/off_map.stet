@@ -21,3 +21,13 @@ pub fn check_holds(area: Area, memory: Memory) {
       + "If it was renamed, close the new name and then reopen the old one",
   }
 }
+
+// A robot's closure that's off the map needn't stop the fleet.
+pub fn warn_of_blockages(area: Area, memory: Memory) {
+  for stretch, history in memory.histories {
+    if area.has_stretch(stretch) or not history.is_blocked() { continue }
+    line = "robots found {stretch} blocked, and it's no longer on the map. If it was renamed, it's "
+      + "open under its new name. Reopen the old name to end this warning"
+    Log.line("sidewalks: {system.unquoted_line(line)}")
+  }
+}

@@ -56,6 +56,17 @@ pub fn change_memory(folder: Path, area: Area, change: Change) -> Memory {
 
   claim before off_map.check_holds(_, _) { change is :learn(_, _) }
 
+  // A stretch that has left the map can be reopened exactly if it's closed.
+  claim before save_memory(_, _) {
+    if change is :reopen(stretch, _) {
+      area.has_stretch(stretch) or (last load_memory returned was and was.is_closed(stretch))
+    }
+  }
+
+  claim before Area.check_has_stretch(_, stretch) {
+    last load_memory returned was and not was.is_closed(stretch)
+  }
+
   claim never uses files except [files.read, io.lock, save_memory]
 
   // The memory is read after the lock is taken, and the one that's returned has been saved.
@@ -66,7 +77,12 @@ pub fn change_memory(folder: Path, area: Area, change: Change) -> Memory {
 
   _lock = io.lock("{folder}/")
   var memory = load_memory(folder)
-  if change is :learn(_, _) { off_map.check_holds(area, memory) }
+  match change {
+    :learn(_, _) => off_map.check_holds(area, memory)
+    :close(_, _) => {}
+    :reopen(stretch, _) => if not memory.is_closed(stretch) { area.check_has_stretch(stretch) }
+  }
+
   warn_of_late_blockages(memory, change)
   memory.apply(change)
   save_memory(folder, memory)
