@@ -239,6 +239,26 @@ test "one bad row means that nothing is saved" with scenarios {
   })
 }
 
+test "a report from a clock that was reset is refused, with its batch" with scenarios {
+  rows = "2025-01-13T08:00:00Z,lai-1,blocked,scooter\n1970-01-01T00:03:00Z,lai-1,blocked,scooter\n"
+  with_street("pikk-2", "lai-1", () => {
+    expect run_command("{at_nine} update -", input: header + rows)
+      == refusal("-: 1970-01-01T00:03:00.000Z is before 2020, on line 3")
+    expect read_file("town/memory.json") is none
+  })
+}
+
+test "--now and what's saved may be dated before 2020" with scenarios {
+  with_town(() => {
+    history = scooter_at_six.replace("2025", "1970")
+    write_file("town/memory.json", "\{\"histories\":\{\"soo-1\":{history}},\"holds\":\{}}")
+    expect output_of("update -", input: header).contains("soo-1    scooter  1970-01-13 06:00Z")
+    command = each("plan", "close soo-1 --by Mari", "reopen soo-1")
+    expect run_command("--area town --now 1971-01-01T00:00:00Z {command}").exit_code == 0
+    expect closed_stretches().is_empty() == (command == "reopen soo-1")
+  })
+}
+
 test "a damaged memory is reported, and left as it is" with scenarios {
   damaged = each(`{"histories":`, `{"histories":{}}`, `{"histories":{"soo-1":{}},"holds":{}}`)
   with_town(() => {

@@ -49,6 +49,17 @@ test "a report is refused if it's from the future, off the map or malformed" {
   expect problem_with("2025-01-13T01:00:00Z,ab,reopened,").starts_with("day.csv: outcome: ")
 }
 
+test "a report may be from the first moment of 2020, and no earlier" {
+  outcome = each("passed", "blocked")
+  first = each("2020-01-01T00:00:00Z", "2020-01-01T02:00:00+02:00", "2019-12-31T19:00:00-05:00")
+  expect problem_with("{first},ab,{outcome},") == "none"
+
+  earlier =
+    each("2019-12-31T23:59:59.9999999Z", "2019-12-31T23:59:60Z", "2020-01-01T01:59:59.999999+02:00")
+  expect problem_with("{earlier},ab,{outcome},")
+    == "day.csv: 2019-12-31T23:59:59.999999Z is before 2020, on line 2"
+}
+
 type Second = Int where 0 <= it < 4
 type Tenth = Int where 0 <= it <= 9
 
