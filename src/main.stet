@@ -18,6 +18,13 @@ claim never uses files except [files.read, store.change_memory]
 // A plan could send robots through a closure that it can't find, so none is made without them all.
 claim before Plan.new(area, memory, _, _) { memory.has_every_hold_on(area) }
 
+// No report from before 2020 reaches the memory. Fifty years from 1970 have 12 leap days.
+claim before Memory.apply(_, change) {
+  if change is :learn(batch, _) {
+    every report in batch { report.at >= Moment.epoch() + 24h * (50 * 365 + 12) }
+  }
+}
+
 // Remembers which sidewalks are closed, and chooses which are worth trying again.
 data Options {
   area: cli.File,      // the folder that has the map and the memory
@@ -162,6 +169,7 @@ fn run(options: Options) -> Text? {
     last store.load_area returned loaded and identical(loaded, area)
   }
 
+  claim if fails Problem(_) { store.save_memory never called }
   claim if succeeds { options.command is :plan or store.change_memory returned _ }
 
   // The plan is made from the memory as it's saved, and is what gets printed.
