@@ -7,11 +7,6 @@ SPEC.md is a brief, so these were decided without the owner.
   that come over three days late can teach a wrong lifetime: with a month's passages read before
   its blockages, scooters "last" 11 days and not 1.8 hours. The run warns, and reading the passages
   again mends it. Keeping them all would need no mending, but adds about 27 MB for each million.
-- **How old may a report be?** Any age, so a robot whose clock was reset is believed. Its blockage
-  from "1970" is outranked by any known passage, so the stretch stays open, with only the warning
-  above. Where none is known, that and a fresh blockage look like one obstacle of 57 years, which
-  put a look that would free two addresses off until 2033. `--now 1971-01-01T00:00:00Z reopen`
-  mends that, unless a person has closed it. Refusing reports before some date needs that date.
 - **Should a new area have to be declared?** It needn't be, so a `memory.json` that's deleted or
   left behind reopens everything without a word. An `init` command could tell the two apart.
 - **May one person lift another's closure?** Yes. One `reopen` lifts them all, and doesn't record
@@ -38,10 +33,12 @@ SPEC.md is a brief, so these were decided without the owner.
 7. No plan is ever printed while a stretch that a person closed is missing from the map.
 8. Whatever has left the map, `close` and `reopen` can get back to a plan, with no edit to
    `memory.json`.
+9. No report dated before 2020 is ever added to the memory, and a refused run saves nothing.
 
 ## Other rules
-- A report is refused if it's dated after now, or names a stretch that isn't on the map. Only `plan`
-  takes a `--now` that's later than the clock.
+- A report is refused if it names a stretch that isn't on the map. Only `plan` takes a `--now` that's
+  later than the clock.
+- `--now` may be before 2020, and a report from before 2020 that's already in the memory still counts.
 - Times are kept to the microsecond, and all of a leap second counts as the last microsecond of its
   minute.
 - `--now` doesn't rewind the memory. A plan uses every report that's known, and a person's closure

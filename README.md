@@ -50,6 +50,9 @@ An area is a folder. You write its map, and the program keeps `memory.json` besi
 Other columns are ignored. Reports may come in any order, and more than once. A robot's recheck
 comes back as an ordinary report.
 
+A report is refused if it's dated before 2020-01-01T00:00:00Z, or after now. A wrong date between
+then and now is believed.
+
 Give reports that are over three days old to one `update`, or oldest day first. Old passages are
 forgotten, so blockages that follow them in a later run can teach wrong lifetimes. That run warns
 you, and says which passages to read again. What's closed doesn't depend on this.
@@ -92,6 +95,7 @@ end at the memory that's saved and the JSON that's printed. They cover runs that
   by `--now` or else the clock, and never in the future. An update takes every report that was read
   from its files. The plan is made from the memory as it was saved, for that `--now` or else the
   clock, and with room for as many rechecks as were asked for.
+- No report that's dated before 2020 is added to the memory. A run that's refused saves nothing.
 - A person's closure keeps its person, time and note, until `reopen` for that stretch or a `close`
   that's dated no earlier. Only `close` adds one. Such a stretch counts as closed, and is never
   chosen for a recheck. A reopening that's dated before it is refused, and changes nothing.

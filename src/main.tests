@@ -137,10 +137,10 @@ test "a reopening that's dated by --now clears only older blockages" with scenar
 }
 
 test "good news from a leap second doesn't override a blockage from just after it" with scenarios {
-  leap = "2016-12-31T23:59:60.9Z"
+  leap = "2024-12-31T23:59:60.9Z"
   with_town(() => {
     write_file("leap.csv", "{header}{leap},soo-1,passed,\n")
-    _ = output_of("update -", input: "{header}2017-01-01T00:00:00.2Z,soo-1,blocked,\n")
+    _ = output_of("update -", input: "{header}2025-01-01T00:00:00.2Z,soo-1,blocked,\n")
     command = each("{at_ten} update leap.csv", "--area town --now {leap} reopen soo-1")
     expect run_command(command).exit_code == 0
     expect closed_stretches() == ["soo-1"]

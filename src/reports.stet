@@ -7,6 +7,8 @@ import ./memory { Outcome, Report }
 import ./rows { Problem, each_row }
 import ./stamp { Stamp }
 
+const start_of_2020 = Moment.from_seconds(1_577_836_800)
+
 type Verb = passed | blocked
 
 data Row { time: Stamp, stretch: Name, outcome: Verb, obstacle: Text }
@@ -15,15 +17,20 @@ Row is csv.Csv
 
 pub fn parse(file: Str, text: Str, area: Area, now: Moment) -> List<Report> {
   claim if succeeds {
-    every report in result { report.at <= now and area.has_stretch(report.stretch) }
+    every report in result {
+      start_of_2020 <= report.at <= now and area.has_stretch(report.stretch)
+    }
   }
 
   var reports = List<Report>()
   each_row<Row>(file, text, row => {
     area.check_has_stretch(row.stretch)
 
-    // A passage from the future would override every blockage until that day came.
+    // A robot whose clock was reset would make an obstacle seem to have stayed for decades.
     at = row.time.moment
+    if at < start_of_2020 { fail Problem { message: "{at} is before 2020" } }
+
+    // A passage from the future would override every blockage until that day came.
     if at > now { fail Problem { message: "{at} is in the future" } }
 
     reports.push(Report { stretch: row.stretch, at, outcome: row.to_outcome() })

@@ -65,10 +65,10 @@ type Tenth = Int where 0 <= it <= 9
 
 data Tick { second: Second, tenth: Tenth, is_local: Bool }
 
-// The seconds around the leap second of 2016 are in order, in UTC or in Estonia.
+// The seconds around a leap second at the end of 2024 are in order, in UTC or in Estonia.
 fn Tick.read_as(self) -> Moment {
-  utc = ["2016-12-31T23:59:58", "2016-12-31T23:59:59", "2016-12-31T23:59:60", "2017-01-01T00:00:00"]
-  local = ["01:59:58", "01:59:59", "01:59:60", "02:00:00"].map(time => "2017-01-01T{time}")
+  utc = ["2024-12-31T23:59:58", "2024-12-31T23:59:59", "2024-12-31T23:59:60", "2025-01-01T00:00:00"]
+  local = ["01:59:58", "01:59:59", "01:59:60", "02:00:00"].map(time => "2025-01-01T{time}")
   time = if @is_local { "{local[@second]}.{@tenth}+02:00" } else { "{utc[@second]}.{@tenth}Z" }
   parse_rows("{time},ab,passed,")[0].at
 }
