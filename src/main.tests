@@ -2,8 +2,8 @@
 import file_details
 import random
 import server/scenarios {
-  CommandResult, check_all_or_nothing, check_concurrent, read_file, run_command, start_command,
-  wait, write_file,
+  CommandResult, check_all_or_nothing, check_concurrent, read_file, remove_file, run_command,
+  start_command, wait, write_file,
 }
 import ./samples { hour }
 
@@ -25,6 +25,8 @@ fn with_town(scene: fn()) {
   ]
   scenarios.run(main, autostart: false, files: files, scene)
 }
+
+const no_memory = "sidewalks: there was no memory.json, so this run started with nothing closed\n"
 
 // Runs a command that has to succeed, and returns what it printed.
 fn output_of(command: Str, input: Str = "") -> Text {
@@ -248,6 +250,29 @@ test "a report from a clock that was reset is refused, with its batch" with scen
   })
 }
 
+test "an area can begin with a report from the first moment of 2020" with scenarios {
+  input = "{header}2020-01-01T02:00:00+02:00,pikk-2,blocked,snowbank\n"
+  stdout = """
+    Closures: 1
+      stretch  why       since              effect              clear by now  next look
+      pikk-2   snowbank  2020-01-01 00:00Z  cuts off 1 address  0%            2020-01-02 12:00Z
+
+    Rechecks: none
+
+    Addresses cut off: 1
+      Sadama 5
+
+    Kinds of obstacle: 1
+      kind      typically lasts  seen  cleared
+      snowbank  3.0 days         1     0
+
+    """
+  with_street("pikk-2", "lai-1", () => {
+    expect run_command("--area town --now 2020-01-01T01:00:00Z update -", input: input)
+      == CommandResult { stdout, stderr: no_memory }
+  })
+}
+
 test "--now and what's saved may be dated before 2020" with scenarios {
   with_town(() => {
     history = scooter_at_six.replace("2025", "1970")
@@ -266,6 +291,18 @@ test "a damaged memory is reported, and left as it is" with scenarios {
     result = run_command("{at_ten} update monday.csv")
     expect result.exit_code == 1 and result.stderr.contains("memory.json is damaged")
     expect read_file("town/memory.json") == damaged
+  })
+}
+
+test "a run that finds no memory says so once, and otherwise acts as on an empty one"
+    with scenarios {
+  command =
+    each("plan", "plan --json", "update monday.csv", "close soo-1 --by Mari", "reopen soo-1")
+  with_town(() => {
+    write_file("town/memory.json", `{"histories":{},"holds":{}}`)
+    stdout = output_of(command)
+    remove_file("town/memory.json")
+    expect run_command("{at_ten} {command}") == CommandResult { stdout, stderr: no_memory }
   })
 }
 
