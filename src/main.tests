@@ -448,10 +448,16 @@ table Listed | id: Str {
   volta      | "volta-1"
 }
 
-// `toggle` renames a stretch, or puts its name back.
-type Step = toggle(Listed) | block(Listed) | pass(Listed) | close(Listed) | reopen(Listed) | plan
+type Step =
+  | toggle(Listed)  // rename it, or put its name back, and then plan
+  | lose_memory     // delete memory.json, and then plan
+  | block(Listed)
+  | pass(Listed)
+  | close(Listed)
+  | reopen(Listed)
+  | plan
 
-// The rules for stretches that leave the map, if each step comes later than the last.
+// The rules for closures that go missing, if each step comes later than the last.
 type Model { missing: Set<Listed> = Set(), held: Set<Listed> = Set(), blocked: Set<Listed> = Set() }
 
 // Returns the exit code, whether a plan is printed, and the lines on standard error in any order.
@@ -462,7 +468,7 @@ fn Model.run(edit self, step: Step) -> (u8, Bool, Text) {
   is_known = match step {
     :block(one) | :pass(one) | :close(one) => not @missing.has(one)
     :reopen(one) => not @missing.has(one) or @held.has(one) or @blocked.has(one)
-    :toggle(_) | :plan => true
+    :toggle(_) | :lose_memory | :plan => true
   }
 
   match step {
@@ -479,7 +485,7 @@ fn Model.run(edit self, step: Step) -> (u8, Bool, Text) {
       @held.retain(other => other != one)
       @blocked.retain(other => other != one)
     }
-    :toggle(_) | :plan => {}
+    :toggle(_) | :lose_memory | :plan => {}
   }
 
   if @held.has_any(@missing) { return (0, false, @complaint()) }
@@ -496,16 +502,14 @@ fn Step.run(self, now: Moment, format: Str) -> CommandResult {
     :pass(one) => ("update -", "{now},{one.id},passed,\n")
     :close(one) => ("close {one.id} --by Mari", "")
     :reopen(one) => ("reopen {one.id}", "")
-    :toggle(_) | :plan => ("plan", "")
+    :toggle(_) | :lose_memory | :plan => ("plan", "")
   }
 
   run_command("--area town --now {now} {format} {command}", input: header + row)
 }
 
-test "no closed stretch leaves the map unannounced" (steps: List<Step>, is_json: Bool)
-    with scenarios {
+test "no closure goes missing unannounced" (steps: List<Step>, is_json: Bool) with scenarios {
   with_town(() => {
-    write_file("town/memory.json", `{"histories":{},"holds":{}}`)
     var model = Model {}
 
     // Whatever came before, reopening what's missing gets back to a plan with no warning.
@@ -521,8 +525,14 @@ test "no closed stretch leaves the map unannounced" (steps: List<Step>, is_json:
         }
       }
 
+      if step is :lose_memory and read_file("town/memory.json") is not none {
+        remove_file("town/memory.json")
+        model = Model { missing: model.missing }
+      }
+
       saved = read_file("town/memory.json")
-      (exit_code, has_plan, stderr) = model.run(step)
+      (exit_code, has_plan, lines) = model.run(step)
+      stderr = if exit_code == 0 and saved is none { no_memory + lines } else { lines }
       result = step.run(hour(0) + 1m * i, if is_json { "--json" } else { "" })
       expect (result.exit_code, not result.stdout.is_empty()) == (exit_code, has_plan)
       expect result.stderr.lines().sorted() == stderr.lines().sorted()
