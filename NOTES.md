@@ -7,8 +7,6 @@ SPEC.md is a brief, so these were decided without the owner.
   that come over three days late can teach a wrong lifetime: with a month's passages read before
   its blockages, scooters "last" 11 days and not 1.8 hours. The run warns, and reading the passages
   again mends it. Keeping them all would need no mending, but adds about 27 MB for each million.
-- **Should a new area have to be declared?** It needn't be, so a `memory.json` that's deleted or
-  left behind reopens everything without a word. An `init` command could tell the two apart.
 - **May one person lift another's closure?** Yes. One `reopen` lifts them all, and doesn't record
   who gave it. Keeping one closure for each person would need `reopen --by`.
 - **Should a robot's closure ever lapse by itself?** It doesn't. However likely the obstacle is to
@@ -64,5 +62,5 @@ SPEC.md is a brief, so these were decided without the owner.
   either side of a blockage. Blockages are never forgotten. If a new one is older than that, and a
   later passage is known, the run warns on standard error and says which passages to read again.
   Its age is counted from that run's `--now`, so turning `--now` back can hide the warning.
-- A folder with no `memory.json` starts with nothing closed. A damaged one, or a broken link, is
-  refused.
+- A `memory.json` that's damaged, or a broken link, is refused. A run that finds none says so just
+  before it saves, so it does even if the save then fails, but not if it's refused.

@@ -39,7 +39,9 @@ for refused input, 2 for a wrong command line or a file that can't be read or sa
 plan couldn't be printed.
 
 ## Files
-An area is a folder. You write its map, and the program keeps `memory.json` beside it.
+An area is a folder. You write its map, and the program keeps `memory.json` beside it. A run that
+finds no `memory.json` starts with nothing closed, and says so on standard error. Unless the area is
+new, that means that its memory has been lost.
 
 | File | Columns |
 |-|-|
@@ -103,7 +105,8 @@ end at the memory that's saved and the JSON that's printed. They cover runs that
   strictly newer passage or reopening of its own stretch is known, whichever run brought each.
   Neither reading a report twice nor forgetting old passages changes that.
 - The JSON that's saved reads back as the same memory. A `memory.json` that's there, but can't be
-  read or decoded, is never taken for an empty one.
+  read or decoded, is never taken for an empty one. A run that succeeds gives the notice of a missing
+  one once, and only if it's missing.
 - No plan is made, and no update is saved, while a stretch that a person closed is missing from the
   map that the run read. That never stops `close` or `reopen` from being saved, and one that's saved
   goes without a plan only if such a stretch is still missing.

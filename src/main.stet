@@ -119,7 +119,7 @@ fn change_for(options: Options, area: Area) -> Change? {
   match options.command {
     :update(files) => read_reports(options, area, files) catch e {
       // A closure that's off the map comes first, since mending the reports wouldn't be enough.
-      off_map.check_holds(area, store.load_memory(options.area.path()))
+      off_map.check_holds(area, store.load_memory(options.area.path()).memory)
       fail e
     }
     :close(stretch, closing) => {
@@ -172,10 +172,16 @@ fn run(options: Options) -> Text? {
   claim if fails Problem(_) { store.save_memory never called }
   claim if succeeds { options.command is :plan or store.change_memory returned _ }
 
+  // A run that succeeds says once that it found no memory, or else it did find one.
+  claim if succeeds {
+    last store.load_memory returned loaded
+      and store.warn_of_no_memory.calls.size == if loaded.was_missing { 1 } else { 0 }
+  }
+
   // The plan is made from the memory as it's saved, and is what gets printed.
   claim before Plan.new(_, memory, _, _) {
     if options.command is :plan {
-      last store.load_memory returned saved and identical(saved, memory)
+      last store.load_memory returned saved and identical(saved.memory, memory)
     } else {
       last store.change_memory returned saved and identical(saved, memory)
     }
@@ -222,7 +228,7 @@ fn run(options: Options) -> Text? {
   area = store.load_area(folder)
   memory = match change_for(options, area) {
     some(change) => store.change_memory(folder, area, change)
-    none => store.load_memory(folder)
+    none => store.read_memory(folder)
   }
 
   off_map.check_holds(area, memory) catch e {

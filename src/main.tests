@@ -28,10 +28,16 @@ fn with_town(scene: fn()) {
 
 const no_memory = "sidewalks: there was no memory.json, so this run started with nothing closed\n"
 
+// What the next run has to say of the memory, if it succeeds.
+fn next_notice() -> Text {
+  if read_file("town/memory.json") is none { no_memory } else { "" }
+}
+
 // Runs a command that has to succeed, and returns what it printed.
 fn output_of(command: Str, input: Str = "") -> Text {
+  notice = next_notice()
   result = run_command("{at_ten} {command}", input: input)
-  expect (result.exit_code, result.stderr) == (0, "")
+  expect (result.exit_code, result.stderr) == (0, notice)
   result.stdout
 }
 
@@ -109,9 +115,10 @@ test "how reports are split among runs changes no plan, once warnings are heeded
     var rows = List<Text>()
     for batch in batches {
       rows.extend(batch)
+      notice = next_notice()
       result = run_command("{at_ten} update -", input: header + batch.join(""))
-      expect result.exit_code == 0
-      if result.stderr.is_empty() { continue }
+      expect result.exit_code == 0 and result.stderr.starts_with(notice)
+      if result.stderr == notice { continue }
 
       since = result.stderr.trim().cut_last(' ').1 else panic("it has several words")
       expect result.stderr == warning_of_late_blockages(since)

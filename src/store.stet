@@ -21,32 +21,48 @@ spec fn reads_back(saved: [u8], loaded: Memory) -> Bool {
   }
 }
 
-pub fn load_memory(folder: Path) -> Memory {
+pub data Loaded { memory: Memory, was_missing: Bool }
+
+pub fn load_memory(folder: Path) -> Loaded {
   // It's the memory that was written to the file. An empty one is only made up if nothing at all
   // has that name, not even a broken link.
   claim if succeeds {
-    (last io.read(_, _) returned saved and reads_back(saved, result))
-      or (io.exists returned false and result.holds.is_empty() and result.histories.is_empty())
+    if result.was_missing {
+      io.exists returned false
+        and result.memory.holds.is_empty()
+        and result.memory.histories.is_empty()
+    } else {
+      last io.read(_, _) returned saved and reads_back(saved, result.memory)
+    }
   }
 
   claim if succeeds { json.decode_saved<Memory> never failed }
 
   file: Path = "{folder}/memory.json"
-  if not io.exists(file) { return Memory() }
+  if not io.exists(file) { return Loaded { memory: Memory(), was_missing: true } }
 
   // Starting afresh from here on would reopen everything that people have closed.
   saved = io.read(file)
-  json.decode_saved<Memory>(saved) catch e {
+  memory = json.decode_saved<Memory>(saved) catch e {
     fail Problem { message: "memory.json is damaged: {e}" }
   }
+
+  Loaded { memory, was_missing: false }
+}
+
+// For a run that changes nothing.
+pub fn read_memory(folder: Path) -> Memory {
+  Loaded { memory, was_missing } = load_memory(folder)
+  if was_missing { warn_of_no_memory() }
+  memory
 }
 
 // Every change is saved here. Runs take turns, and nothing is saved if the change is refused.
 pub fn change_memory(folder: Path, area: Area, change: Change) -> Memory {
   claim before save_memory(_, now) {
     last load_memory returned was
-      and keeps_holds(was, now, change)
-      and keeps_sightings(was, now, change)
+      and keeps_holds(was.memory, now, change)
+      and keeps_sightings(was.memory, now, change)
   }
 
   // A closure that's off the map stops reports, but never a person's word, which can put it right.
@@ -59,12 +75,12 @@ pub fn change_memory(folder: Path, area: Area, change: Change) -> Memory {
   // A stretch that has left the map can be reopened exactly if it's closed.
   claim before save_memory(_, _) {
     if change is :reopen(stretch, _) {
-      area.has_stretch(stretch) or (last load_memory returned was and was.is_closed(stretch))
+      area.has_stretch(stretch) or (last load_memory returned was and was.memory.is_closed(stretch))
     }
   }
 
   claim before Area.check_has_stretch(_, stretch) {
-    last load_memory returned was and not was.is_closed(stretch)
+    last load_memory returned was and not was.memory.is_closed(stretch)
   }
 
   claim never uses files except [files.read, io.lock, save_memory]
@@ -76,7 +92,8 @@ pub fn change_memory(folder: Path, area: Area, change: Change) -> Memory {
   }
 
   _lock = io.lock("{folder}/")
-  var memory = load_memory(folder)
+  loaded = load_memory(folder)
+  var memory = take loaded.memory
   match change {
     :learn(_, _) => off_map.check_holds(area, memory)
     :close(_, _) => {}
@@ -85,8 +102,14 @@ pub fn change_memory(folder: Path, area: Area, change: Change) -> Memory {
 
   warn_of_late_blockages(memory, change)
   memory.apply(change)
+  if loaded.was_missing { warn_of_no_memory() }
   save_memory(folder, memory)
   memory
+}
+
+// This has to come before the save, since no later run can tell that the memory was missing.
+fn warn_of_no_memory() {
+  Log.line("sidewalks: there was no memory.json, so this run started with nothing closed")
 }
 
 // This has to come before the save, since the same blockages aren't late a second time.
