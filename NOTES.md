@@ -1,25 +1,10 @@
 # Notes
 
 ## Open questions
-SPEC.md is a brief, so these were decided without the owner.
-
-- **Should every passage be kept?** Old ones are forgotten, to keep the memory small. So blockages
-  that come over three days late can teach a wrong lifetime: with a month's passages read before
-  its blockages, scooters "last" 11 days and not 1.8 hours. The run warns, and reading the passages
-  again mends it. Keeping them all would need no mending, but adds about 27 MB for each million.
-- **May one person lift another's closure?** Yes. One `reopen` lifts them all, and doesn't record
-  who gave it. Keeping one closure for each person would need `reopen --by`.
-- **Should a robot's closure ever lapse by itself?** It doesn't. However likely the obstacle is to
-  have gone, the stretch stays closed until a robot passes or a person reopens it.
-- **What if a passage and a blockage have the same time?** The blockage wins.
-- **Does a person's reopening also clear what robots reported?** Yes, if they reported it earlier. A
-  blockage from that moment or later keeps the stretch closed.
-- **Who is a recheck assigned to?** To the nearest depot, since nothing says where the robots are.
-- **Should every closure get a turn?** The best come first on every run, so a small detour waits for
-  as long as larger ones fill the list. Taking turns would delay the larger ones.
-- **What happens to a batch with one bad row?** All of it is refused. Skipping the row could drop a
-  blockage and keep the older passage beside it. But one robot whose clock is a second fast holds up
-  everyone's reports, until they're read again.
+- **May a closure that's dated in the future be reopened?** One can only be made while this
+  computer's own clock is fast. Once the clock is put right, `reopen` is refused until that date, as
+  for any closure that's later than the reopening. If the stretch also leaves the map, rule 8 has to
+  wait for that date too, and until then only putting its name back brings back the plan.
 
 ## Rules that must always hold
 1. A stretch that a person closed reopens only on a person's word, and no robot is sent to try it.
@@ -41,11 +26,16 @@ SPEC.md is a brief, so these were decided without the owner.
   minute.
 - `--now` doesn't rewind the memory. A plan uses every report that's known, and a person's closure
   holds as soon as it's made.
+- One bad row refuses its whole batch.
+- A robot's closure never lapses, however likely the obstacle is to have gone. It takes a later
+  passage or reopening, so a blockage wins a tie.
 - Anyone may reopen a stretch, but not with a date before its latest closure. If several people
-  close one, the latest is shown, and one reopening lifts them all.
+  close one, the latest is shown. One reopening lifts them all, and clears earlier blockages.
 - A stretch that leaves the map is still remembered. An `update` that's refused because a person had
   closed it says so in place of any fault in its reports. A map that's itself wrong, such as one
   with an address that no stretch leads to, is refused by every command until it's mended.
+- A recheck goes to the nearest depot. The best come first on every run, so a small detour waits for
+  as long as larger ones fill the list.
 - Rechecks aren't remembered. The same one is listed until a report answers it or a better one takes
   its place.
 - A dead end ranks as a detour of 0 m. Of two rechecks that rank the same, the one that's likelier
@@ -58,9 +48,10 @@ SPEC.md is a brief, so these were decided without the owner.
   accent is encoded, and a blank one is `unknown`. Stretches and junctions have to match exactly.
 - An obstacle's lifetime runs from its first report. Reports of one kind with no passage between
   them are taken for one obstacle.
-- Passages more than three days old are forgotten, except the latest on each stretch and those on
-  either side of a blockage. Blockages are never forgotten. If a new one is older than that, and a
-  later passage is known, the run warns on standard error and says which passages to read again.
-  Its age is counted from that run's `--now`, so turning `--now` back can hide the warning.
+- The memory mustn't grow with every passage. Those more than three days old are forgotten, except
+  the latest on each stretch and those on either side of a blockage. Blockages are never forgotten.
+  If a new one is older than that, and a later passage is known, the run warns on standard error and
+  says which passages to read again. Its age is counted from that run's `--now`, so turning `--now`
+  back can hide the warning.
 - A `memory.json` that's damaged, or a broken link, is refused. A run that finds none says so just
   before it saves, so it does even if the save then fails, but not if it's refused.
