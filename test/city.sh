@@ -90,3 +90,17 @@ END {
 test "$(wc -c < city/memory.json)" -lt 10000000
 "$PROGRAM" --area city --now 2025-01-20T00:00:00Z --rechecks 50 update reports.csv > second
 cmp first second
+
+# A person closes one stretch, and then every stretch is renamed. There's no plan until it's
+# reopened, and then every blockage is named.
+"$PROGRAM" --area city --now 2025-01-20T00:00:00Z close 0-0_1-0 --by Mari > /dev/null
+awk 'NR > 1 { printf "new-" } { print }' city/stretches.csv > renamed.csv
+mv renamed.csv city/stretches.csv
+status=0
+"$PROGRAM" --area city plan > out 2> errors || status=$?
+test "$status" = 1
+test ! -s out
+grep -q 'Mari closed 0-0_1-0' errors
+"$PROGRAM" --area city reopen 0-0_1-0 > out 2> errors
+grep -qx 'Closures: none' out
+test "$(grep -c 'robots found' errors)" = "$(($(cat closed) - 1))"
