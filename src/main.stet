@@ -212,6 +212,11 @@ fn run(options: Options) -> Text? {
     if options.json { export.text returned output } else { display.text returned output }
   }
 
+  // Closures that are off the map aren't looked for until a person's word has been saved.
+  claim before off_map.check_holds(_, _) {
+    options.command is :update(_) | :plan or store.change_memory returned _
+  }
+
   // A person's word succeeds once it's saved, and lacks a plan only if a closure is off the map.
   claim if options.command is :close(_, _) | :reopen(_) and store.change_memory returned _ {
     succeeds

@@ -65,12 +65,10 @@ pub fn change_memory(folder: Path, area: Area, change: Change) -> Memory {
       and keeps_sightings(was.memory, now, change)
   }
 
-  // A closure that's off the map stops reports, but never a person's word, which can put it right.
+  // No reports are saved while a person's closure is off the map.
   claim before save_memory(_, now) {
     if change is :learn(_, _) { now.has_every_hold_on(area) }
   }
-
-  claim before off_map.check_holds(_, _) { change is :learn(_, _) }
 
   // A stretch that has left the map can be reopened exactly if it's closed.
   claim before save_memory(_, _) {
