@@ -19,9 +19,10 @@
 9. No report dated before 2020 is ever added to the memory, and a refused run saves nothing.
 
 ## Other rules
-- A report is refused if it names a stretch that isn't on the map. Only `plan` takes a `--now` that's
-  later than the clock.
-- `--now` may be before 2020, and a report from before 2020 that's already in the memory still counts.
+- A report is refused if it names a stretch that isn't on the map. Only `plan` takes a `--now`
+  that's later than the clock.
+- `--now` may be before 2020, and a report from before then that's already saved still counts. A
+  time that's before the year 0 in UTC is refused as malformed, and not as before 2020.
 - Times are kept to the microsecond, and all of a leap second counts as the last microsecond of its
   minute.
 - `--now` doesn't rewind the memory. A plan uses every report that's known, and a person's closure
@@ -34,6 +35,7 @@
 - A stretch that leaves the map is still remembered. An `update` that's refused because a person had
   closed it says so in place of any fault in its reports. A map that's itself wrong, such as one
   with an address that no stretch leads to, is refused by every command until it's mended.
+- A run goes by the map as it was when the run began, even if it then waits for its reports.
 - A recheck goes to the nearest depot. The best come first on every run, so a small detour waits for
   as long as larger ones fill the list.
 - Rechecks aren't remembered. The same one is listed until a report answers it or a better one takes

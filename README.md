@@ -75,7 +75,7 @@ Putting the old name back ends it too, and if the sidewalk is really gone, just 
 
 A stretch that only robots had found blocked doesn't stop the plan. It's open under its new name,
 until it's closed or reported there. Every run that prints a plan warns of it on standard error,
-until you `reopen` the old name. As always, that counts as a passage, so the lifetimes learn from it.
+until you `reopen` the old name. Like any reopening, that counts as a passage at that time.
 
 A name that's moved to another sidewalk can't be noticed. The closure goes with the name, and the
 sidewalk that was closed is open.
@@ -105,8 +105,8 @@ end at the memory that's saved and the JSON that's printed. They cover runs that
   strictly newer passage or reopening of its own stretch is known, whichever run brought each.
   Neither reading a report twice nor forgetting old passages changes that.
 - The JSON that's saved reads back as the same memory. A `memory.json` that's there, but can't be
-  read or decoded, is never taken for an empty one. A run that succeeds gives the notice of a missing
-  one once, and only if it's missing.
+  read or decoded, is never taken for an empty one. A run that succeeds gives one notice if there
+  was no `memory.json`, and otherwise none.
 - No plan is made, and no update is saved, while a stretch that a person closed is missing from the
   map that the run read. That never stops `close` or `reopen` from being saved, and one that's saved
   goes without a plan only if such a stretch is still missing.
