@@ -1,10 +1,9 @@
 # Notes
 
 ## Open questions
-- **May a closure that's dated in the future be reopened?** One can only be made while this
-  computer's own clock is fast. Once the clock is put right, `reopen` is refused until that date, as
-  for any closure that's later than the reopening. If the stretch also leaves the map, rule 8 has to
-  wait for that date too, and until then only putting its name back brings back the plan.
+- **Should `reopen` also clear a robot's blockage that's dated later than the clock?** It now lifts
+  a person's closure with such a date. A blockage can get one too while this computer's clock is
+  fast, but rule 2 keeps it, so its stretch stays closed until a passage or reopening after that date.
 
 ## Rules that must always hold
 1. A stretch that a person closed reopens only on a person's word, and no robot is sent to try it.
@@ -17,6 +16,11 @@
 8. Whatever has left the map, `close` and `reopen` can get back to a plan, with no edit to
    `memory.json`.
 9. No report dated before 2020 is ever added to the memory, and a refused run saves nothing.
+10. No stretch is ahead as a stop in two rounds at once, and no robot has two rounds out, even if
+    dispatches run side by side.
+11. Every round, as dispatched, takes its robot to its stops and then a depot, over open sidewalks
+    and within its range.
+12. No printed route drives over a closed stretch or tries one that a person closed.
 
 ## Other rules
 - A report is refused if it names a stretch that isn't on the map. Only `plan` takes a `--now`
@@ -26,20 +30,23 @@
 - Times are kept to the microsecond, and all of a leap second counts as the last microsecond of its
   minute.
 - `--now` doesn't rewind the memory. A plan uses every report that's known, and a person's closure
-  holds as soon as it's made.
+  holds as soon as it's made. A round is out, and can be recalled, even at a `--now` before its
+  dispatch, and one that's been forgotten doesn't come back.
 - One bad row refuses its whole batch.
 - A robot's closure never lapses, however likely the obstacle is to have gone. It takes a later
   passage or reopening, so a blockage wins a tie.
-- Anyone may reopen a stretch, but not with a date before its latest closure. If several people
-  close one, the latest is shown. One reopening lifts them all, and clears earlier blockages.
-- A stretch that leaves the map is still remembered. An `update` that's refused because a person had
-  closed it says so in place of any fault in its reports. A map that's itself wrong, such as one
-  with an address that no stretch leads to, is refused by every command until it's mended.
-- A run goes by the map as it was when the run began, even if it then waits for its reports.
+- Anyone may reopen a stretch, but not with a date before its latest closure, unless that closure is
+  dated later than the computer's clock. If several people close one, the latest is shown. One
+  reopening lifts them all, and clears earlier blockages.
+- A stretch that leaves the map is still remembered. An `update` or `dispatch` that's refused
+  because a person had closed it says so in place of any fault in its input. A map that's itself
+  wrong, such as one with an address that no stretch leads to, is refused by every command until
+  it's mended.
+- A run goes by the map as it was when the run began, even if it then waits for its input.
 - A recheck goes to the nearest depot. The best come first on every run, so a small detour waits for
   as long as larger ones fill the list.
-- Rechecks aren't remembered. The same one is listed until a report answers it or a better one takes
-  its place.
+- A recheck is listed until a report answers it, a better one takes its place, or it's dispatched.
+  While it's ahead in a round, even one that's called back, it's neither listed nor dispatched.
 - A dead end ranks as a detour of 0 m. Of two rechecks that rank the same, the one that's likelier
   to be clear comes first, and then the one that's earlier in `stretches.csv`.
 - A detour is how much longer the shortest open way between the stretch's ends is than the stretch.
@@ -47,7 +54,8 @@
   a person's closure. If there are none, its detour supposes that those further blockages clear.
 - An address that the map never joins to a depot is listed as cut off.
 - Obstacles' names are the same if they differ only in case, in spaces at the ends, or in how an
-  accent is encoded, and a blank one is `unknown`. Stretches and junctions have to match exactly.
+  accent is encoded, and a blank one is `unknown`. Stretches, junctions and robots have to match
+  exactly.
 - An obstacle's lifetime runs from its first report. Reports of one kind with no passage between
   them are taken for one obstacle.
 - The memory mustn't grow with every passage. Those more than three days old are forgotten, except
@@ -57,3 +65,24 @@
   back can hide the warning.
 - A `memory.json` that's damaged, or a broken link, is refused. A run that finds none says so just
   before it saves, so it does even if the save then fails, but not if it's refused.
+- `dispatch` reads idle robots, and a repeated robot, an unknown junction or any other bad row
+  refuses them all. It's refused whenever `update` would be, and saves even if it makes no round.
+- A round runs from its robot's junction, through its stops, to the depot that's nearest its last
+  stop, by shortest open ways. A stop is one end of a closure, which the round never crosses.
+- The rechecks that are due are given out best first, up to `--rechecks`. Each becomes the last stop
+  of the new round that it lengthens least, way home included, among those that stay within range.
+  One that fits nobody is skipped and doesn't count.
+- A robot with no stops counts from 0 m. Ties go to the robot that's listed first, and then to the
+  `from` end. A robot that's already out, or can't reach a depot, gets nothing.
+- A stop is answered by any report or reopening of its stretch that's dated later than the dispatch.
+  It stays ahead until the stops before it have been answered too.
+- A round is over when no stop is ahead, or at its `until`, which is 30 minutes after its dispatch,
+  plus a minute for each 50 m or part of it. A run that saves forgets those that are over by its
+  `--now`, or else by the clock.
+- `recall` ends a robot's round, and is refused if it has none out. Like `reopen`, it's saved even
+  when the plan is held back.
+- A round is called back while a stretch that it would drive ahead is closed or off the map, or a
+  stop ahead is closed by a person or off the map. It's never rerouted, and stays out.
+- Rounds are shown in the order they were saved, and within a dispatch in the robots' order. Each
+  has its whole length, but only the stops and ways ahead, and no ways while it's called back.
+- A round keeps the length, depot and junctions that it was dispatched with, even if the map changes.
