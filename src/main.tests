@@ -1,6 +1,7 @@
 // These tests run the real main on a simulated machine.
 import file_details
 import random
+import sim
 import server/scenarios {
   CommandResult, check_all_or_nothing, check_concurrent, read_file, remove_file, run_command,
   start_command, wait, write_file,
@@ -162,6 +163,40 @@ test "a reopening that's dated before a person's closure is refused" with scenar
     expect run_command("--area town --now 2025-01-13T07:59:59Z reopen soo-1")
       == refusal("Mari closed soo-1 later than that, at 2025-01-13T08:00:00.000Z")
     expect closed_stretches() == ["soo-1"]
+  })
+}
+
+fn save_closure_by_mari(at: Str) {
+  holds = `{"soo-1":{"by":"Mari","at":"TIME"}}`.replace("TIME", at)
+  write_file("town/memory.json", "\{\"histories\":\{},\"holds\":{holds}}")
+}
+
+test "a closure that's later than the clock can be reopened, even off the map" with scenarios {
+  with_town(() => {
+    save_closure_by_mari("2999-01-13T07:00:00Z")
+    expect output_of("reopen kopli-1").contains("closed by Mari")
+    if each(false, true) { rename("soo-1", "soo-2") }
+    expect run_command("{each(at_ten, "--area town")} reopen soo-1").exit_code == 0
+    expect closed_stretches() == []
+  })
+}
+
+test "a closure that's made while a reopening is underway isn't from the future" with scenarios {
+  operation = each(1..=40)
+  with_town(() => {
+    save_closure_by_mari("{Clock.now()}")
+    (reopening, closing) = sim.pause_at_file_operation(
+      operation,
+      1m,
+      () => run_command("{at_ten} reopen soo-1"),
+      _ => {
+        wait(1s)
+        save_closure_by_mari("{Clock.now()}")
+      },
+    )
+
+    if operation == 40 { expect closing is none }  // So no operation was left out.
+    expect reopening.exit_code == 1 and reopening.stderr.contains("later than that")
   })
 }
 

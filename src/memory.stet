@@ -42,7 +42,7 @@ pub spec fn Memory.has_every_hold_on(self, area: Area) -> Bool {
   }
 }
 
-spec fn Memory.is_held_after(self, stretch: Text, moment: Moment) -> Bool {
+pub spec fn Memory.is_held_after(self, stretch: Text, moment: Moment) -> Bool {
   @holds.get(stretch) is some(hold) and hold.at > moment
 }
 
@@ -154,6 +154,12 @@ pub fn Memory.apply(edit self, change: Change) {
 fn Memory.close(edit self, stretch: Text, hold: Hold) {
   if @holds.get(stretch) is some(existing) and existing.at > hold.at { return }
   @holds[stretch] = hold
+}
+
+// A closure that's later than the clock was made while the clock was fast, and mustn't hold up a
+// reopening until its date.
+pub fn Memory.lift_future_hold(edit self, stretch: Text, clock: Moment) {
+  if @holds.get(stretch) is some(hold) and hold.at > clock { _ = @holds.swap_remove(stretch) }
 }
 
 // The person vouches that the stretch is clear, which counts as a passage at that time.

@@ -81,6 +81,23 @@ pub fn change_memory(folder: Path, area: Area, change: Change) -> Memory {
     last load_memory returned was and not was.memory.is_closed(stretch)
   }
 
+  // A reopening that's dated before a person's closure lifts it exactly if the closure is later
+  // than the clock, as that's read after the memory.
+  claim before Clock.now { load_memory returned _ }
+  claim before save_memory(_, _) {
+    if change is :reopen(stretch, at) {
+      last load_memory returned was
+        and last Clock.now returned clock
+        and (was.memory.is_held_after(stretch, clock) or not was.memory.is_held_after(stretch, at))
+    }
+  }
+
+  claim before Memory.apply(memory, _) {
+    if change is :reopen(stretch, _) {
+      last Clock.now returned clock and not memory.is_held_after(stretch, clock)
+    }
+  }
+
   claim never uses files except [files.read, io.lock, save_memory]
 
   // The memory is read after the lock is taken, and the one that's returned has been saved.
@@ -95,7 +112,13 @@ pub fn change_memory(folder: Path, area: Area, change: Change) -> Memory {
   match change {
     :learn(_, _) => off_map.check_holds(area, memory)
     :close(_, _) => {}
-    :reopen(stretch, _) => if not memory.is_closed(stretch) { area.check_has_stretch(stretch) }
+    :reopen(stretch, _) => {
+      if not memory.is_closed(stretch) { area.check_has_stretch(stretch) }
+
+      // By an earlier reading of the clock, a closure that another run has just made would seem to
+      // be from the future.
+      memory.lift_future_hold(stretch, Clock.now())
+    }
   }
 
   warn_of_late_blockages(memory, change)
