@@ -66,6 +66,9 @@ pub fn Reach.has(self, junction: Size) -> Bool {
   is_reached(@arrivals, junction)
 }
 
+// How far it is from the nearest depot.
+pub fn Reach.meters_to(self, junction: Size) -> Size? { @arrivals[junction]?.meters }
+
 // The shortest route from any depot.
 pub fn Reach.route_to(self, goal: Size) -> Route? {
   claim (result is not none) == @has(goal)
@@ -90,7 +93,7 @@ pub fn Reach.route_to(self, goal: Size) -> Route? {
 
 // The open sidewalks, with an edge for each stretch. A closed one becomes a loop that leads
 // nowhere, so that edges and stretches have the same numbers.
-fn open_network(area: Area, is_open: [Bool]) -> graph.Network {
+pub fn open_network(area: Area, is_open: [Bool]) -> graph.Network {
   edges = List.filled_by(area.stretches.size, i => {
     stretch = area.stretches[i]
     (Int(stretch.from), Int(if is_open[i] { stretch.to } else { stretch.from }))
