@@ -1,6 +1,8 @@
 // Shares out rechecks among idle robots. Stretches, junctions and depots are given by their
 // positions in the Area, until a round is made.
 import ./area { Area }
+import ./memory { Memory }
+import ./plan { due_stretches, open_flags }
 import ./reach { Reach }
 import ./robots { Robots }
 import ./round { Round, Stop }
@@ -21,8 +23,21 @@ type Draft {
 // What a draft's length would be, with a stop at `junction`, and how much it would have grown.
 data Offer { draft: Size, junction: Size, meters: Size, growth: Int }
 
+// The rounds to add to those in the memory, which have to be the ones that are still out.
+pub fn new_rounds(
+  area: Area,
+  memory: Memory,
+  robots: Robots,
+  limit: Size,
+  now: Moment,
+) -> List<Round> {
+  reach = Reach(area, open_flags(area, memory))
+  idle = robots.filter((name, _) => not memory.rounds.any(round => round.robot == name))
+  make_rounds(reach, idle, due_stretches(reach, memory, memory.rounds, now), limit, now)
+}
+
 // Gives out up to `limit` of the `wanted` stretches, in order. The rounds are in the robots' order.
-pub fn make_rounds(
+fn make_rounds(
   reach: Reach,
   robots: Robots,
   wanted: [Size],

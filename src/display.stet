@@ -6,13 +6,14 @@ import ./impact { Impact }
 import ./lifetimes { Lifetime }
 import ./plan { Closure, Plan }
 import ./rechecks { Recheck }
+import ./round { Round }
 
 pub fn text(plan: Plan, area: Area) -> Text {
   closures = plan.closures.map(closure => closure_row(closure, area))
   rechecks = plan.rechecks.map(recheck => recheck_row(recheck, area))
   lifetimes =
     plan.lifetimes.by_obstacle.map((obstacle, lifetime) => lifetime_row(obstacle, lifetime))
-  sections = [
+  var sections: List<Text> = [
     section(
       "Closures",
       ["stretch", "why", "since", "effect", "clear by now", "next look"],
@@ -22,6 +23,11 @@ pub fn text(plan: Plan, area: Area) -> Text {
     section("Addresses cut off", [], plan.cut_off.map(name => [name])),
     section("Kinds of obstacle", ["kind", "typically lasts", "seen", "cleared"], lifetimes),
   ]
+  if not plan.rounds.is_empty() {
+    rounds = plan.rounds.map(round => round_row(round))
+    sections.insert(2, section("Rounds", ["robot", "depot", "distance", "until", "route"], rounds))
+  }
+
   sections.join("\n")
 }
 
@@ -64,6 +70,11 @@ fn recheck_row(recheck: Recheck, area: Area) -> List<Text> {
     "{route.meters} m",
     directions,
   ]
+}
+
+fn round_row(round: Round) -> List<Text> {
+  steps = round.stops.flat_map(stop => stop.route + ["try {stop.stretch}"]) + round.home
+  [round.robot, round.depot, "{round.meters} m", minute(round.until()), steps.join(" > ")]
 }
 
 fn describe(impact: Impact) -> Text {

@@ -5,10 +5,12 @@ import ./impact { Impact }
 import ./memory { Hold }
 import ./plan { Closure, Plan }
 import ./rechecks { Recheck }
+import ./round { Round, Stop }
 
 data Document {
   closures: List<ClosureEntry>,
   rechecks: List<RecheckEntry>,
+  rounds: List<RoundEntry>,
   cut_off: List<Text>,
   obstacles: List<ObstacleEntry>,
 }
@@ -24,6 +26,15 @@ data ClosureEntry {
 data BeliefEntry { obstacles: List<Text>, since: Moment, chance_clear: F64, next_look: Moment }
 data RecheckEntry { stretch: Text, depot: Text, route: List<Text>, junction: Text, meters: Int }
 data ObstacleEntry { kind: Text, typical_minutes: Int, seen: Int, cleared: Int }
+
+data RoundEntry {
+  robot: Text,
+  depot: Text,
+  meters: Int,
+  until: Moment,
+  stops: List<Stop>,
+  home: List<Text>,
+}
 
 Document is Json
 
@@ -70,6 +81,7 @@ fn document_for(plan: Plan, area: Area) -> Document {
   Document {
     closures: plan.closures.map(closure => closure_entry(closure, area)),
     rechecks: plan.rechecks.map(recheck => recheck_entry(recheck, area)),
+    rounds: plan.rounds.map(round => round_entry(round)),
     cut_off: plan.cut_off,
     obstacles: plan.lifetimes.by_obstacle.map((kind, lifetime) => ObstacleEntry {
       kind,
@@ -105,4 +117,9 @@ fn recheck_entry(recheck: Recheck, area: Area) -> RecheckEntry {
     junction: area.junctions[recheck.junction],
     meters: recheck.route.meters,
   }
+}
+
+fn round_entry(round: Round) -> RoundEntry {
+  Round { robot, depot, meters, stops, home, .. } = round
+  RoundEntry { robot, depot, meters, until: round.until(), stops, home }
 }

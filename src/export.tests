@@ -10,7 +10,7 @@ test "the JSON has every part of the plan, by name" {
     `"next_look":"2025-01-13T01:00:00.000Z"}},`,
     `{"stretch":"ad","effect":"dead_end","person":{"by":"Mari","at":"2025-01-13T01:00:00.000Z"}}],`,
     `"rechecks":[{"stretch":"bc","depot":"a","route":["ab"],"junction":"b","meters":10}],`,
-    `"cut_off":["c"],`,
+    `"rounds":[],"cut_off":["c"],`,
     `"obstacles":[{"kind":"scooter","typical_minutes":120,"seen":1,"cleared":0}]}`,
   ]
   expect text(Plan(area, memory, hour(2), 3), area) == "{expected.join("")}\n"

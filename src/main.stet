@@ -9,6 +9,7 @@ import ./memory { Change, Hold, Memory, Report }
 import ./off_map
 import ./plan { Plan }
 import ./reports
+import ./robots
 import ./rows { Problem }
 import ./stamp { Stamp }
 import ./store
@@ -35,10 +36,11 @@ data Options {
 }
 
 type Command =
-  | update(reports: ReportFiles)   // learn from robots' reports (- is standard input)
-  | close(stretch: Text, Closing)  // close a stretch until a person reopens it
-  | reopen(stretch: Text)          // give your word that a stretch is open
-  | plan                           // print the plan, and change nothing
+  | update(reports: ReportFiles)      // learn from robots' reports (- is standard input)
+  | close(stretch: Text, Closing)     // close a stretch until a person reopens it
+  | reopen(stretch: Text)             // give your word that a stretch is open
+  | dispatch(robots: cli.FileOrDash)  // send idle robots on rounds (- is standard input)
+  | plan                              // print the plan, and change nothing
 
 data Closing {
   by: Name,     // who is closing it
@@ -71,7 +73,7 @@ fn time_of_change(options: Options) -> Moment {
   now
 }
 
-// Whether `change` is the one that the command asks for, apart from its time and its reports.
+// Whether `change` is the one that the command asks for, apart from its time and what it reads.
 spec fn Command.asks_for(self, change: Change?) -> Bool {
   match self {
     :update(_) => change is some(:learn(_, _))
@@ -80,6 +82,7 @@ spec fn Command.asks_for(self, change: Change?) -> Bool {
       and hold.by == closing.by
       and hold.note == closing.note
     :reopen(named) => change is some(:reopen(stretch, _)) and stretch == named
+    :dispatch(_) => change is some(:dispatch(_, _, _))
     :plan => change is none
   }
 }
@@ -89,6 +92,7 @@ spec fn time_of(change: Change) -> Moment {
     :learn(_, now) => now
     :close(_, hold) => hold.at
     :reopen(_, at) => at
+    :dispatch(_, _, now) => now
   }
 }
 
@@ -118,8 +122,11 @@ fn change_for(options: Options, area: Area) -> Change? {
 
   match options.command {
     :update(files) => read_reports(options, area, files) catch e {
-      // A closure that's off the map comes first, since mending the reports wouldn't be enough.
-      off_map.check_holds(area, store.load_memory(options.area.path()).memory)
+      check_saved_holds(options, area)
+      fail e
+    }
+    :dispatch(file) => read_robots(options, area, file) catch e {
+      check_saved_holds(options, area)
       fail e
     }
     :close(stretch, closing) => {
@@ -129,6 +136,12 @@ fn change_for(options: Options, area: Area) -> Change? {
     :reopen(stretch) => :reopen(stretch, time_of_change(options))
     :plan => none
   }
+}
+
+// A closure that's off the map is told of in place of bad input, since mending that wouldn't be
+// enough.
+fn check_saved_holds(options: Options, area: Area) {
+  off_map.check_holds(area, store.load_memory(options.area.path()).memory)
 }
 
 fn read_reports(options: Options, area: Area, files: [cli.FileOrDash]) -> Change {
@@ -150,6 +163,13 @@ fn read_reports(options: Options, area: Area, files: [cli.FileOrDash]) -> Change
   }
 
   :learn(batch, now)
+}
+
+fn read_robots(options: Options, area: Area, file: cli.FileOrDash) -> Change {
+  // The clock is read last, since the robots can't set out while this run waits for their list.
+  text = read_text(file)
+  now = time_of_change(options)
+  :dispatch(robots.parse(file.text(), text, area), options.rechecks, now)
 }
 
 fn read_text(file: cli.FileOrDash) -> Text {
@@ -214,7 +234,7 @@ fn run(options: Options) -> Text? {
 
   // Closures that are off the map aren't looked for until a person's word has been saved.
   claim before off_map.check_holds(_, _) {
-    options.command is :update(_) | :plan or store.change_memory returned _
+    options.command is :update(_) | :dispatch(_) | :plan or store.change_memory returned _
   }
 
   // A person's word succeeds once it's saved, and lacks a plan only if a closure is off the map.

@@ -12,6 +12,7 @@ const stretches_csv: Str = embed "../example/stretches.csv"
 const addresses_csv: Str = embed "../example/addresses.csv"
 const depots_csv: Str = embed "../example/depots.csv"
 const monday_csv: Str = embed "../example/monday.csv"
+const idle_csv: Str = embed "../example/idle.csv"
 
 const header = "time,stretch,outcome,obstacle\n"
 const at_ten = "--area town --now 2025-01-13T10:00:00+02:00"
@@ -22,6 +23,7 @@ fn with_town(scene: fn()) {
     ("town/addresses.csv", addresses_csv),
     ("town/depots.csv", depots_csv),
     ("monday.csv", monday_csv),
+    ("idle.csv", idle_csv),
     ("later.csv", "{header}2025-01-13T09:50:00+02:00,soo-1,passed,\n"),
   ]
   scenarios.run(main, autostart: false, files: files, scene)
@@ -249,7 +251,8 @@ test "rechecks are limited by --rechecks, in text and in JSON" with scenarios {
         kalaranna-1  Telliskivi  980 m     telliskivi-1 > kopli-2 > malmi-1 > volta-1
 
       """)
-    expect output_of("plan --json -n 0").contains(`"rechecks":[],"cut_off":["Kalaranna 8",`)
+    expect output_of("plan --json -n 0")
+      .contains(`"rechecks":[],"rounds":[],"cut_off":["Kalaranna 8",`)
   })
 }
 
@@ -338,8 +341,14 @@ test "a damaged memory is reported, and left as it is" with scenarios {
 
 test "a run that finds no memory says so once, and otherwise acts as on an empty one"
     with scenarios {
-  command =
-    each("plan", "plan --json", "update monday.csv", "close soo-1 --by Mari", "reopen soo-1")
+  command = each(
+    "plan",
+    "plan --json",
+    "update monday.csv",
+    "close soo-1 --by Mari",
+    "reopen soo-1",
+    "dispatch idle.csv",
+  )
   with_town(() => {
     write_file("town/memory.json", `{"histories":{},"holds":{}}`)
     stdout = output_of(command)
@@ -374,15 +383,24 @@ fn held_back(closures: [(Str, Str)], exit_code: u8 = 1) -> CommandResult {
     "sidewalks: {by} closed {stretch}, which is no longer on the map\n"
   })
 
-  advice = "sidewalks: plan and update are refused until each such stretch is back on the map or "
-    + "reopened. If it was renamed, close the new name and then reopen the old one\n"
+  advice = "sidewalks: plan, update and dispatch are refused until each such stretch is back on "
+    + "the map or reopened. If it was renamed, close the new name and then reopen the old one\n"
   CommandResult { exit_code, stderr: lines.join("") + advice }
 }
 
-test "there's no plan or update while a person's closure is off the map" with scenarios {
+test "there's no plan, update or dispatch while a person's closure is off the map" with scenarios {
   // Monday's reports name soo-1, so they have a bad row too.
   stretch = each("volta-1", "soo-1")
-  command = each("plan", "plan --json", "update later.csv", "update monday.csv", "update gone.csv")
+  command = each(
+    "plan",
+    "plan --json",
+    "update later.csv",
+    "update monday.csv",
+    "update gone.csv",
+    "dispatch idle.csv",
+    "dispatch later.csv",
+    "dispatch gone.csv",
+  )
   with_town(() => {
     _ = output_of("update monday.csv")
     plan = output_of("close {stretch} --by Mari")
@@ -589,7 +607,7 @@ test "a missing file and a change in the future are refused" with scenarios {
   with_town(() => {
     expect run_command("--area city plan")
       == refusal(`"city/stretches.csv": no such file or folder`, exit_code: 2)
-    change = each("update monday.csv", "close soo-1 --by Mari", "reopen soo-1")
+    change = each("update monday.csv", "close soo-1 --by Mari", "reopen soo-1", "dispatch idle.csv")
     expect run_command("--area town --now 2999-01-01T00:00:00Z {change}")
       == refusal("only plan can be given a --now in the future")
     expect run_command("--area town --now 2999-01-01T00:00:00Z plan").exit_code == 0
@@ -639,5 +657,109 @@ test "if the plan can't be printed, the exit code says so and the change is kept
     update.close_input()
     expect update.wait_for_exit(1s) == 3
     expect closed_stretches() == ["vabriku-2", "soo-1", "kalaranna-1"]
+  })
+}
+
+// What Monday's reports left, before there were rounds.
+const monday_json = """
+  \{"histories":\{
+    "kopli-1":\{"passages":["2025-01-13T05:55:00.000Z"],
+      "blockages":[\{"at":"2025-01-13T05:10:00.000Z","obstacle":"scooter"}]},
+    "kalaranna-1":\{"passages":["2025-01-13T06:05:00.000Z"],
+      "blockages":[\{"at":"2025-01-13T06:20:00.000Z","obstacle":"scooter"}]},
+    "vabriku-2":\{"passages":[],"blockages":[\{"at":"2025-01-13T06:40:00.000Z","obstacle":"scooter"}]},
+    "soo-1":\{"passages":[],"blockages":[\{"at":"2025-01-13T07:15:00.000Z","obstacle":"snowbank"}]}},
+  "holds":\{}}
+  """
+
+const robots_header = "robot,junction,range\n"
+
+fn run_at(time: Str, command: Str, input: Str = "") -> CommandResult {
+  run_command("--area town --now 2025-01-13T{time}Z {command}", input: input)
+}
+
+// The same for a command that has to succeed with no warning. It returns what that printed.
+fn output_at(time: Str, command: Str, input: Str = "") -> Text {
+  result = run_at(time, command, input)
+  expect (result.exit_code, result.stderr) == (0, "")
+  result.stdout
+}
+
+// R12 set out at 09:00, to try kalaranna-1 and then vabriku-2 by 10:10.
+fn with_round(scene: fn()) {
+  with_town(() => {
+    write_file("town/memory.json", monday_json)
+    _ = output_at("09:00:00", "dispatch idle.csv")
+    scene()
+  })
+}
+
+test "a dispatch makes rounds, which are remembered and take the rechecks' place" with scenarios {
+  with_town(() => {
+    write_file("town/memory.json", monday_json)
+    printed = output_at("09:00:00", "dispatch -", input: idle_csv)
+    expect printed == """
+      Closures: 3
+        stretch      why       since              effect                clear by now  next look
+        vabriku-2    scooter   2025-01-13 06:40Z  570 m detour          74%           2025-01-13 08:01Z
+        soo-1        snowbank  2025-01-13 07:15Z  1150 m detour         0%            2025-01-16 07:15Z
+        kalaranna-1  scooter   2025-01-13 06:20Z  cuts off 2 addresses  79%           2025-01-13 07:01Z
+
+      Rechecks: none
+
+      Rounds: 1
+        robot  depot       distance  until              route
+        R12    Telliskivi  1960 m    2025-01-13 10:10Z  telliskivi-1 > kopli-2 > malmi-1 > volta-1 > try kalaranna-1 > volta-1 > try vabriku-2 > malmi-1 > kopli-2 > telliskivi-1
+
+      Addresses cut off: 2
+        Kalaranna 8
+        Kalaranna 21
+
+      Kinds of obstacle: 2
+        kind      typically lasts  seen  cleared
+        scooter   1.4 hours        3     1
+        snowbank  3.0 days         1     0
+
+      """
+    expect output_at("09:00:00", "plan") == printed
+  })
+}
+
+test "a robot that's out gets nothing, and nor is a stop that's ahead given out again"
+    with scenarios {
+  with_town(() => {
+    write_file("town/memory.json", monday_json)
+    _ = output_at("09:00:00", "dispatch idle.csv -n 1")
+    printed = output_at("09:01:00", "dispatch -", input: "{robots_header}R12,school,9000\n")
+    expect printed.contains("Rechecks: 1") and printed.contains("Rounds: 1")
+    expect output_at("09:02:00", "dispatch -", input: "{robots_header}A1,museum,9000\n")
+      .contains("""
+        Rechecks: none
+
+        Rounds: 2
+          robot  depot       distance  until              route
+          R12    Telliskivi  1960 m    2025-01-13 10:10Z  telliskivi-1 > kopli-2 > malmi-1 > volta-1 > try kalaranna-1 > volta-1 > malmi-1 > kopli-2 > telliskivi-1
+          A1     Telliskivi  980 m     2025-01-13 09:52Z  volta-1 > try vabriku-2 > malmi-1 > kopli-2 > telliskivi-1
+
+        """)
+  })
+}
+
+test "one bad robot means that none is sent" with scenarios {
+  with_round(() => {
+    saved = read_file("town/memory.json")
+    expect run_at("10:50:00", "dispatch -", "{robots_header}R12,depot,5000\nR12,market,5000\n")
+      == refusal("-: R12 is listed twice, on line 3")
+    expect read_file("town/memory.json") == saved
+  })
+}
+
+test "two dispatches at once take turns" with scenarios {
+  rival = each("R12,museum,9000", "R40,museum,9000")
+  with_town(() => {
+    write_file("town/memory.json", monday_json)
+    write_file("rival.csv", robots_header + rival)
+    limit = each(1, 3)
+    check_concurrent("{at_nine} dispatch idle.csv -n {limit}", "{at_nine} dispatch rival.csv")
   })
 }

@@ -1,7 +1,10 @@
-// All that's remembered from one run to the next: what robots saw, and what people closed.
+// All that's remembered from one run to the next: what robots saw, what people closed, and who
+// is out on a round.
 import json { Json }
 import ./area { Area }
 import ./history { Blockage, History, Obstacle }
+import ./robots { Robots }
+import ./round { Round }
 import ./rows { Problem }
 
 // For this long every passage is kept, so that a blockage that's reported late is timed exactly.
@@ -19,10 +22,15 @@ pub type Change =
   | learn(reports: List<Report>, now: Moment)
   | close(stretch: Text, hold: Hold)
   | reopen(stretch: Text, at: Moment)
+  | dispatch(robots: Robots, max_stops: Size, now: Moment)
 
-// Stretches are known by their ids, so the memory outlasts changes to the map. No field has a
-// default, since a saved memory that lacks one is damaged, and not empty.
-pub type Memory { pub readonly histories: Map<Text, History>, pub readonly holds: Map<Text, Hold> }
+// Stretches are known by their ids, so the memory outlasts changes to the map. Only `rounds` has a
+// default, for memories from before there were any. One that lacks another field is damaged.
+pub type Memory {
+  pub readonly histories: Map<Text, History>,
+  pub readonly holds: Map<Text, Hold>,
+  pub readonly rounds: List<Round> = [],  // in the order in which they were saved
+}
 
 pub Memory is Json { is_saved = true }
 
@@ -61,7 +69,7 @@ spec fn Change.tells_of(self, stretch: Text, blockage: Blockage) -> Bool {
 spec fn Change.has_passage_after(self, stretch: Text, moment: Moment) -> Bool {
   match self {
     :learn(reports, _) => any report in reports { report.is_passage_after(stretch, moment) }
-    :close(_, _) => false
+    :close(_, _) | :dispatch(_, _, _) => false
     :reopen(reopened, at) => reopened == stretch and at > moment
   }
 }
@@ -147,8 +155,11 @@ pub fn Memory.apply(edit self, change: Change) {
     :learn(reports, now) => @learn(reports, now)
     :close(stretch, hold) => @close(stretch, hold)
     :reopen(stretch, at) => @reopen(stretch, at)
+    :dispatch(_, _, _) => {}  // Making its rounds takes the map, so they come by `send_out`.
   }
 }
+
+pub fn Memory.send_out(edit self, take rounds: List<Round>) { @rounds.append(rounds) }
 
 // If several people close a stretch, the latest closure is the one that's kept.
 fn Memory.close(edit self, stretch: Text, hold: Hold) {

@@ -17,8 +17,8 @@ pub fn check_holds(area: Area, memory: Memory) {
   }
 
   fail Problem {
-    message: "plan and update are refused until each such stretch is back on the map or reopened. "
-      + "If it was renamed, close the new name and then reopen the old one",
+    message: "plan, update and dispatch are refused until each such stretch is back on the map or "
+      + "reopened. If it was renamed, close the new name and then reopen the old one",
   }
 }
 

@@ -5,11 +5,13 @@ import ./lifetimes { Lifetimes }
 import ./memory { Hold, Memory }
 import ./reach { Reach, can_reach }
 import ./rechecks { Belief, Candidate, Recheck }
+import ./round { Round }
 
 pub data Plan {
   closures: List<Closure>,
   rechecks: List<Recheck>,  // the most promising first
-  cut_off: List<Text>,      // addresses
+  rounds: List<Round>,
+  cut_off: List<Text>,  // addresses
   lifetimes: Lifetimes,
 }
 
@@ -29,7 +31,8 @@ pub fn Plan.new(area: Area, memory: Memory, now: Moment, max_rechecks: Size) -> 
       and recheck.route.leads_to(area, open_flags(area, memory), recheck.junction)
   }
 
-  // No stretch is tried twice. While there's room, no blockage that's due and in reach is left out.
+  // No stretch is tried twice. While there's room, no blockage that's due and in reach is left out,
+  // unless a robot is on its way there.
   claim result.rechecks.all_distinct(recheck => recheck.stretch)
   claim result.rechecks.size == max_rechecks or every closure in result.closures {
     if closure.cause is :robots(belief)
@@ -38,12 +41,13 @@ pub fn Plan.new(area: Area, memory: Memory, now: Moment, max_rechecks: Size) -> 
         and (can_reach(area, open_flags(area, memory), stretch.from)
           or can_reach(area, open_flags(area, memory), stretch.to)) {
       rechecks.has_stretch(result.rechecks, closure.stretch)
+        or any round in result.rounds { round.stops_at(stretch.id) }
     }
   }
 
   claim rechecks.is_best_first(
     result.rechecks,
-    candidates_among(result.closures),
+    unassigned(result.closures, area, result.rounds),
     area,
     open_flags(area, memory),
     now,
@@ -75,8 +79,25 @@ pub fn Plan.new(area: Area, memory: Memory, now: Moment, max_rechecks: Size) -> 
   reach = Reach(area, open_flags(area, memory))
   lifetimes = Lifetimes.learn(memory)
   closures = list_closures(reach, memory, lifetimes, now)
-  chosen = rechecks.choose(candidates_among(closures), reach, now, max_rechecks)
-  Plan { closures, rechecks: chosen, cut_off: cut_off_addresses(reach), lifetimes }
+  rounds = memory.rounds
+  chosen = rechecks.choose(unassigned(closures, area, rounds), reach, now, max_rechecks)
+  Plan { closures, rechecks: chosen, rounds, cut_off: cut_off_addresses(reach), lifetimes }
+}
+
+// The stretches that are due for a look and in none of these rounds, with the best first.
+pub fn due_stretches(reach: Reach, memory: Memory, rounds: [Round], now: Moment) -> List<Size> {
+  closures = list_closures(reach, memory, Lifetimes.learn(memory), now)
+  rechecks.shortlist(unassigned(closures, reach.area, rounds), reach, now).map(each => each.stretch)
+}
+
+fn unassigned(closures: [Closure], area: Area, rounds: [Round]) -> List<Candidate> {
+  var taken = Set<Text>()
+  for round in rounds {
+    for stop in round.stops { taken.add(stop.stretch) }
+  }
+
+  candidates_among(closures)
+    .filter(candidate => not taken.has(area.stretches[candidate.stretch].id))
 }
 
 spec fn Closure.names_hold(self, hold: Hold?) -> Bool {

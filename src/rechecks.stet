@@ -130,7 +130,7 @@ pub fn choose(candidates: [Candidate], reach: Reach, now: Moment, limit: Size) -
 }
 
 // The eligible candidates, with the best first.
-fn shortlist(candidates: [Candidate], reach: Reach, now: Moment) -> List<Candidate> {
+pub fn shortlist(candidates: [Candidate], reach: Reach, now: Moment) -> List<Candidate> {
   claim every candidate in result {
     candidate.is_eligible(reach.area, reach.is_open, now)
       and any each in candidates { identical(each, candidate) }

@@ -1,4 +1,8 @@
 // A robot's round of rechecks. It knows the map by names, so it outlasts changes to the map.
+import json { Json }
+
+const time_to_spare = 30m
+const meters_a_minute = 50
 
 // The route leads from the stop before to `junction`, which is one end of the stretch to try.
 pub data Stop { stretch: Text, junction: Text, route: List<Text> }
@@ -10,4 +14,15 @@ pub data Round {
   home: List<Text>,  // from the last stop to the depot
   depot: Text,
   meters: Size,  // of the whole round, as it was dispatched
+}
+
+pub Round is Json
+
+// When to stop waiting for the robot.
+pub fn Round.until(self) -> Moment {
+  @sent_at + time_to_spare + 1m * @meters.ceil_div(meters_a_minute)
+}
+
+pub spec fn Round.stops_at(self, stretch: Text) -> Bool {
+  any stop in @stops { stop.stretch == stretch }
 }

@@ -3,6 +3,7 @@ import io
 import json
 import system
 import ./area { Area }
+import ./dispatch
 import ./memory { Change, Memory, keeps_holds, keeps_sightings }
 import ./off_map
 import ./rows { Problem }
@@ -65,9 +66,9 @@ pub fn change_memory(folder: Path, area: Area, change: Change) -> Memory {
       and keeps_sightings(was.memory, now, change)
   }
 
-  // No reports are saved while a person's closure is off the map.
+  // No reports or rounds are saved while a person's closure is off the map.
   claim before save_memory(_, now) {
-    if change is :learn(_, _) { now.has_every_hold_on(area) }
+    if change is :learn(_, _) | :dispatch(_, _, _) { now.has_every_hold_on(area) }
   }
 
   // A stretch that has left the map can be reopened exactly if it's closed.
@@ -110,7 +111,7 @@ pub fn change_memory(folder: Path, area: Area, change: Change) -> Memory {
   loaded = load_memory(folder)
   var memory = take loaded.memory
   match change {
-    :learn(_, _) => off_map.check_holds(area, memory)
+    :learn(_, _) | :dispatch(_, _, _) => off_map.check_holds(area, memory)
     :close(_, _) => {}
     :reopen(stretch, _) => {
       if not memory.is_closed(stretch) { area.check_has_stretch(stretch) }
@@ -123,6 +124,10 @@ pub fn change_memory(folder: Path, area: Area, change: Change) -> Memory {
 
   warn_of_late_blockages(memory, change)
   memory.apply(change)
+  if change is :dispatch(robots, max_stops, now) {
+    memory.send_out(dispatch.new_rounds(area, memory, robots, max_stops, now))
+  }
+
   if loaded.was_missing { warn_of_no_memory() }
   save_memory(folder, memory)
   memory
