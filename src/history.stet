@@ -32,6 +32,10 @@ pub fn History.is_blocked(self) -> Bool {
   @blockages.any(blockage => blockage.at >= latest)
 }
 
+pub fn History.has_news_after(self, moment: Moment) -> Bool {
+  @passages.any(passage => passage > moment) or @blockages.any(blockage => blockage.at > moment)
+}
+
 fn History.latest_passage(self) -> Moment? { @passages.keys().max() }
 
 // In the order in which they began.

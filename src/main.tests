@@ -763,3 +763,51 @@ test "two dispatches at once take turns" with scenarios {
     check_concurrent("{at_nine} dispatch idle.csv -n {limit}", "{at_nine} dispatch rival.csv")
   })
 }
+
+test "the plan shows a round's whole length, but only what's ahead" with scenarios {
+  with_round(() => {
+    expect output_at("09:20:00", "update -", csv_of(["09:15:00Z,kalaranna-1,blocked,scooter"]))
+      == """
+        Closures: 3
+          stretch      why       since              effect                clear by now  next look
+          vabriku-2    scooter   2025-01-13 06:40Z  570 m detour          67%           2025-01-13 08:32Z
+          soo-1        snowbank  2025-01-13 07:15Z  1150 m detour         0%            2025-01-16 07:15Z
+          kalaranna-1  scooter   2025-01-13 06:20Z  cuts off 2 addresses  3%            2025-01-13 09:44Z
+
+        Rechecks: none
+
+        Rounds: 1
+          robot  depot       distance  until              route
+          R12    Telliskivi  1960 m    2025-01-13 10:10Z  volta-1 > try vabriku-2 > malmi-1 > kopli-2 > telliskivi-1
+
+        Addresses cut off: 2
+          Kalaranna 8
+          Kalaranna 21
+
+        Kinds of obstacle: 2
+          kind      typically lasts  seen  cleared
+          scooter   1.9 hours        3     1
+          snowbank  3.0 days         1     0
+
+        """
+
+    // The answered stop is due again, though its round is still out.
+    expect output_at("09:50:00", "dispatch -", "{robots_header}R40,museum,9000\n").contains(
+      "R40    Telliskivi  980 m     2025-01-13 10:40Z  try kalaranna-1 > volta-1 > malmi-1"
+    )
+  })
+}
+
+test "a round that's overdue frees its robot and its stops, but plan doesn't forget it"
+    with scenarios {
+  with_round(() => {
+    forecast = output_at("10:10:00", "plan")
+    expect forecast.contains("Rechecks: 2") and not forecast.contains("Rounds")
+    expect output_at("10:09:59", "plan").contains("Rechecks: none\n\nRounds: 1")
+
+    _ = output_at("10:10:00", "dispatch idle.csv")
+    again = output_at("09:00:00", "plan")
+    expect again.contains("Rounds: 1")
+      and again.contains("R12    Telliskivi  1960 m    2025-01-13 11:20Z")
+  })
+}

@@ -157,6 +157,33 @@ pub fn Memory.apply(edit self, change: Change) {
     :reopen(stretch, at) => @reopen(stretch, at)
     :dispatch(_, _, _) => {}  // Making its rounds takes the map, so they come by `send_out`.
   }
+
+  // An answer is never taken back, so what's behind a robot can be forgotten too.
+  @rounds = @rounds_out(change.time())
+}
+
+fn Change.time(self) -> Moment {
+  match self {
+    :learn(_, at) | :reopen(_, at) | :dispatch(_, _, at) => at
+    :close(_, hold) => hold.at
+  }
+}
+
+// The rounds that aren't over, each with only the stops that are ahead.
+pub fn Memory.rounds_out(self, now: Moment) -> List<Round> {
+  @rounds.filter_map(round => @still_ahead(round, now))
+}
+
+// Returns none if the round is over.
+fn Memory.still_ahead(self, round: Round, now: Moment) -> Round? {
+  if now >= round.until() { return none }
+  next = try round.stops.find_where(stop => not @has_news_after(stop.stretch, round.sent_at))
+  Round { ..round, stops: copy round.stops[next..] }
+}
+
+// A reopening counts, since it's remembered as a passage.
+fn Memory.has_news_after(self, stretch: Text, moment: Moment) -> Bool {
+  @histories.get(stretch) is some(history) and history.has_news_after(moment)
 }
 
 pub fn Memory.send_out(edit self, take rounds: List<Round>) { @rounds.append(rounds) }

@@ -1,4 +1,4 @@
-import ./samples { blocked, closed_by_mari, hour, memory_of, passed }
+import ./samples { blocked, closed_by_mari, hour, memory_of, passed, round_to }
 
 test "a stretch is open until a robot is blocked there, and again once one passes" {
   expect not Memory().is_closed("a")
@@ -88,4 +88,51 @@ test "a blockage is late if it's new, over three days old, and has a known passa
   expect memory.earliest_late_blockage(:learn([blocked("a", 27)], hour(100))) == hour(27)
   expect memory.earliest_late_blockage(:learn([blocked("a", 27), blocked("b", 2)], hour(100)))
     == hour(2)
+}
+
+fn with_round_out() -> Memory {
+  var memory = memory_of(["a", "b", "c"].map(stretch => blocked(stretch, 0)))
+  memory.send_out([round_to("a b c")])
+  memory
+}
+
+test "a stop is answered by any report or reopening that's later than the dispatch" {
+  at = each(0, 1, 2)
+  news: List<Change> = [
+    :learn([passed("a", at)], hour(2)),
+    :learn([blocked("a", at)], hour(2)),
+    :reopen("a", hour(at)),
+  ]
+  var memory = with_round_out()
+  memory.apply(news[each(0..3)])
+  expect memory.rounds_out(hour(2)) == [round_to(if at == 2 { "b c" } else { "a b c" })]
+}
+
+test "an answered stop stays ahead until those before it are answered, and closing answers none" {
+  var memory = with_round_out()
+  memory.apply(:learn([passed("b", 2), passed("to-a", 2)], hour(2)))
+  memory.apply(closed_by_mari("a", 2))
+  expect memory.rounds_out(hour(2)) == [round_to("a b c")]
+
+  memory.apply(:learn([blocked("a", 3)], hour(3)))
+  expect memory.rounds_out(hour(3)) == [round_to("c")]
+
+  memory.apply(:learn([blocked("c", 3)], hour(3)))
+  expect memory.rounds == []
+}
+
+test "a round is over on reaching its until, and any change forgets it then" {
+  var memory = with_round_out()
+  now = hour(5) - each(0us, 1us)
+  expected: List<Round> = if now < hour(5) { [round_to("a b c")] } else { [] }
+  expect memory.rounds_out(now) == expected
+
+  changes: List<Change> = [
+    :learn([], now),
+    :close("z", Hold { by: "Mari", at: now, note: none }),
+    :reopen("z", now),
+    :dispatch(Map(), 0, now),
+  ]
+  memory.apply(changes[each(0..4)])
+  expect memory.rounds == expected
 }

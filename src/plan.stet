@@ -10,8 +10,8 @@ import ./round { Round }
 pub data Plan {
   closures: List<Closure>,
   rechecks: List<Recheck>,  // the most promising first
-  rounds: List<Round>,
-  cut_off: List<Text>,  // addresses
+  rounds: List<Round>,      // what's ahead of each
+  cut_off: List<Text>,      // addresses
   lifetimes: Lifetimes,
 }
 
@@ -79,7 +79,7 @@ pub fn Plan.new(area: Area, memory: Memory, now: Moment, max_rechecks: Size) -> 
   reach = Reach(area, open_flags(area, memory))
   lifetimes = Lifetimes.learn(memory)
   closures = list_closures(reach, memory, lifetimes, now)
-  rounds = memory.rounds
+  rounds = memory.rounds_out(now)
   chosen = rechecks.choose(unassigned(closures, area, rounds), reach, now, max_rechecks)
   Plan { closures, rechecks: chosen, rounds, cut_off: cut_off_addresses(reach), lifetimes }
 }

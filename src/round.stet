@@ -10,8 +10,8 @@ pub data Stop { stretch: Text, junction: Text, route: List<Text> }
 pub data Round {
   robot: Text,
   sent_at: Moment,
-  stops: List<Stop>,
-  home: List<Text>,  // from the last stop to the depot
+  stops: List<Stop>,  // those that were still ahead when it was saved
+  home: List<Text>,   // from the last stop to the depot
   depot: Text,
   meters: Size,  // of the whole round, as it was dispatched
 }

@@ -1,6 +1,7 @@
 // Short ways for tests to write maps, times and reports.
 import ./area { Area }
 import ./memory { Change, Hold, Memory, Report }
+import ./round { Round, Stop }
 
 // Counts hours from the start of 2025-01-13.
 pub fn hour(count: Int) -> Moment { Moment.from_seconds(1_736_726_400) + 1h * count }
@@ -21,6 +22,12 @@ pub fn memory_of(reports: [Report]) -> Memory {
 
 pub fn closed_by_mari(stretch: Str, at: Int) -> Change {
   :close(stretch, Hold { by: "Mari", at: hour(at), note: none })
+}
+
+// It's dispatched at hour 1, to be back by hour 5. The way to a stop "a" is the stretch "to-a".
+pub fn round_to(stretches: Str, robot: Str = "R1") -> Round {
+  stops = stretches.words().map(stretch => Stop { stretch, junction: "j", route: ["to-{stretch}"] })
+  Round { robot, sent_at: hour(1), stops, home: ["home"], depot: "Hub", meters: 10_500 }
 }
 
 // Junctions are letters. A stretch is its two ends and its meters, as in "ab:100", and an address
