@@ -4,9 +4,9 @@ import unicode
 import ./area { Area }
 import ./impact { Impact }
 import ./lifetimes { Lifetime }
+import ./outing { Outing }
 import ./plan { Closure, Plan }
 import ./rechecks { Recheck }
-import ./round { Round }
 
 pub fn text(plan: Plan, area: Area) -> Text {
   closures = plan.closures.map(closure => closure_row(closure, area))
@@ -23,8 +23,8 @@ pub fn text(plan: Plan, area: Area) -> Text {
     section("Addresses cut off", [], plan.cut_off.map(name => [name])),
     section("Kinds of obstacle", ["kind", "typically lasts", "seen", "cleared"], lifetimes),
   ]
-  if not plan.rounds.is_empty() {
-    rounds = plan.rounds.map(round => round_row(round))
+  if not plan.outings.is_empty() {
+    rounds = plan.outings.map(outing => round_row(outing))
     sections.insert(2, section("Rounds", ["robot", "depot", "distance", "until", "route"], rounds))
   }
 
@@ -72,9 +72,16 @@ fn recheck_row(recheck: Recheck, area: Area) -> List<Text> {
   ]
 }
 
-fn round_row(round: Round) -> List<Text> {
+fn round_row(outing: Outing) -> List<Text> {
+  Outing { round, call_back } = outing
   steps = round.stops.flat_map(stop => stop.route + ["try {stop.stretch}"]) + round.home
-  [round.robot, round.depot, "{round.meters} m", minute(round.until()), steps.join(" > ")]
+  directions = if call_back.is_empty() {
+    steps.join(" > ")
+  } else {
+    "call back: {call_back.join(", ")}"
+  }
+
+  [round.robot, round.depot, "{round.meters} m", minute(round.until()), directions]
 }
 
 fn describe(impact: Impact) -> Text {

@@ -3,6 +3,7 @@ import json { Json }
 import ./area { Area }
 import ./impact { Impact }
 import ./memory { Hold }
+import ./outing { Outing }
 import ./plan { Closure, Plan }
 import ./rechecks { Recheck }
 import ./round { Round, Stop }
@@ -34,6 +35,7 @@ data RoundEntry {
   until: Moment,
   stops: List<Stop>,
   home: List<Text>,
+  call_back: List<Text>,
 }
 
 Document is Json
@@ -81,7 +83,7 @@ fn document_for(plan: Plan, area: Area) -> Document {
   Document {
     closures: plan.closures.map(closure => closure_entry(closure, area)),
     rechecks: plan.rechecks.map(recheck => recheck_entry(recheck, area)),
-    rounds: plan.rounds.map(round => round_entry(round)),
+    rounds: plan.outings.map(outing => round_entry(outing)),
     cut_off: plan.cut_off,
     obstacles: plan.lifetimes.by_obstacle.map((kind, lifetime) => ObstacleEntry {
       kind,
@@ -119,7 +121,15 @@ fn recheck_entry(recheck: Recheck, area: Area) -> RecheckEntry {
   }
 }
 
-fn round_entry(round: Round) -> RoundEntry {
-  Round { robot, depot, meters, stops, home, .. } = round
-  RoundEntry { robot, depot, meters, until: round.until(), stops, home }
+fn round_entry(outing: Outing) -> RoundEntry {
+  Round { robot, depot, meters, stops, home, .. } = outing.round
+  RoundEntry {
+    robot,
+    depot,
+    meters,
+    until: outing.round.until(),
+    stops,
+    home,
+    call_back: outing.call_back,
+  }
 }

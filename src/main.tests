@@ -811,3 +811,78 @@ test "a round that's overdue frees its robot and its stops, but plan doesn't for
       and again.contains("R12    Telliskivi  1960 m    2025-01-13 11:20Z")
   })
 }
+
+test "the JSON has each round's stops and ways" with scenarios {
+  expected = [
+    `{"closures":[{"stretch":"vabriku-2","effect":{"detour":570},`,
+    `"robots":{"obstacles":["scooter"],"since":"2025-01-13T06:40:00.000Z",`,
+    `"chance_clear":0.7621619662147465,"next_look":"2025-01-13T08:01:00.000Z"}},`,
+    `{"stretch":"soo-1","effect":{"detour":1150},"robots":{"obstacles":["snowbank"],`,
+    `"since":"2025-01-13T07:15:00.000Z","chance_clear":0.000647942381322153,`,
+    `"next_look":"2025-01-16T07:15:00.000Z"}},{"stretch":"kalaranna-1","effect":{"cuts_off":2},`,
+    `"robots":{"obstacles":["scooter"],"since":"2025-01-13T06:20:00.000Z",`,
+    `"chance_clear":0.8058071390516782,"next_look":"2025-01-13T07:01:00.000Z"}}],"rechecks":[],`,
+    `"rounds":[{"robot":"R12","depot":"Telliskivi","meters":1960,`,
+    `"until":"2025-01-13T10:10:00.000Z","stops":[{"stretch":"kalaranna-1","junction":"museum",`,
+    `"route":["telliskivi-1","kopli-2","malmi-1","volta-1"]},{"stretch":"vabriku-2",`,
+    `"junction":"park","route":["volta-1"]}],"home":["malmi-1","kopli-2","telliskivi-1"],`,
+    `"call_back":[]}],"cut_off":["Kalaranna 8","Kalaranna 21"],"obstacles":[{"kind":"scooter",`,
+    `"typical_minutes":81,"seen":3,"cleared":1},{"kind":"snowbank","typical_minutes":4320,`,
+    `"seen":1,"cleared":0}]}`,
+  ]
+  with_round(() => {
+    idle = "{robots_header}R40,museum,9000\nR12,market,9000\n"
+    expect output_at("09:05:00", "--json dispatch -", idle) == "{expected.join("")}\n"
+  })
+}
+
+test "a round is called back while a stretch ahead is closed, and isn't rerouted" with scenarios {
+  with_round(() => {
+    _ = output_at("09:20:00", "update -", csv_of(["09:15:00Z,kalaranna-1,blocked,scooter"]))
+    printed = output_at("09:22:00", "close kopli-2 --by Mari")
+    expect printed == """
+      Closures: 4
+        stretch      why             since              effect                clear by now  next look
+        kopli-2      closed by Mari  2025-01-13 09:22Z  cuts off 3 addresses  -             -
+        vabriku-2    scooter         2025-01-13 06:40Z  cuts off 3 addresses  67%           2025-01-13 07:36Z
+        soo-1        snowbank        2025-01-13 07:15Z  cuts off 3 addresses  0%            2025-01-14 19:15Z
+        kalaranna-1  scooter         2025-01-13 06:20Z  out of reach          5%            2025-01-13 10:52Z
+
+      Rechecks: none
+
+      Rounds: 1
+        robot  depot       distance  until              route
+        R12    Telliskivi  1960 m    2025-01-13 10:10Z  call back: kopli-2
+
+      Addresses cut off: 3
+        Kopli 25
+        Kalaranna 8
+        Kalaranna 21
+
+      Kinds of obstacle: 2
+        kind      typically lasts  seen  cleared
+        scooter   1.9 hours        3     1
+        snowbank  3.0 days         1     0
+
+      """
+    expect output_at("09:22:00", "plan --json").contains(
+      `"stops":[{"stretch":"vabriku-2","junction":"park","route":[]}],"home":[],`
+        + `"call_back":["kopli-2"]}]`
+    )
+
+    rename("volta-1", "volta-2")
+    expect output_at("09:23:00", "plan").contains("call back: volta-1, kopli-2\n")
+    rename("volta-2", "volta-1")
+    expect output_at("09:24:00", "reopen kopli-2")
+      .contains("10:10Z  volta-1 > try vabriku-2 > malmi-1")
+  })
+}
+
+test "a closure that's behind a robot doesn't call it back" with scenarios {
+  with_town(() => {
+    write_file("town/memory.json", monday_json)
+    _ = output_at("09:00:00", "dispatch -", "{robots_header}R07,station,9000\n")
+    expect output_at("09:05:00", "close kopli-1 --by Mari").contains("call back: kopli-1\n")
+    expect output_at("09:20:00", "reopen kalaranna-1").contains("Z  volta-1 > try vabriku-2")
+  })
+}

@@ -3,6 +3,7 @@ import ./area { Area }
 import ./impact { Impact, Survey }
 import ./lifetimes { Lifetimes }
 import ./memory { Hold, Memory }
+import ./outing { Outing }
 import ./reach { Reach, can_reach }
 import ./rechecks { Belief, Candidate, Recheck }
 import ./round { Round }
@@ -10,8 +11,8 @@ import ./round { Round }
 pub data Plan {
   closures: List<Closure>,
   rechecks: List<Recheck>,  // the most promising first
-  rounds: List<Round>,      // what's ahead of each
-  cut_off: List<Text>,      // addresses
+  outings: List<Outing>,
+  cut_off: List<Text>,  // addresses
   lifetimes: Lifetimes,
 }
 
@@ -41,13 +42,13 @@ pub fn Plan.new(area: Area, memory: Memory, now: Moment, max_rechecks: Size) -> 
         and (can_reach(area, open_flags(area, memory), stretch.from)
           or can_reach(area, open_flags(area, memory), stretch.to)) {
       rechecks.has_stretch(result.rechecks, closure.stretch)
-        or any round in result.rounds { round.stops_at(stretch.id) }
+        or any round in memory.rounds_out(now) { round.stops_at(stretch.id) }
     }
   }
 
   claim rechecks.is_best_first(
     result.rechecks,
-    unassigned(result.closures, area, result.rounds),
+    unassigned(result.closures, area, memory.rounds_out(now)),
     area,
     open_flags(area, memory),
     now,
@@ -81,7 +82,8 @@ pub fn Plan.new(area: Area, memory: Memory, now: Moment, max_rechecks: Size) -> 
   closures = list_closures(reach, memory, lifetimes, now)
   rounds = memory.rounds_out(now)
   chosen = rechecks.choose(unassigned(closures, area, rounds), reach, now, max_rechecks)
-  Plan { closures, rechecks: chosen, rounds, cut_off: cut_off_addresses(reach), lifetimes }
+  outings = rounds.map(round => Outing(round, area, memory))
+  Plan { closures, rechecks: chosen, outings, cut_off: cut_off_addresses(reach), lifetimes }
 }
 
 // The stretches that are due for a look and in none of these rounds, with the best first.
