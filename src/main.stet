@@ -40,6 +40,7 @@ type Command =
   | close(stretch: Text, Closing)     // close a stretch until a person reopens it
   | reopen(stretch: Text)             // give your word that a stretch is open
   | dispatch(robots: cli.FileOrDash)  // send idle robots on rounds (- is standard input)
+  | recall(robot: Text)               // end a robot's round
   | plan                              // print the plan, and change nothing
 
 data Closing {
@@ -83,6 +84,7 @@ spec fn Command.asks_for(self, change: Change?) -> Bool {
       and hold.note == closing.note
     :reopen(named) => change is some(:reopen(stretch, _)) and stretch == named
     :dispatch(_) => change is some(:dispatch(_, _, _))
+    :recall(named) => change is some(:recall(robot, _)) and robot == named
     :plan => change is none
   }
 }
@@ -93,6 +95,7 @@ spec fn time_of(change: Change) -> Moment {
     :close(_, hold) => hold.at
     :reopen(_, at) => at
     :dispatch(_, _, now) => now
+    :recall(_, at) => at
   }
 }
 
@@ -134,6 +137,7 @@ fn change_for(options: Options, area: Area) -> Change? {
       :close(stretch, Hold { by: closing.by, at: time_of_change(options), note: closing.note })
     }
     :reopen(stretch) => :reopen(stretch, time_of_change(options))
+    :recall(robot) => :recall(robot, time_of_change(options))
     :plan => none
   }
 }
@@ -238,12 +242,13 @@ fn run(options: Options) -> Text? {
   }
 
   // A person's word succeeds once it's saved, and lacks a plan only if a closure is off the map.
-  claim if options.command is :close(_, _) | :reopen(_) and store.change_memory returned _ {
+  claim if options.command is :close(_, _) | :reopen(_) | :recall(_)
+      and store.change_memory returned _ {
     succeeds
   }
 
   claim if succeeds and result is none {
-    options.command is :close(_, _) | :reopen(_)
+    options.command is :close(_, _) | :reopen(_) | :recall(_)
       and last store.load_area returned loaded
       and last store.change_memory returned saved
       and not saved.has_every_hold_on(loaded)
@@ -257,7 +262,7 @@ fn run(options: Options) -> Text? {
   }
 
   off_map.check_holds(area, memory) catch e {
-    if options.command is not :close(_, _) | :reopen(_) { fail e }
+    if options.command is not :close(_, _) | :reopen(_) | :recall(_) { fail e }
     Log.line("sidewalks: {system.unquoted_line(e.message)}")
     return none
   }

@@ -607,7 +607,13 @@ test "a missing file and a change in the future are refused" with scenarios {
   with_town(() => {
     expect run_command("--area city plan")
       == refusal(`"city/stretches.csv": no such file or folder`, exit_code: 2)
-    change = each("update monday.csv", "close soo-1 --by Mari", "reopen soo-1", "dispatch idle.csv")
+    change = each(
+      "update monday.csv",
+      "close soo-1 --by Mari",
+      "reopen soo-1",
+      "dispatch idle.csv",
+      "recall R12",
+    )
     expect run_command("--area town --now 2999-01-01T00:00:00Z {change}")
       == refusal("only plan can be given a --now in the future")
     expect run_command("--area town --now 2999-01-01T00:00:00Z plan").exit_code == 0
@@ -884,5 +890,66 @@ test "a closure that's behind a robot doesn't call it back" with scenarios {
     _ = output_at("09:00:00", "dispatch -", "{robots_header}R07,station,9000\n")
     expect output_at("09:05:00", "close kopli-1 --by Mari").contains("call back: kopli-1\n")
     expect output_at("09:20:00", "reopen kalaranna-1").contains("Z  volta-1 > try vabriku-2")
+  })
+}
+
+test "a recall frees the robot's stops" with scenarios {
+  with_round(() => {
+    _ = output_at("09:20:00", "update -", csv_of(["09:15:00Z,kalaranna-1,blocked,scooter"]))
+    _ = output_at("09:22:00", "close kopli-2 --by Mari")
+    printed = output_at("09:25:00", "recall R12")
+    expect printed == """
+      Closures: 4
+        stretch      why             since              effect                clear by now  next look
+        kopli-2      closed by Mari  2025-01-13 09:22Z  cuts off 3 addresses  -             -
+        vabriku-2    scooter         2025-01-13 06:40Z  cuts off 3 addresses  68%           2025-01-13 07:36Z
+        soo-1        snowbank        2025-01-13 07:15Z  cuts off 3 addresses  0%            2025-01-14 19:15Z
+        kalaranna-1  scooter         2025-01-13 06:20Z  out of reach          7%            2025-01-13 10:52Z
+
+      Rechecks: 1
+        stretch    depot       distance  route
+        vabriku-2  Telliskivi  530 m     telliskivi-1 > kopli-1 > vabriku-1
+
+      Addresses cut off: 3
+        Kopli 25
+        Kalaranna 8
+        Kalaranna 21
+
+      Kinds of obstacle: 2
+        kind      typically lasts  seen  cleared
+        scooter   1.9 hours        3     1
+        snowbank  3.0 days         1     0
+
+      """
+    expect run_at("09:25:00", "recall R12") == refusal("R12 has no round out")
+  })
+}
+
+test "a recall is saved even when the plan is held back" with scenarios {
+  with_round(() => {
+    _ = output_at("09:01:00", "close soo-1 --by Mari")
+    rename("soo-1", "soo-2")
+    expect run_at("09:02:00", "recall R07") == refusal("R07 has no round out")
+    expect run_at("09:02:00", "recall R12") == held_back([("Mari", "soo-1")], exit_code: 0)
+    rename("soo-2", "soo-1")
+    expect not output_at("09:03:00", "plan").contains("Rounds")
+  })
+}
+
+test "a round that ends while another run dispatches is ended before it or after" with scenarios {
+  ending = each("recall R12", "update answers.csv", "close volta-1 --by Mari")
+  with_round(() => {
+    write_file("answers.csv", csv_of(["09:10:00Z,kalaranna-1,passed,"]))
+    later = "--area town --now 2025-01-13T09:20:00Z"
+    check_concurrent("{later} {ending}", "{later} dispatch idle.csv")
+  })
+}
+
+test "whatever fails, a dispatch or a recall is saved completely or not at all" with scenarios {
+  with_town(() => {
+    write_file("town/memory.json", monday_json)
+    command = each("dispatch idle.csv", "recall R12")
+    if command == "recall R12" { _ = output_at("09:00:00", "dispatch idle.csv") }
+    check_all_or_nothing("{at_nine} {command}", reads: ["{at_nine} plan"])
   })
 }

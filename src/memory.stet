@@ -23,6 +23,7 @@ pub type Change =
   | close(stretch: Text, hold: Hold)
   | reopen(stretch: Text, at: Moment)
   | dispatch(robots: Robots, max_stops: Size, now: Moment)
+  | recall(robot: Text, at: Moment)
 
 // Stretches are known by their ids, so the memory outlasts changes to the map. Only `rounds` has a
 // default, for memories from before there were any. One that lacks another field is damaged.
@@ -69,7 +70,7 @@ spec fn Change.tells_of(self, stretch: Text, blockage: Blockage) -> Bool {
 spec fn Change.has_passage_after(self, stretch: Text, moment: Moment) -> Bool {
   match self {
     :learn(reports, _) => any report in reports { report.is_passage_after(stretch, moment) }
-    :close(_, _) | :dispatch(_, _, _) => false
+    :close(_, _) | :dispatch(_, _, _) | :recall(_, _) => false
     :reopen(reopened, at) => reopened == stretch and at > moment
   }
 }
@@ -132,8 +133,14 @@ pub fn Memory.apply(edit self, change: Change) {
   claim if succeeds { keeps_holds(old self, self, change) }
   claim if succeeds { keeps_sightings(old self, self, change) }
 
-  // All that's refused is a reopening that's dated before a person's closure.
-  claim fails == (change is :reopen(stretch, at) and (old self).is_held_after(stretch, at))
+  // All that's refused is a reopening that's dated before a person's closure, and the recall of a
+  // robot that isn't out.
+  claim fails == match change {
+    :reopen(stretch, at) => (old self).is_held_after(stretch, at)
+    :recall(robot, at) => not any round in (old self).rounds_out(at) { round.robot == robot }
+    :learn(_, _) | :close(_, _) | :dispatch(_, _, _) => false
+  }
+
   claim if fails { identical(self, old self) }
 
   // A blockage stands exactly if no newer passage is known, whichever run brought each of them.
@@ -156,6 +163,7 @@ pub fn Memory.apply(edit self, change: Change) {
     :close(stretch, hold) => @close(stretch, hold)
     :reopen(stretch, at) => @reopen(stretch, at)
     :dispatch(_, _, _) => {}  // Making its rounds takes the map, so they come by `send_out`.
+    :recall(robot, at) => @recall(robot, at)
   }
 
   // An answer is never taken back, so what's behind a robot can be forgotten too.
@@ -164,7 +172,7 @@ pub fn Memory.apply(edit self, change: Change) {
 
 fn Change.time(self) -> Moment {
   match self {
-    :learn(_, at) | :reopen(_, at) | :dispatch(_, _, at) => at
+    :learn(_, at) | :reopen(_, at) | :dispatch(_, _, at) | :recall(_, at) => at
     :close(_, hold) => hold.at
   }
 }
@@ -208,6 +216,14 @@ fn Memory.reopen(edit self, stretch: Text, at: Moment) {
 
   _ = @holds.swap_remove(stretch)
   @record(Report { stretch, at, outcome: :passed })
+}
+
+fn Memory.recall(edit self, robot: Text, at: Moment) {
+  if not @rounds_out(at).any(round => round.robot == robot) {
+    fail Problem { message: "{robot} has no round out" }
+  }
+
+  @rounds.retain(round => round.robot != robot)
 }
 
 fn Memory.learn(edit self, reports: [Report], now: Moment) {

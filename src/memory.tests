@@ -132,7 +132,22 @@ test "a round is over on reaching its until, and any change forgets it then" {
     :close("z", Hold { by: "Mari", at: now, note: none }),
     :reopen("z", now),
     :dispatch(Map(), 0, now),
+    :recall("R2", now),
   ]
-  memory.apply(changes[each(0..4)])
+  change = changes[each(0..5)]
+  if change is :recall(_, _) {
+    memory.send_out([Round { ..round_to("z", robot: "R2"), sent_at: hour(2) }])
+  }
+
+  memory.apply(change)
   expect memory.rounds == expected
+}
+
+test "a recall ends that robot's round alone, and is refused unless it's out" {
+  var memory = with_round_out()
+  memory.send_out([round_to("d", robot: "R2"), round_to("e", robot: "R3")])
+  expect memory.apply(:recall("R1", hour(5))) fails Problem { message: "R1 has no round out" }
+  memory.apply(:recall("R1", hour(each(0, 4))))
+  expect memory.rounds.map(round => round.robot) == ["R2", "R3"]
+  expect memory.apply(:recall("R1", hour(4))) fails Problem { .. }
 }
