@@ -1,5 +1,6 @@
 // These tests run the real main on a simulated machine.
 import file_details
+import json { Json }
 import random
 import sim
 import server/scenarios {
@@ -951,5 +952,129 @@ test "whatever fails, a dispatch or a recall is saved completely or not at all" 
     command = each("dispatch idle.csv", "recall R12")
     if command == "recall R12" { _ = output_at("09:00:00", "dispatch idle.csv") }
     check_all_or_nothing("{at_nine} {command}", reads: ["{at_nine} plan"])
+  })
+}
+
+test "a recheck that fits nobody stays listed, and a round is gone at its until" with scenarios {
+  holds = `"holds":{"valgevase-1":{"by":"Mari","at":"2999-01-13T07:00:00.000Z"}}`
+  idle = "{robots_header}R12,depot,1959\nR07,station,710\nR08,station,800\n"
+  with_town(() => {
+    write_file("town/memory.json", monday_json.replace(`"holds":{}`, holds))
+    dispatched = output_at("09:00:00", "--rechecks 1 dispatch -", idle)
+    expect dispatched == """
+      Closures: 4
+        stretch      why             since              effect                clear by now  next look
+        vabriku-2    scooter         2025-01-13 06:40Z  570 m detour          74%           2025-01-13 08:01Z
+        valgevase-1  closed by Mari  2999-01-13 07:00Z  cuts off 1 address    -             -
+        soo-1        snowbank        2025-01-13 07:15Z  cuts off 1 address    0%            2025-01-14 19:15Z
+        kalaranna-1  scooter         2025-01-13 06:20Z  cuts off 2 addresses  79%           2025-01-13 07:01Z
+
+      Rechecks: 1
+        stretch      depot       distance  route
+        kalaranna-1  Telliskivi  980 m     telliskivi-1 > kopli-2 > malmi-1 > volta-1
+
+      Rounds: 1
+        robot  depot       distance  until              route
+        R07    Telliskivi  710 m     2025-01-13 09:45Z  vabriku-1 > try vabriku-2 > vabriku-1 > kopli-1 > telliskivi-1
+
+      Addresses cut off: 3
+        Soo 34
+        Kalaranna 8
+        Kalaranna 21
+
+      Kinds of obstacle: 2
+        kind      typically lasts  seen  cleared
+        scooter   1.4 hours        3     1
+        snowbank  3.0 days         1     0
+
+      """
+    reopened = output_at("09:45:00", "reopen valgevase-1")
+    expect reopened == """
+      Closures: 3
+        stretch      why       since              effect                clear by now  next look
+        vabriku-2    scooter   2025-01-13 06:40Z  570 m detour          83%           2025-01-13 08:01Z
+        soo-1        snowbank  2025-01-13 07:15Z  1150 m detour         0%            2025-01-16 07:15Z
+        kalaranna-1  scooter   2025-01-13 06:20Z  cuts off 2 addresses  86%           2025-01-13 07:01Z
+
+      Rechecks: 2
+        stretch      depot       distance  route
+        kalaranna-1  Telliskivi  980 m     telliskivi-1 > kopli-2 > malmi-1 > volta-1
+        vabriku-2    Telliskivi  530 m     telliskivi-1 > kopli-1 > vabriku-1
+
+      Addresses cut off: 2
+        Kalaranna 8
+        Kalaranna 21
+
+      Kinds of obstacle: 2
+        kind      typically lasts  seen  cleared
+        scooter   1.4 hours        3     1
+        snowbank  3.0 days         1     0
+
+      """
+  })
+}
+
+// The parts of the JSON that the rules for rounds are about.
+data Printed {
+  closures: List<PrintedClosure>,
+  rechecks: List<PrintedStop>,
+  rounds: List<PrintedRound>,
+}
+
+data PrintedClosure { stretch: Text, person: Hold? }
+data PrintedStop { stretch: Text, route: List<Text> }
+data PrintedRound { robot: Text, stops: List<PrintedStop>, home: List<Text>, call_back: List<Text> }
+
+Printed is Json
+
+fn Printed.expect_no_harm(self) {
+  expect Set.of(@rounds.map(round => round.robot)).size == @rounds.size
+
+  stops = @rounds.flat_map(round => round.stops) + @rechecks
+  expect Set.of(stops.map(stop => stop.stretch)).size == stops.size
+
+  driven = stops.flat_map(stop => stop.route) + @rounds.flat_map(round => round.home)
+  tried = @rounds.filter(round => round.call_back.is_empty()).flat_map(round => round.stops)
+  for closure in @closures {
+    expect not driven.has(closure.stretch)
+    expect closure.person is none or not tried.any(stop => stop.stretch == closure.stretch)
+  }
+}
+
+// A command for this time, and its input.
+fn random_command(edit rng: random.Rng, now: Moment) -> (Text, Text) {
+  ids = stretches_csv.lines()[1..].map(row => copy row.cut(',').0)
+  stretch = ids[rng.below(ids.size)]
+  robot = "R{rng.below(3)}"
+  junction = ["depot", "school", "park", "museum"][rng.below(4)]
+  match rng.below(12) {
+    0..=4 => ("dispatch -", "{robots_header}{robot},{junction},{rng.below(4000)}\n")
+    5 | 6 => ("update -", "{header}{now - 1h * rng.below(4)},{stretch},blocked,scooter\n")
+    7 => ("update -", "{header}{now},{stretch},passed,\n")
+    8 => ("close {stretch} --by Mari", "")
+    9 => ("reopen {stretch}", "")
+    10 => ("recall {robot}", "")
+    else => ("plan", "")
+  }
+}
+
+test "no plan doubles a robot or a stop, or routes through a closure, as time goes back and forth" (
+  seed: u64,
+) with scenarios {
+  var rng = random.new(seed)
+  with_town(() => {
+    write_file("town/memory.json", monday_json)
+    for i in 0..16 {
+      now = hour(9) + 5m * i + 10m * rng.below(6)
+      (command, input) = random_command(edit rng, now)
+      result =
+        run_command("--area town --now {now} --json -n {1 + rng.below(2)} {command}", input: input)
+      if result.stderr.contains("has no round out") or result.stderr.contains("later than that") {
+        continue
+      }
+
+      expect (result.exit_code, result.stderr) == (0, "")
+      json.decode<Printed>(result.stdout).expect_no_harm()
+    }
   })
 }
