@@ -33,6 +33,8 @@ pub type Scout {
 
 pub fn Scout.new(terrain: Terrain, start: Size) -> Scout {
   var search = graph.Search.new(terrain.network.graph.node_count)
+
+  // allow(slow-guard): the list has one item
   search.start([graph.Step { to: start, cost: 0 }])
   Scout { search, searched: 0 }
 }
