@@ -5,11 +5,11 @@ import ./memory { Memory }
 import ./plan { due_stretches, open_flags }
 import ./reach { Reach }
 import ./robots { Robots }
-import ./round { Round, Stop }
-import ./scout { Scout, Terrain, Way }
+import ./round { Round }
+import ./scout { Scout, Terrain }
+import ./tour { Leg, Tour, can_complete }
 
-// A robot's way from its last stop to `junction`, where it tries `stretch`.
-data Leg { robot: Text, stretch: Size, junction: Size, way: Way }
+data Assignment { robot: Text, leg: Leg }
 
 // A round that may yet get more stops.
 type Draft {
@@ -31,6 +31,12 @@ pub fn new_rounds(
   limit: Size,
   now: Moment,
 ) -> List<Round> {
+  claim every round in result {
+    robots.get(round.robot) is some(robot)
+      and can_complete(robot, round, area, open_flags(area, memory))
+      and round.sent_at == now
+  }
+
   reach = Reach(area, open_flags(area, memory))
   idle = robots.filter((name, _) => not memory.rounds.any(round => round.robot == name))
   make_rounds(reach, idle, due_stretches(reach, memory, memory.rounds, now), limit, now)
@@ -44,35 +50,44 @@ fn make_rounds(
   limit: Size,
   now: Moment,
 ) -> List<Round> {
-  legs = share_out(reach, robots, wanted, limit)
+  claim every round in result {
+    robots.get(round.robot) is some(robot)
+      and can_complete(robot, round, reach.area, reach.is_open)
+      and round.sent_at == now
+  }
+
+  assignments = share_out(reach, robots, wanted, limit)
   var rounds = List<Round>()
-  for name, _ in robots {
-    own = legs.filter(leg => leg.robot == name)
-    if not own.is_empty() { rounds.push(round_of(name, own, reach, now)) }
+  for name, robot in robots {
+    legs = assignments.filter(each => each.robot == name).map(each => each.leg)
+    if not legs.is_empty() {
+      rounds.push(tour_of(legs, reach).to_round(name, robot, reach, now))
+    }
   }
 
   rounds
 }
 
-fn share_out(reach: Reach, robots: Robots, wanted: [Size], limit: Size) -> List<Leg> {
+fn share_out(reach: Reach, robots: Robots, wanted: [Size], limit: Size) -> List<Assignment> {
   terrain = Terrain(reach)
-  var legs = List<Leg>()
+  var assignments = List<Assignment>()
   var drafts = robots.map((name, robot) => {
     Draft { robot: name, range: robot.range, scout: Scout(terrain, robot.junction) }
   })
 
   for stretch in wanted {
-    if legs.size == limit { break }
+    if assignments.size == limit { break }
     offer = best_offer(edit drafts, terrain, stretch) else continue
     edit draft = drafts[offer.draft]
     way = draft.scout.way_to(offer.junction)
     draft.scout = Scout(terrain, offer.junction)
     draft.driven += way.meters
     draft.meters = offer.meters
-    legs.push(Leg { robot: draft.robot, stretch, junction: offer.junction, way })
+    leg = Leg { stretch, junction: offer.junction, way: way.stretches }
+    assignments.push(Assignment { robot: draft.robot, leg })
   }
 
-  legs
+  assignments
 }
 
 // Only a strictly better offer replaces one, so ties go to the first robot and the `from` end.
@@ -92,21 +107,7 @@ fn best_offer(edit drafts: [Draft], terrain: Terrain, closed: Size) -> Offer? {
   best
 }
 
-fn round_of(robot: Text, legs: [Leg], reach: Reach, now: Moment) -> Round {
-  area = reach.area
+fn tour_of(take legs: List<Leg>, reach: Reach) -> Tour {
   home = reach.route_to(legs[legs.size - 1].junction) else panic("a stop is in reach of a depot")
-  Round {
-    robot,
-    sent_at: now,
-    stops: legs.map(leg => Stop {
-      stretch: area.stretches[leg.stretch].id,
-      junction: area.junctions[leg.junction],
-      route: ids_of(leg.way.stretches, area),
-    }),
-    home: ids_of(home.stretches.reversed(), area),
-    depot: area.depots[home.depot].name,
-    meters: legs.sum(leg => leg.way.meters) + home.meters,
-  }
+  Tour { legs, home: home.stretches.reversed(), depot: home.depot }
 }
-
-fn ids_of(stretches: [Size], area: Area) -> List<Text> { stretches.map(i => area.stretches[i].id) }

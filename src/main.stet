@@ -116,6 +116,10 @@ fn change_for(options: Options, area: Area) -> Change? {
       and result == learned
   }
 
+  claim if succeeds and result is some(:dispatch(idle, max_stops, _)) {
+    last robots.parse returned parsed and identical(idle, parsed) and max_stops == options.rechecks
+  }
+
   // It's dated by --now, or else by the clock, and never in the future.
   claim if succeeds and result is some(change) {
     last Clock.now returned clock

@@ -66,6 +66,23 @@ pub fn Reach.has(self, junction: Size) -> Bool {
   is_reached(@arrivals, junction)
 }
 
+// Where a robot ends up if it drives these stretches in turn, or none if it can't.
+pub fn Reach.follow(self, start: Size, stretches: [Size]) -> Size? {
+  claim result == drive(@area, @is_open, start, stretches)
+
+  var at = start
+  for done, i in stretches {
+    invariant drive(@area, @is_open, at, stretches[done..])
+      == drive(@area, @is_open, start, stretches)
+
+    stretch = try @area.stretches.get(i)
+    if not @is_open[i] or not stretch.ends_at(at) { return none }
+    at = stretch.other_end(at)
+  }
+
+  at
+}
+
 // How far it is from the nearest depot.
 pub fn Reach.meters_to(self, junction: Size) -> Size? { @arrivals[junction]?.meters }
 

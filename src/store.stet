@@ -6,7 +6,9 @@ import ./area { Area }
 import ./dispatch
 import ./memory { Change, Memory, keeps_holds, keeps_sightings }
 import ./off_map
+import ./plan { open_flags }
 import ./rows { Problem }
+import ./tour { can_complete }
 
 pub fn load_area(folder: Path) -> Area {
   Area.parse(
@@ -96,6 +98,15 @@ pub fn change_memory(folder: Path, area: Area, change: Change) -> Memory {
   claim before Memory.apply(memory, _) {
     if change is :reopen(stretch, _) {
       last Clock.now returned clock and not memory.is_held_after(stretch, clock)
+    }
+  }
+
+  // Only a dispatch sends robots out, and only on rounds that they can complete as things stand.
+  claim before Memory.send_out(memory, rounds) {
+    change is :dispatch(robots, _, now) and every round in rounds {
+      robots.get(round.robot) is some(robot)
+        and can_complete(robot, round, area, open_flags(area, memory))
+        and round.sent_at == now
     }
   }
 
