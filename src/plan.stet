@@ -6,7 +6,7 @@ import ./memory { Hold, Memory }
 import ./outing { Outing }
 import ./reach { Reach, can_reach }
 import ./rechecks { Belief, Candidate, Recheck }
-import ./round { Round }
+import ./round { Round, has_stop_at, stretches_to_try }
 
 pub data Plan {
   closures: List<Closure>,
@@ -22,12 +22,14 @@ pub data Closure { stretch: Size, cause: Cause, impact: Impact }
 pub type Cause = person(Hold) | robots(Belief)
 
 pub fn Plan.new(area: Area, memory: Memory, now: Moment, max_rechecks: Size) -> Plan {
-  // Each recheck has a route over open sidewalks, to a closure that isn't a person's.
+  // Each recheck has a route over open sidewalks, to a closure that isn't a person's, and that no
+  // robot is on its way to.
   claim result.rechecks.size <= max_rechecks
   claim every recheck in result.rechecks {
     area.stretches.get(recheck.stretch) is some(stretch)
       and memory.is_closed(stretch.id)
       and not memory.holds.has(stretch.id)
+      and not has_stop_at(memory.rounds_out(now), stretch.id)
       and (recheck.junction == stretch.from or recheck.junction == stretch.to)
       and recheck.route.leads_to(area, open_flags(area, memory), recheck.junction)
   }
@@ -42,7 +44,7 @@ pub fn Plan.new(area: Area, memory: Memory, now: Moment, max_rechecks: Size) -> 
         and (can_reach(area, open_flags(area, memory), stretch.from)
           or can_reach(area, open_flags(area, memory), stretch.to)) {
       rechecks.has_stretch(result.rechecks, closure.stretch)
-        or any round in memory.rounds_out(now) { round.stops_at(stretch.id) }
+        or has_stop_at(memory.rounds_out(now), stretch.id)
     }
   }
 
@@ -93,11 +95,27 @@ pub fn due_stretches(reach: Reach, memory: Memory, rounds: [Round], now: Moment)
 }
 
 fn unassigned(closures: [Closure], area: Area, rounds: [Round]) -> List<Candidate> {
-  var taken = Set<Text>()
-  for round in rounds {
-    for stop in round.stops { taken.add(stop.stretch) }
+  claim every candidate in result {
+    area.stretches.get(candidate.stretch) is some(stretch)
+      and not has_stop_at(rounds, stretch.id)
+      and any closure in closures {
+        closure.stretch == candidate.stretch and closure.cause is :robots(_)
+      }
   }
 
+  claim every closure in closures {
+    if closure.cause is :robots(belief)
+        and area.stretches.get(closure.stretch) is some(stretch)
+        and not has_stop_at(rounds, stretch.id) {
+      any candidate in result {
+        identical(candidate, Candidate { stretch: closure.stretch, belief, impact: closure.impact })
+      }
+    }
+  }
+
+  claim if closures.all_distinct(each => each.stretch) { result.all_distinct(each => each.stretch) }
+
+  taken = stretches_to_try(rounds)
   candidates_among(closures)
     .filter(candidate => not taken.has(area.stretches[candidate.stretch].id))
 }

@@ -26,3 +26,18 @@ pub fn Round.until(self) -> Moment {
 pub spec fn Round.stops_at(self, stretch: Text) -> Bool {
   any stop in @stops { stop.stretch == stretch }
 }
+
+pub spec fn has_stop_at(rounds: [Round], stretch: Text) -> Bool {
+  any round in rounds { round.stops_at(stretch) }
+}
+
+pub fn stretches_to_try(rounds: [Round]) -> Set<Text> {
+  claim every stretch: Text { result.has(stretch) == has_stop_at(rounds, stretch) }
+
+  var stretches = Set<Text>()
+  for round in rounds {
+    for stop in round.stops { stretches.add(stop.stretch) }
+  }
+
+  stretches
+}
