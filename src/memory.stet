@@ -55,6 +55,27 @@ pub spec fn Memory.is_held_after(self, stretch: Text, moment: Moment) -> Bool {
   @holds.get(stretch) is some(hold) and hold.at > moment
 }
 
+spec fn Memory.is_answered(self, stretch: Text, sent_at: Moment) -> Bool {
+  @was_passed_after(stretch, sent_at)
+    or any blockage: Blockage { @has_blockage(stretch, blockage) and blockage.at > sent_at }
+}
+
+spec fn Memory.is_out(self, round: Round, now: Moment) -> Bool {
+  now < round.until() and any stop in round.stops { not @is_answered(stop.stretch, round.sent_at) }
+}
+
+// `rest` is `round` without the answered stops at its start.
+spec fn Memory.is_ahead_of(self, rest: Round, round: Round) -> Bool {
+  behind = round.stops.size - rest.stops.size
+  0 <= behind < round.stops.size
+    and Round { ..rest, stops: round.stops } == round
+    and rest.stops == round.stops[behind..]
+    and (every i in 0..behind { @is_answered(round.stops[i].stretch, round.sent_at) })
+    and not @is_answered(round.stops[behind].stretch, round.sent_at)
+}
+
+spec fn Change.recalls(self, robot: Text) -> Bool { self is :recall(named, _) and named == robot }
+
 spec fn Report.tells_of(self, stretch: Text, blockage: Blockage) -> Bool {
   @stretch == stretch and @at == blockage.at and @outcome == :blocked(blockage.obstacle)
 }
@@ -137,7 +158,9 @@ pub fn Memory.apply(edit self, change: Change) {
   // robot that isn't out.
   claim fails == match change {
     :reopen(stretch, at) => (old self).is_held_after(stretch, at)
-    :recall(robot, at) => not any round in (old self).rounds_out(at) { round.robot == robot }
+    :recall(robot, at) => not any round in old @rounds {
+      round.robot == robot and (old self).is_out(round, at)
+    }
     :learn(_, _) | :close(_, _) | :dispatch(_, _, _) => false
   }
 
@@ -155,6 +178,22 @@ pub fn Memory.apply(edit self, change: Change) {
     }
   }
 
+  // What's ahead of a round is kept exactly until it's over or recalled, and no round is added.
+  claim if succeeds {
+    every round in old @rounds {
+      if @is_out(round, change.time()) and not change.recalls(round.robot) {
+        any rest in @rounds { @is_ahead_of(rest, round) }
+      }
+    }
+  }
+
+  claim if succeeds {
+    every rest in @rounds {
+      not change.recalls(rest.robot)
+        and any round in old @rounds { @is_out(round, change.time()) and @is_ahead_of(rest, round) }
+    }
+  }
+
   claim if change is :close(stretch, _) { succeeds and @holds.has(stretch) }
   claim if change is :reopen(stretch, _) and succeeds { not @holds.has(stretch) }
 
@@ -166,8 +205,23 @@ pub fn Memory.apply(edit self, change: Change) {
     :recall(robot, at) => @recall(robot, at)
   }
 
-  // An answer is never taken back, so what's behind a robot can be forgotten too.
-  @rounds = @rounds_out(change.time())
+  @forget_finished_rounds(change.time())
+}
+
+// An answer is never taken back, so what's behind a robot can be forgotten too.
+fn Memory.forget_finished_rounds(edit self, now: Moment) {
+  claim identical(@histories, old @histories) and identical(@holds, old @holds)
+  claim every rest in @rounds {
+    any round in old @rounds { @is_out(round, now) and @is_ahead_of(rest, round) }
+  }
+
+  claim every round in old @rounds {
+    if @is_out(round, now) {
+      any rest in @rounds { @is_ahead_of(rest, round) }
+    }
+  }
+
+  @rounds = @rounds_out(now)
 }
 
 fn Change.time(self) -> Moment {
@@ -179,11 +233,24 @@ fn Change.time(self) -> Moment {
 
 // The rounds that aren't over, each with only the stops that are ahead.
 pub fn Memory.rounds_out(self, now: Moment) -> List<Round> {
+  claim every rest in result {
+    any round in @rounds { @is_out(round, now) and @is_ahead_of(rest, round) }
+  }
+
+  claim every round in @rounds {
+    if @is_out(round, now) {
+      any rest in result { @is_ahead_of(rest, round) }
+    }
+  }
+
   @rounds.filter_map(round => @still_ahead(round, now))
 }
 
 // Returns none if the round is over.
 fn Memory.still_ahead(self, round: Round, now: Moment) -> Round? {
+  claim (result is not none) == @is_out(round, now)
+  claim if result is some(rest) { @is_ahead_of(rest, round) }
+
   if now >= round.until() { return none }
   next = try round.stops.find_where(stop => not @has_news_after(stop.stretch, round.sent_at))
   Round { ..round, stops: copy round.stops[next..] }
@@ -191,6 +258,8 @@ fn Memory.still_ahead(self, round: Round, now: Moment) -> Round? {
 
 // A reopening counts, since it's remembered as a passage.
 fn Memory.has_news_after(self, stretch: Text, moment: Moment) -> Bool {
+  claim result == @is_answered(stretch, moment)
+
   @histories.get(stretch) is some(history) and history.has_news_after(moment)
 }
 
