@@ -22,6 +22,7 @@ pub type Area {
   claim every id: Text {
     @stretch_ids.has(id) == any stretch in @stretches { stretch.id == id }
   }
+  claim @stretches.all_distinct(stretch => stretch.id)
 
 data StretchRow { stretch: Name, from: Name, to: Name, meters: Meters }
 data PlaceRow { name: Name, junction: Name }

@@ -5,7 +5,7 @@ import ./memory { Memory }
 import ./plan { due_stretches, open_flags }
 import ./reach { Reach }
 import ./robots { Robots }
-import ./round { Round }
+import ./round { Round, are_apart }
 import ./scout { Scout, Terrain }
 import ./tour { Leg, Tour, can_complete }
 
@@ -37,6 +37,15 @@ pub fn new_rounds(
       and round.sent_at == now
   }
 
+  claim every round in result {
+    every stop in round.stops { not memory.holds.has(stop.stretch) }
+  }
+
+  claim are_apart(result)
+  claim every round in result {
+    every other in memory.rounds { not round.clashes_with(other) }
+  }
+
   reach = Reach(area, open_flags(area, memory))
   idle = robots.filter((name, _) => not memory.rounds.any(round => round.robot == name))
   make_rounds(reach, idle, due_stretches(reach, memory, memory.rounds, now), limit, now)
@@ -56,9 +65,23 @@ fn make_rounds(
       and round.sent_at == now
   }
 
+  claim every round in result {
+    every stop in round.stops {
+      any i in wanted { reach.area.stretches.get(i)?.id == stop.stretch }
+    }
+  }
+
+  claim if wanted.all_distinct(stretch => stretch) { are_apart(result) }
+
   assignments = share_out(reach, robots, wanted, limit)
   var rounds = List<Round>()
   for name, robot in robots {
+    invariant every round in rounds {
+      not _rest.has(round.robot) and is_made_of(round, assignments, reach.area)
+    }
+
+    invariant if wanted.all_distinct(stretch => stretch) { are_apart(rounds) }
+
     legs = assignments.filter(each => each.robot == name).map(each => each.leg)
     if not legs.is_empty() {
       rounds.push(tour_of(legs, reach).to_round(name, robot, reach, now))
@@ -68,14 +91,29 @@ fn make_rounds(
   rounds
 }
 
+// Each of its stops was assigned to its own robot.
+spec fn is_made_of(round: Round, assignments: [Assignment], area: Area) -> Bool {
+  every stop in round.stops {
+    any each in assignments {
+      each.robot == round.robot and area.stretches.get(each.leg.stretch)?.id == stop.stretch
+    }
+  }
+}
+
 fn share_out(reach: Reach, robots: Robots, wanted: [Size], limit: Size) -> List<Assignment> {
+  claim result.size <= limit
+  claim every each in result { wanted.has(each.leg.stretch) }
+  claim if wanted.all_distinct(stretch => stretch) { result.all_distinct(each => each.leg.stretch) }
+
   terrain = Terrain(reach)
   var assignments = List<Assignment>()
   var drafts = robots.map((name, robot) => {
     Draft { robot: name, range: robot.range, scout: Scout(terrain, robot.junction) }
   })
 
-  for stretch in wanted {
+  for i, stretch in wanted {
+    invariant every each in assignments { wanted[..i].has(each.leg.stretch) }
+
     if assignments.size == limit { break }
     offer = best_offer(edit drafts, terrain, stretch) else continue
     edit draft = drafts[offer.draft]

@@ -4,7 +4,7 @@ import json { Json }
 import ./area { Area }
 import ./history { Blockage, History, Obstacle }
 import ./robots { Robots }
-import ./round { Round }
+import ./round { Round, are_apart }
 import ./rows { Problem }
 
 // For this long every passage is kept, so that a blockage that's reported late is timed exactly.
@@ -194,6 +194,7 @@ pub fn Memory.apply(edit self, change: Change) {
     }
   }
 
+  claim if are_apart(old @rounds) { are_apart(@rounds) }
   claim if change is :close(stretch, _) { succeeds and @holds.has(stretch) }
   claim if change is :reopen(stretch, _) and succeeds { not @holds.has(stretch) }
 
@@ -211,6 +212,7 @@ pub fn Memory.apply(edit self, change: Change) {
 // An answer is never taken back, so what's behind a robot can be forgotten too.
 fn Memory.forget_finished_rounds(edit self, now: Moment) {
   claim identical(@histories, old @histories) and identical(@holds, old @holds)
+  claim if are_apart(old @rounds) { are_apart(@rounds) }
   claim every rest in @rounds {
     any round in old @rounds { @is_out(round, now) and @is_ahead_of(rest, round) }
   }
@@ -243,7 +245,20 @@ pub fn Memory.rounds_out(self, now: Moment) -> List<Round> {
     }
   }
 
-  @rounds.filter_map(round => @still_ahead(round, now))
+  claim if are_apart(@rounds) { are_apart(result) }
+
+  var out = List<Round>()
+  for i, round in @rounds {
+    invariant every rest in out {
+      any earlier in @rounds[..i] { @is_ahead_of(rest, earlier) }
+    }
+
+    invariant if are_apart(@rounds) { are_apart(out) }
+
+    if @still_ahead(round, now) is some(rest) { out.push(rest) }
+  }
+
+  out
 }
 
 // Returns none if the round is over.

@@ -90,6 +90,13 @@ pub fn Plan.new(area: Area, memory: Memory, now: Moment, max_rechecks: Size) -> 
 
 // The stretches that are due for a look and in none of these rounds, with the best first.
 pub fn due_stretches(reach: Reach, memory: Memory, rounds: [Round], now: Moment) -> List<Size> {
+  claim result.all_distinct(stretch => stretch)
+  claim every i in result {
+    reach.area.stretches.get(i) is some(stretch)
+      and not memory.holds.has(stretch.id)
+      and not has_stop_at(rounds, stretch.id)
+  }
+
   closures = list_closures(reach, memory, Lifetimes.learn(memory), now)
   rechecks.shortlist(unassigned(closures, reach.area, rounds), reach, now).map(each => each.stretch)
 }

@@ -31,6 +31,17 @@ pub spec fn has_stop_at(rounds: [Round], stretch: Text) -> Bool {
   any round in rounds { round.stops_at(stretch) }
 }
 
+pub spec fn Round.clashes_with(self, other: Round) -> Bool {
+  @robot == other.robot or any stop in @stops { other.stops_at(stop.stretch) }
+}
+
+// No two have the same robot, or a stop at the same stretch.
+pub spec fn are_apart(rounds: [Round]) -> Bool {
+  every i in 0..rounds.size {
+    every j in 0..i { not rounds[i].clashes_with(rounds[j]) }
+  }
+}
+
 pub fn stretches_to_try(rounds: [Round]) -> Set<Text> {
   claim every stretch: Text { result.has(stretch) == has_stop_at(rounds, stretch) }
 

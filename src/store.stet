@@ -7,6 +7,7 @@ import ./dispatch
 import ./memory { Change, Memory, keeps_holds, keeps_sightings }
 import ./off_map
 import ./plan { open_flags }
+import ./round { are_apart }
 import ./rows { Problem }
 import ./tour { can_complete }
 
@@ -34,6 +35,7 @@ pub fn load_memory(folder: Path) -> Loaded {
       io.exists returned false
         and result.memory.holds.is_empty()
         and result.memory.histories.is_empty()
+        and result.memory.rounds.is_empty()
     } else {
       last io.read(_, _) returned saved and reads_back(saved, result.memory)
     }
@@ -101,12 +103,18 @@ pub fn change_memory(folder: Path, area: Area, change: Change) -> Memory {
     }
   }
 
+  // No save gives a robot two rounds, or puts a stretch in two.
+  claim before save_memory(_, now) {
+    last load_memory returned was and (are_apart(now.rounds) or not are_apart(was.memory.rounds))
+  }
+
   // Only a dispatch sends robots out, and only on rounds that they can complete as things stand.
   claim before Memory.send_out(memory, rounds) {
     change is :dispatch(robots, _, now) and every round in rounds {
       robots.get(round.robot) is some(robot)
         and can_complete(robot, round, area, open_flags(area, memory))
         and round.sent_at == now
+        and every stop in round.stops { not memory.holds.has(stop.stretch) }
     }
   }
 
