@@ -44,6 +44,8 @@ spec fn Document.shows(self, plan: Plan, area: Area) -> Bool {
   @cut_off == plan.cut_off
     and @closures.size == plan.closures.size
     and @rechecks.size == plan.rechecks.size
+    and @rounds.size == plan.outings.size
+    and (every i, entry in @rounds { entry.shows(plan.outings[i]) })
     and (every i, entry in @closures { entry.shows(plan.closures[i], area) })
     and every i, entry in @rechecks { entry.shows(plan.rechecks[i], area) }
 }
@@ -69,6 +71,15 @@ spec fn RecheckEntry.shows(self, recheck: Recheck, area: Area) -> Bool {
     and @meters == recheck.route.meters
     and @route.size == recheck.route.stretches.size
     and every i, id in @route { area.stretches.get(recheck.route.stretches[i])?.id == id }
+}
+
+spec fn RoundEntry.shows(self, outing: Outing) -> Bool {
+  round = outing.round
+  (@robot, @depot, @until) == (round.robot, round.depot, round.until())
+    and @meters == round.meters
+    and @stops == round.stops
+    and @home == round.home
+    and @call_back == outing.call_back
 }
 
 pub fn text(plan: Plan, area: Area) -> Text {

@@ -56,6 +56,11 @@ pub fn Plan.new(area: Area, memory: Memory, now: Moment, max_rechecks: Size) -> 
     now,
   )
 
+  // Every round that's out is shown, in order, and no route of theirs meets a closure.
+  claim result.outings.size == memory.rounds_out(now).size
+  claim every i, outing in result.outings { outing.is_of(memory.rounds_out(now)[i], area, memory) }
+  claim every outing in result.outings { outing.is_safe(memory) }
+
   // Every cut-off address is listed, and no other.
   claim every address in area.addresses {
     can_reach(area, open_flags(area, memory), address.junction) or result.cut_off.has(address.name)
