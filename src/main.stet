@@ -5,7 +5,7 @@ import system
 import ./area { Area, Name }
 import ./display
 import ./export
-import ./memory { Change, Hold, Memory, Report }
+import ./memory { Change, Hold, Memory, Report, time_of }
 import ./off_map
 import ./plan { Plan }
 import ./reports
@@ -86,16 +86,6 @@ spec fn Command.asks_for(self, change: Change?) -> Bool {
     :dispatch(_) => change is some(:dispatch(_, _, _))
     :recall(named) => change is some(:recall(robot, _)) and robot == named
     :plan => change is none
-  }
-}
-
-spec fn time_of(change: Change) -> Moment {
-  match change {
-    :learn(_, now) => now
-    :close(_, hold) => hold.at
-    :reopen(_, at) => at
-    :dispatch(_, _, now) => now
-    :recall(_, at) => at
   }
 }
 

@@ -74,6 +74,16 @@ spec fn Memory.is_ahead_of(self, rest: Round, round: Round) -> Bool {
     and not @is_answered(round.stops[behind].stretch, round.sent_at)
 }
 
+pub spec fn time_of(change: Change) -> Moment {
+  match change {
+    :learn(_, now) => now
+    :close(_, hold) => hold.at
+    :reopen(_, at) => at
+    :dispatch(_, _, now) => now
+    :recall(_, at) => at
+  }
+}
+
 spec fn Change.recalls(self, robot: Text) -> Bool { self is :recall(named, _) and named == robot }
 
 spec fn Report.tells_of(self, stretch: Text, blockage: Blockage) -> Bool {
@@ -122,6 +132,21 @@ pub spec fn keeps_sightings(was: Memory, now: Memory, change: Change) -> Bool {
     and every stretch: Text, moment: Moment {
       now.was_passed_after(stretch, moment)
         == (was.was_passed_after(stretch, moment) or change.has_passage_after(stretch, moment))
+    }
+}
+
+// What's ahead of a round is kept exactly until it's over or recalled. Only a dispatch adds one.
+pub spec fn keeps_rounds(was: Memory, now: Memory, change: Change) -> Bool {
+  at = time_of(change)
+  (every round in was.rounds {
+    if now.is_out(round, at) and not change.recalls(round.robot) {
+      any rest in now.rounds { now.is_ahead_of(rest, round) }
+    }
+  })
+    and every rest in now.rounds {
+      (change is :dispatch(_, _, _) and rest.sent_at == at) or any round in was.rounds {
+        now.is_out(round, at) and not change.recalls(round.robot) and now.is_ahead_of(rest, round)
+      }
     }
 }
 
@@ -178,22 +203,7 @@ pub fn Memory.apply(edit self, change: Change) {
     }
   }
 
-  // What's ahead of a round is kept exactly until it's over or recalled, and no round is added.
-  claim if succeeds {
-    every round in old @rounds {
-      if @is_out(round, change.time()) and not change.recalls(round.robot) {
-        any rest in @rounds { @is_ahead_of(rest, round) }
-      }
-    }
-  }
-
-  claim if succeeds {
-    every rest in @rounds {
-      not change.recalls(rest.robot)
-        and any round in old @rounds { @is_out(round, change.time()) and @is_ahead_of(rest, round) }
-    }
-  }
-
+  claim if succeeds { keeps_rounds(old self, self, change) }
   claim if are_apart(old @rounds) { are_apart(@rounds) }
   claim if change is :close(stretch, _) { succeeds and @holds.has(stretch) }
   claim if change is :reopen(stretch, _) and succeeds { not @holds.has(stretch) }
@@ -278,7 +288,13 @@ fn Memory.has_news_after(self, stretch: Text, moment: Moment) -> Bool {
   @histories.get(stretch) is some(history) and history.has_news_after(moment)
 }
 
-pub fn Memory.send_out(edit self, take rounds: List<Round>) { @rounds.append(rounds) }
+pub fn Memory.send_out(edit self, rounds: [Round]) {
+  claim identical(@histories, old @histories) and identical(@holds, old @holds)
+  claim @rounds == old @rounds + rounds
+  claim every round in rounds { @rounds.has(round) }
+
+  @rounds.extend(rounds)
+}
 
 // If several people close a stretch, the latest closure is the one that's kept.
 fn Memory.close(edit self, stretch: Text, hold: Hold) {
@@ -303,6 +319,8 @@ fn Memory.reopen(edit self, stretch: Text, at: Moment) {
 }
 
 fn Memory.recall(edit self, robot: Text, at: Moment) {
+  claim if are_apart(old @rounds) { are_apart(@rounds) }
+
   if not @rounds_out(at).any(round => round.robot == robot) {
     fail Problem { message: "{robot} has no round out" }
   }

@@ -4,7 +4,7 @@ import json
 import system
 import ./area { Area }
 import ./dispatch
-import ./memory { Change, Memory, keeps_holds, keeps_sightings }
+import ./memory { Change, Memory, keeps_holds, keeps_rounds, keeps_sightings }
 import ./off_map
 import ./plan { open_flags }
 import ./round { are_apart }
@@ -100,6 +100,19 @@ pub fn change_memory(folder: Path, area: Area, change: Change) -> Memory {
   claim before Memory.apply(memory, _) {
     if change is :reopen(stretch, _) {
       last Clock.now returned clock and not memory.is_held_after(stretch, clock)
+    }
+  }
+
+  claim before save_memory(_, now) {
+    last load_memory returned was and keeps_rounds(was.memory, now, change)
+  }
+
+  // A dispatch saves the rounds that were made for it.
+  claim before save_memory(_, now) {
+    if change is :dispatch(_, max_stops, _) {
+      last dispatch.new_rounds(_, _, _, limit, _) returned made
+        and limit == max_stops
+        and every round in made { now.rounds.has(round) }
     }
   }
 
