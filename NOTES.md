@@ -46,7 +46,7 @@
 - A recheck goes to the nearest depot. The best come first on every run, so a small detour waits for
   as long as larger ones fill the list.
 - A recheck is listed until a report answers it, a better one takes its place, or it's dispatched.
-  While it's ahead in a round, even one that's called back, it's neither listed nor dispatched.
+  A round that's called back still keeps its stops from the list.
 - A dead end ranks as a detour of 0 m. Of two rechecks that rank the same, the one that's likelier
   to be clear comes first, and then the one that's earlier in `stretches.csv`.
 - A detour is how much longer the shortest open way between the stretch's ends is than the stretch.
@@ -65,24 +65,14 @@
   back can hide the warning.
 - A `memory.json` that's damaged, or a broken link, is refused. A run that finds none says so just
   before it saves, so it does even if the save then fails, but not if it's refused.
-- `dispatch` reads idle robots, and a repeated robot, an unknown junction or any other bad row
-  refuses them all. It's refused whenever `update` would be, and saves even if it makes no round.
-- A round runs from its robot's junction, through its stops, to the depot that's nearest its last
-  stop, by shortest open ways. A stop is one end of a closure, which the round never crosses.
-- The rechecks that are due are given out best first, up to `--rechecks`. Each becomes the last stop
-  of the new round that it lengthens least, way home included, among those that stay within range.
-  One that fits nobody is skipped and doesn't count.
+- A repeated robot or an unknown junction is a bad row, even for a robot that's already out. A
+  `dispatch` saves even if it makes no round.
+- A round goes by shortest open ways, and its way home counts in how much a stop lengthens it. A
+  recheck that fits nobody is skipped, and doesn't count against `--rechecks`.
 - A robot with no stops counts from 0 m. Ties go to the robot that's listed first, and then to the
   `from` end. A robot that's already out, or can't reach a depot, gets nothing.
-- A stop is answered by any report or reopening of its stretch that's dated later than the dispatch.
-  It stays ahead until the stops before it have been answered too.
-- A round is over when no stop is ahead, or at its `until`, which is 30 minutes after its dispatch,
-  plus a minute for each 50 m or part of it. A run that saves forgets those that are over by its
-  `--now`, or else by the clock.
-- `recall` ends a robot's round, and is refused if it has none out. Like `reopen`, it's saved even
-  when the plan is held back.
-- A round is called back while a stretch that it would drive ahead is closed or off the map, or a
-  stop ahead is closed by a person or off the map. It's never rerouted, and stays out.
-- Rounds are shown in the order they were saved, and within a dispatch in the robots' order. Each
-  has its whole length, but only the stops and ways ahead, and no ways while it's called back.
+- A run that saves forgets the rounds that are over by its `--now`, or else by the clock.
+- A robot whose last stop is answered is no longer out, so its way home isn't shown or called back.
+- Rounds are shown in the order they were saved, and within a dispatch in the robots' order. What a
+  round is called back for is listed once each, in driving order.
 - A round keeps the length, depot and junctions that it was dispatched with, even if the map changes.

@@ -1,8 +1,8 @@
 # Sidewalks Worth Trying Again
 
 `sidewalks` turns delivery robots' reports into a remembered map of closed sidewalks. It learns how
-long each kind of obstacle lasts, picks the closures that deserve another look, and lists the
-addresses that are cut off.
+long each kind of obstacle lasts, picks the closures that deserve another look, sends robots on
+rounds to try them, and lists the addresses that are cut off.
 
 ## Try it
 
@@ -47,6 +47,7 @@ new, that means that its memory has been lost.
 |-|-|
 | `stretches.csv` | `stretch`, the junctions `from` and `to`, and whole `meters`. A stretch runs both ways. |
 | `addresses.csv`, `depots.csv` | `name`, `junction` |
+| idle robots, for `dispatch` | `robot`, `junction`, and `range`, the whole meters that it can still drive (0 or more) |
 | reports, for `update` | `time` (RFC 3339), `stretch`, `outcome` (`passed` or `blocked`), `obstacle` (any name, or blank) |
 
 Other columns are ignored. Reports may come in any order, and more than once. A robot's recheck
@@ -59,10 +60,38 @@ Give reports that are over three days old to one `update`, or oldest day first. 
 forgotten, so blockages that follow them in a later run can teach wrong lifetimes. That run warns
 you, and says which passages to read again. What's closed doesn't depend on this.
 
+## Sending robots on rounds
+    tmp/sidewalks --area example --now 2025-01-13T11:00:00+02:00 dispatch example/idle.csv
+
+    Rounds: 1
+      robot  depot       distance  until              route
+      R12    Telliskivi  1960 m    2025-01-13 10:10Z  telliskivi-1 > kopli-2 > malmi-1 > volta-1 > try kalaranna-1 > volta-1 > try vabriku-2 > malmi-1 > kopli-2 > telliskivi-1
+
+    tmp/sidewalks --area example --now 2025-01-13T11:25:00+02:00 recall R12
+
+`dispatch` gives out the rechecks that are due, best first, up to `--rechecks`. Each becomes the last
+stop of the new round that it lengthens least, among those that stay within their robot's range. A
+round ends at the depot that's nearest its last stop, and never counts on crossing a closure.
+
+Every plan shows the rounds that are out, each with its whole length but only what's still ahead. A
+stop is answered by any report or reopening of its stretch that's dated later than the dispatch. It
+stays ahead until the stops before it have been answered too, and until then it isn't listed under
+Rechecks or dispatched again.
+
+A round is over when no stop is ahead, or at its `until`, which is 30 minutes after its dispatch,
+plus a minute for each 50 m or part of it. `recall` ends it sooner, and exits with 1 if that robot
+has no round out.
+
+A round is called back while a stretch that it would drive ahead is closed or off the map, or a stop
+ahead is closed by a person or off the map. It then shows `call back: ` and those stretches in place
+of its route. In JSON they're in `call_back`, and its `route`s and `home` are empty. It's never
+rerouted, and stays out until it's over or recalled.
+
 ## Renaming a closed stretch
 A stretch is known by its name. While one that a person closed is missing from the map, no plan is
-printed, and standard error names each such stretch and who closed it. `plan` and `update` exit with
-1 and save nothing. `close` and `reopen` are still saved, and exit with 0.
+printed, and standard error names each such stretch and who closed it. `plan`, `update` and
+`dispatch` exit with 1 and save nothing. `close`, `reopen` and `recall` are still saved, and exit
+with 0.
 
 So after you rename `volta-1` to `volta-2` in `stretches.csv`, close the new name and then reopen
 the old one:
@@ -89,45 +118,58 @@ sidewalk that was closed is open.
   and then the longest detours. Addresses and meters are weighed by the chance that it's clear.
 
 ## What's proved, and what's tested
-The proofs start from the command line, the map and each file's reports once they've been read, and
-end at the memory that's saved and the JSON that's printed. They cover runs that don't panic.
+The proofs start from the command line, the map and each file's reports or robots once they've been
+read, and end at the memory that's saved and the JSON that's printed. They cover runs that don't
+panic.
 
 **Proved:**
-- A command that succeeds has saved the change that it asks for, and no other. The change is dated
-  by `--now` or else the clock, and never in the future. An update takes every report that was read
-  from its files. The plan is made from the memory as it was saved, for that `--now` or else the
-  clock, and with room for as many rechecks as were asked for.
+- A command that succeeds has saved the change that it asks for, and no other but forgetting what's
+  over of the rounds. The change is dated by `--now` or else the clock, and never in the future. An
+  update takes every report that was read from its files. The plan is made from the memory as it was
+  saved, for that `--now` or else the clock, and with room for as many rechecks as were asked for.
 - No report that's dated before 2020 is added to the memory. A run that's refused saves nothing.
 - A person's closure keeps its person, time and note, until `reopen` for that stretch or a `close`
   that's dated no earlier. Only `close` adds one. Such a stretch counts as closed, and is never
-  chosen for a recheck. A reopening that's dated before it is refused, and changes nothing.
+  chosen for a recheck or a round. A reopening that's dated before it is refused, and changes
+  nothing, unless the closure is later than the clock.
 - No command loses a blockage, or adds one that wasn't reported. A blockage stands exactly if no
   strictly newer passage or reopening of its own stretch is known, whichever run brought each.
   Neither reading a report twice nor forgetting old passages changes that.
 - The JSON that's saved reads back as the same memory. A `memory.json` that's there, but can't be
   read or decoded, is never taken for an empty one. A run that succeeds gives one notice if there
   was no `memory.json`, and otherwise none.
-- No plan is made, and no update is saved, while a stretch that a person closed is missing from the
-  map that the run read. That never stops `close` or `reopen` from being saved, and one that's saved
-  goes without a plan only if such a stretch is still missing.
+- No plan is made, and no update or dispatch is saved, while a stretch that a person closed is
+  missing from the map that the run read. That never stops `close`, `reopen` or `recall` from being
+  saved, and one that's saved goes without a plan only if such a stretch is still missing.
+- No run gives a robot two rounds, or makes a stretch a stop in two, unless the memory that it read
+  already did. No stop that's ahead is listed as a recheck.
+- What's ahead of a round is kept and shown exactly until it's over or recalled, and only `dispatch`
+  adds one. That takes its `until` as given.
+- A round is called back for exactly the stretches in its way. None of its routes in the plan drives
+  over a closed stretch, and it's called back if a person has closed one of its stops.
 - The plan lists every closed stretch on the map once, and no other.
-- The JSON has all of the plan's closures, rechecks and cut-off addresses. Each recheck has its own
-  stretch, depot and route there, and its own stretch and depot in its row of the text.
+- The JSON has all of the plan's closures, rechecks, rounds and cut-off addresses. Each recheck and
+  round has its own route there, and each recheck has its own stretch and depot there and in its row
+  of the text.
 
-**Checked on every run:** the search for routes isn't proved, so its answer is checked, and the
-program stops if it's wrong. It stops too if a chance isn't between 0 and 1. It's proved that once
-these checks pass:
+**Checked on every run:** the searches for routes aren't proved, so their answers are checked, and
+the program stops if one is wrong. It stops too if a chance isn't between 0 and 1. It's proved that
+once these checks pass:
 - Each recheck's route runs from a depot, over open stretches alone, to an end of the closed one.
-- An address is listed as cut off exactly if no such route leads to it.
-- The rechecks are the best of the robots' closures that are due and in reach, in the order above.
-  None is listed twice, and none is left out while there's room. That takes each closure's effect,
-  chance and next look as given, and working those out is only tested.
+- Each round, as it's dispatched, takes its robot to an end of each of its stops and then a depot,
+  over open stretches alone. It's as long as it says, and within the robot's range.
+- An address is listed as cut off exactly if no open route leads to it from a depot.
+- The rechecks are the best of the robots' closures that are due, in reach and not ahead in a round,
+  in the order above. None is listed twice, and none is left out while there's room. That takes each
+  closure's effect, chance and next look as given, and working those out is only tested.
 
 **Only tested:**
 - Reading the command line and the CSV files, that each file and folder is the one that was named,
   and the rest of what's printed.
 - The lifetimes, chances, next looks, detours, and the number of addresses behind each closure.
 - That routes are the shortest, and how ties between rechecks are broken.
+- Which rechecks a dispatch gives out, how many and to whom, that a round's ways are the shortest
+  and its depot the nearest, its `until`, and the order of rounds and of what they're called back for.
 - That repeating reports, or splitting them among runs, doesn't change the lifetimes, once you've
   done what any warning of late blockages says.
 - The warning of blockages that have left the map, and that `reopen` then gets back to a plan.
@@ -139,3 +181,9 @@ program, so those have tests of their own. A script checks the printed routes an
 of a city of 80,000 stretches with a million reports, which takes about a second and 200 MB. Each
 detour takes its own search, so a city that's contrived to have 40,000 very long ones takes about
 20 seconds.
+
+Another slow model checks who gets which stops, and each round's length. A script drives the printed
+rounds of 100 robots, in a city of that size with 4,000 closures due. That `dispatch` takes under a
+second if nothing fits, and about a second with ranges of 20 km. Each robot and each stop that's
+given out can take a search of the whole city, so giving out all 4,000 takes about 12 seconds. Each
+robot's search takes up to about 1 MB.
