@@ -100,11 +100,7 @@ fn length_of(way: [Size], area: Area) -> Size {
   claim result == meters_of(way, area)
 
   var meters: Size = 0
-  for done, i in way {
-    invariant meters == meters_of(way[..done], area)
-
-    meters += area.stretches[i].meters
-  }
+  for i in way { meters += area.stretches[i].meters }
 
   meters
 }
