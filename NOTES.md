@@ -3,7 +3,8 @@
 ## Open questions
 - **Should `reopen` also clear a robot's blockage that's dated later than the clock?** It now lifts
   a person's closure with such a date. A blockage can get one too while this computer's clock is
-  fast, but rule 2 keeps it, so its stretch stays closed until a passage or reopening after that date.
+  fast, but rule 2 keeps it, so its stretch stays closed until a passage or reopening after that
+  date.
 
 ## Rules that must always hold
 1. A stretch that a person closed reopens only on a person's word, and no robot is sent to try it.
@@ -75,4 +76,5 @@
 - A robot whose last stop is answered is no longer out, so its way home isn't shown or called back.
 - Rounds are shown in the order they were saved, and within a dispatch in the robots' order. What a
   round is called back for is listed once each, in driving order.
-- A round keeps the length, depot and junctions that it was dispatched with, even if the map changes.
+- A round keeps the length, depot and junctions that it was dispatched with, even if the map
+  changes.

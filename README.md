@@ -143,8 +143,8 @@ panic.
   saved, and one that's saved goes without a plan only if such a stretch is still missing.
 - No run gives a robot two rounds, or makes a stretch a stop in two, unless the memory that it read
   already did. No stop that's ahead is listed as a recheck.
-- What's ahead of a round is kept and shown exactly until it's over or recalled, and only `dispatch`
-  adds one. That takes its `until` as given.
+- A round is in the plan, and what's ahead of it is remembered, exactly until it's over or recalled.
+  Only `dispatch` adds one. That takes its `until` as given.
 - A round is called back for exactly the stretches in its way. None of its routes in the plan drives
   over a closed stretch, and it's called back if a person has closed one of its stops.
 - The plan lists every closed stretch on the map once, and no other.
@@ -169,7 +169,7 @@ once these checks pass:
 - The lifetimes, chances, next looks, detours, and the number of addresses behind each closure.
 - That routes are the shortest, and how ties between rechecks are broken.
 - Which rechecks a dispatch gives out, how many and to whom, that a round's ways are the shortest
-  and its depot the nearest, its `until`, and the order of rounds and of what they're called back for.
+  and its depot the nearest, its `until`, and the order of rounds and of what calls them back.
 - That repeating reports, or splitting them among runs, doesn't change the lifetimes, once you've
   done what any warning of late blockages says.
 - The warning of blockages that have left the map, and that `reopen` then gets back to a plan.
