@@ -1,10 +1,12 @@
 # Notes
 
 ## Open questions
-- **Should `reopen` also clear a robot's blockage that's dated later than the clock?** It now lifts
-  a person's closure with such a date. A blockage can get one too while this computer's clock is
-  fast, but rule 2 keeps it, so its stretch stays closed until a passage or reopening after that
-  date.
+- **What should `rename` do if one round has a stop ahead at the old name, and another at the new?**
+  The ticket would have it succeed, but that would break rule 10. So it exits with 1, names the two
+  robots and saves nothing, until one of them is recalled or is past that stop.
+- **Is it right to merge, if something is already remembered under the new name?** The ticket says
+  both that it's then open or closed just as the old name was, and that the plan is as if it had
+  always had the new name. Only the second keeps rules 1 and 2, so the two memories are merged.
 
 ## Rules that must always hold
 1. A stretch that a person closed reopens only on a person's word, and no robot is sent to try it.
@@ -22,6 +24,9 @@
 11. Every round, as dispatched, takes its robot to its stops and then a depot, over open sidewalks
     and within its range.
 12. No printed route drives over a closed stretch or tries one that a person closed.
+13. After a rename, nothing is remembered under the old name.
+14. A rename changes nothing that's remembered about any third stretch, apart from forgetting what's
+    over of the rounds.
 
 ## Other rules
 - A report is refused if it names a stretch that isn't on the map. Only `plan` takes a `--now`
@@ -43,6 +48,11 @@
   because a person had closed it says so in place of any fault in its input. A map that's itself
   wrong, such as one with an address that no stretch leads to, is refused by every command until
   it's mended.
+- If a person has closed each name of a renamed stretch, the later closure is kept, and the new
+  name's wins a tie. A reopening from before the rename lifts no closure of the other name, though
+  it counts as a passage. A report or reopening under either name can answer a stop under the other.
+- A name isn't remembered for being in a round that's over, or in the part that's behind its robot.
+  A rename's `--now` only decides which rounds are over, and the time of its plan.
 - A run goes by the map as it was when the run began, even if it then waits for its input.
 - A recheck goes to the nearest depot. The best come first on every run, so a small detour waits for
   as long as larger ones fill the list.
