@@ -56,6 +56,11 @@ comes back as an ordinary report.
 A report is refused if it's dated before 2020-01-01T00:00:00Z, or after now. A wrong date between
 then and now is believed.
 
+While this computer's clock is fast, a closure or a report can be saved with a date in the future.
+`reopen` lifts a person's closure with such a date, but not a robot's blockage, since an older
+passage never overrides a newer blockage. That stretch stays closed until a passage or a reopening
+that's dated later still.
+
 Give reports that are over three days old to one `update`, or oldest day first. Old passages are
 forgotten, so blockages that follow them in a later run can teach wrong lifetimes. That run warns
 you, and says which passages to read again. What's closed doesn't depend on this.

@@ -184,6 +184,15 @@ test "a closure that's later than the clock can be reopened, even off the map" w
   })
 }
 
+test "a blockage that's later than the clock outlasts a reopening" with scenarios {
+  with_town(() => {
+    history = scooter_at_six.replace("2025", "2999")
+    write_file("town/memory.json", "\{\"histories\":\{\"soo-1\":{history}},\"holds\":\{}}")
+    expect run_command("--area town reopen soo-1").exit_code == 0
+    expect closed_stretches() == ["soo-1"]
+  })
+}
+
 test "a closure that's made while a reopening is underway isn't from the future" with scenarios {
   operation = each(1..=40)
   with_town(() => {
