@@ -24,6 +24,11 @@ pub fn History.add_passage(edit self, at: Moment) { @passages.add(at) }
 
 pub fn History.add_blockage(edit self, take blockage: Blockage) { @blockages.add(blockage) }
 
+pub fn History.add_all(edit self, other: History) {
+  @passages.add_all(other.passages)
+  @blockages.add_all(other.blockages)
+}
+
 // Only a strictly newer passage clears a blockage, so a tie leaves the stretch blocked.
 pub fn History.is_blocked(self) -> Bool {
   claim result == any blockage in @blockages { not @was_passed_after(blockage.at) }

@@ -24,6 +24,7 @@ pub type Change =
   | reopen(stretch: Text, at: Moment)
   | dispatch(robots: Robots, max_stops: Size, now: Moment)
   | recall(robot: Text, at: Moment)
+  | rename(from: Text, to: Text, at: Moment)
 
 // Stretches are known by their ids, so the memory outlasts changes to the map. Only `rounds` has a
 // default, for memories from before there were any. One that lacks another field is damaged.
@@ -81,6 +82,7 @@ pub spec fn time_of(change: Change) -> Moment {
     :reopen(_, at) => at
     :dispatch(_, _, now) => now
     :recall(_, at) => at
+    :rename(_, _, at) => at
   }
 }
 
@@ -101,7 +103,7 @@ spec fn Change.tells_of(self, stretch: Text, blockage: Blockage) -> Bool {
 spec fn Change.has_passage_after(self, stretch: Text, moment: Moment) -> Bool {
   match self {
     :learn(reports, _) => any report in reports { report.is_passage_after(stretch, moment) }
-    :close(_, _) | :dispatch(_, _, _) | :recall(_, _) => false
+    :close(_, _) | :dispatch(_, _, _) | :recall(_, _) | :rename(_, _, _) => false
     :reopen(reopened, at) => reopened == stretch and at > moment
   }
 }
@@ -179,13 +181,14 @@ pub fn Memory.apply(edit self, change: Change) {
   claim if succeeds { keeps_holds(old self, self, change) }
   claim if succeeds { keeps_sightings(old self, self, change) }
 
-  // All that's refused is a reopening that's dated before a person's closure, and the recall of a
-  // robot that isn't out.
+  // All that's refused is a reopening that's dated before a person's closure, the recall of a robot
+  // that isn't out, and a rename that has nothing to move.
   claim fails == match change {
     :reopen(stretch, at) => (old self).is_held_after(stretch, at)
     :recall(robot, at) => not any round in old @rounds {
       round.robot == robot and (old self).is_out(round, at)
     }
+    :rename(from, _, _) => not (old self).remembers(from)
     :learn(_, _) | :close(_, _) | :dispatch(_, _, _) => false
   }
 
@@ -214,6 +217,7 @@ pub fn Memory.apply(edit self, change: Change) {
     :reopen(stretch, at) => @reopen(stretch, at)
     :dispatch(_, _, _) => {}  // Making its rounds takes the map, so they come by `send_out`.
     :recall(robot, at) => @recall(robot, at)
+    :rename(from, to, _) => @rename(from, to)
   }
 
   @forget_finished_rounds(change.time())
@@ -238,7 +242,7 @@ fn Memory.forget_finished_rounds(edit self, now: Moment) {
 
 fn Change.time(self) -> Moment {
   match self {
-    :learn(_, at) | :reopen(_, at) | :dispatch(_, _, at) | :recall(_, at) => at
+    :learn(_, at) | :reopen(_, at) | :dispatch(_, _, at) | :recall(_, at) | :rename(_, _, at) => at
     :close(_, hold) => hold.at
   }
 }
@@ -326,6 +330,27 @@ fn Memory.recall(edit self, robot: Text, at: Moment) {
   }
 
   @rounds.retain(round => round.robot != robot)
+}
+
+fn Memory.rename(edit self, from: Text, to: Text) {
+  if not @remembers(from) {
+    fail Problem { message: "nothing is remembered under {from}" }
+  }
+
+  @move_stretch(from, to)
+}
+
+fn Memory.remembers(self, stretch: Text) -> Bool { @histories.has(stretch) or @holds.has(stretch) }
+
+// The new name may have news of its own by now, and none of that is lost.
+fn Memory.move_stretch(edit self, from: Text, to: Text) {
+  if @histories.swap_remove(from) is some(history) {
+    @histories.get_or_insert(to, History()).add_all(history)
+  }
+
+  // The new name was closed after the old one had left the map, so its closure wins a tie.
+  hold = @holds.swap_remove(from) else return
+  if @holds.put(to, hold) is some(own) { @close(to, own) }
 }
 
 fn Memory.learn(edit self, reports: [Report], now: Moment) {

@@ -151,3 +151,56 @@ test "a recall ends that robot's round alone, and is refused unless it's out" {
   expect memory.rounds.map(round => round.robot) == ["R2", "R3"]
   expect memory.apply(:recall("R1", hour(4))) fails Problem { .. }
 }
+
+fn with_trouble_on(stretch: Str) -> Memory {
+  var memory =
+    memory_of([blocked(stretch, 1), passed(stretch, 2), blocked(stretch, 3), blocked("c", 1)])
+  memory.apply(:close(stretch, Hold { by: "Jaan", at: hour(2), note: "parade" }))
+  memory.apply(closed_by_mari("c", 1))
+  memory
+}
+
+test "a rename moves a stretch's reports and closure, and leaves the others'" {
+  var memory = with_trouble_on("a")
+  memory.apply(:rename("a", "b", hour(each(0, 4, 999))))
+  expect memory == with_trouble_on("b")
+}
+
+test "a rename is refused if nothing is remembered under the old name" {
+  var memory = memory_of([passed("a", 1), blocked("c", 1)])
+  memory.apply(:rename("a", "b", hour(2)))
+  expect memory.apply(:rename("a", "c", hour(2))) fails Problem {
+    message: "nothing is remembered under a",
+  }
+
+  expect memory == memory_of([passed("b", 1), blocked("c", 1)])
+}
+
+test "a rename keeps the newer news, whichever name it came under" {
+  (blocked_name, passed_name) = each(("a", "b"), ("b", "a"))
+  passed_at = each(1, 2, 3)
+  var memory = memory_of([blocked(blocked_name, 2), passed(passed_name, passed_at)])
+  memory.apply(:rename("a", "b", hour(4)))
+  expect memory == memory_of([blocked("b", 2), passed("b", passed_at)])
+  expect memory.is_closed("b") == (passed_at <= 2)
+}
+
+test "a rename lifts no person's closure, whatever is known under the other name" {
+  (closed_name, other_name) = each(("a", "b"), ("b", "a"))
+  var memory = Memory()
+  memory.apply(closed_by_mari(closed_name, 1))
+  memory.apply(:learn([passed(other_name, 2)], hour(2)))
+  memory.apply(:reopen(other_name, hour(3)))
+  memory.apply(:rename("a", "b", hour(4)))
+  expect memory.holds == Map.of_pairs([("b", Hold { by: "Mari", at: hour(1), note: none })])
+}
+
+test "if both names are closed, a rename keeps the later closure, or the new name's in a tie" {
+  at = each(1, 2, 3)
+  var memory = Memory()
+  memory.apply(closed_by_mari("a", 2))
+  memory.apply(:close("b", Hold { by: "Jaan", at: hour(at), note: none }))
+  memory.apply(:rename("a", "b", hour(4)))
+  expect memory.holds.map((stretch, hold) => (stretch, hold.by, hold.at))
+    == [("b", if at < 2 { "Mari" } else { "Jaan" }, hour(max(at, 2)))]
+}

@@ -144,7 +144,7 @@ pub fn change_memory(folder: Path, area: Area, change: Change) -> Memory {
   var memory = take loaded.memory
   match change {
     :learn(_, _) | :dispatch(_, _, _) => off_map.check_holds(area, memory)
-    :close(_, _) | :recall(_, _) => {}
+    :close(_, _) | :recall(_, _) | :rename(_, _, _) => {}
     :reopen(stretch, _) => {
       if not memory.is_closed(stretch) { area.check_has_stretch(stretch) }
 
