@@ -188,7 +188,7 @@ pub fn Memory.apply(edit self, change: Change) {
     :recall(robot, at) => not any round in old @rounds {
       round.robot == robot and (old self).is_out(round, at)
     }
-    :rename(from, _, _) => not (old self).remembers(from)
+    :rename(from, _, at) => not (old self).remembers(from, at)
     :learn(_, _) | :close(_, _) | :dispatch(_, _, _) => false
   }
 
@@ -217,7 +217,7 @@ pub fn Memory.apply(edit self, change: Change) {
     :reopen(stretch, at) => @reopen(stretch, at)
     :dispatch(_, _, _) => {}  // Making its rounds takes the map, so they come by `send_out`.
     :recall(robot, at) => @recall(robot, at)
-    :rename(from, to, _) => @rename(from, to)
+    :rename(from, to, at) => @rename(from, to, at)
   }
 
   @forget_finished_rounds(change.time())
@@ -332,15 +332,20 @@ fn Memory.recall(edit self, robot: Text, at: Moment) {
   @rounds.retain(round => round.robot != robot)
 }
 
-fn Memory.rename(edit self, from: Text, to: Text) {
-  if not @remembers(from) {
+fn Memory.rename(edit self, from: Text, to: Text, at: Moment) {
+  if not @remembers(from, at) {
     fail Problem { message: "nothing is remembered under {from}" }
   }
 
   @move_stretch(from, to)
+  @rounds = @rounds.map(round => round.renamed(from, to))
 }
 
-fn Memory.remembers(self, stretch: Text) -> Bool { @histories.has(stretch) or @holds.has(stretch) }
+fn Memory.remembers(self, stretch: Text, now: Moment) -> Bool {
+  @histories.has(stretch)
+    or @holds.has(stretch)
+    or @rounds_out(now).any(round => round.mentions(stretch))
+}
 
 // The new name may have news of its own by now, and none of that is lost.
 fn Memory.move_stretch(edit self, from: Text, to: Text) {

@@ -133,8 +133,10 @@ test "a round is over on reaching its until, and any change forgets it then" {
     :reopen("z", now),
     :dispatch(Map(), 0, now),
     :recall("R2", now),
+    :rename("y", "z", now),
   ]
-  change = changes[each(0..5)]
+  change = changes[each(0..6)]
+  if change is :rename(_, _, _) { memory.apply(closed_by_mari("y", 1)) }
   if change is :recall(_, _) {
     memory.send_out([Round { ..round_to("z", robot: "R2"), sent_at: hour(2) }])
   }
@@ -203,4 +205,34 @@ test "if both names are closed, a rename keeps the later closure, or the new nam
   memory.apply(:rename("a", "b", hour(4)))
   expect memory.holds.map((stretch, hold) => (stretch, hold.by, hold.at))
     == [("b", if at < 2 { "Mari" } else { "Jaan" }, hour(max(at, 2)))]
+}
+
+test "a rename carries a stop along, and doesn't answer it" {
+  var memory = with_round_out()
+  memory.apply(:rename("a", "z", hour(2)))
+  memory.apply(:rename("to-a", "to-z", hour(2)))
+  expect memory.rounds == [round_to("z b c")]
+
+  memory.apply(:learn([passed("z", 2)], hour(2)))
+  expect memory.rounds == [round_to("b c")]
+}
+
+test "a report under the new name answers the renamed stop, if it's later than the dispatch" {
+  at = each(1, 2)
+  var memory = with_round_out()
+  memory.apply(:learn([blocked("z", at)], hour(2)))
+  memory.apply(:rename("a", "z", hour(2)))
+  expect memory.rounds.flat_map(round => round.stops.map(stop => stop.stretch)).join(" ")
+    == if at == 2 { "b c" } else { "z b c" }
+}
+
+test "a way is remembered only while it's ahead in a round that's out" {
+  var memory = with_round_out()
+  memory.apply(:learn([passed("a", 2)], hour(2)))
+  expect memory.apply(:rename("to-a", "z", hour(2))) fails Problem { .. }
+
+  way = each("to-c", "home")
+  expect memory.apply(:rename(way, "z", hour(5))) fails Problem { .. }
+  memory.apply(:rename(way, "z", hour(4)))
+  expect memory.rounds.map(round => (round.mentions(way), round.mentions("z"))) == [(false, true)]
 }

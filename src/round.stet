@@ -23,6 +23,25 @@ pub fn Round.until(self) -> Moment {
   @sent_at + time_to_spare + 1m * @meters.ceil_div(meters_a_minute)
 }
 
+// Whether it stops at that stretch, or drives over it.
+pub fn Round.mentions(self, stretch: Text) -> Bool {
+  @home.has(stretch) or @stops.any(stop => stop.stretch == stretch or stop.route.has(stretch))
+}
+
+pub fn Round.renamed(self, from: Text, to: Text) -> Round {
+  stops = @stops.map(stop => Stop {
+    ..stop,
+    stretch: new_name(stop.stretch, from, to),
+    route: stop.route.map(id => new_name(id, from, to)),
+  })
+
+  Round { ..self, stops, home: @home.map(id => new_name(id, from, to)) }
+}
+
+fn new_name(stretch: Text, from: Text, to: Text) -> Text {
+  if stretch == from { to } else { stretch }
+}
+
 pub spec fn Round.stops_at(self, stretch: Text) -> Bool {
   any stop in @stops { stop.stretch == stretch }
 }
