@@ -75,6 +75,23 @@ spec fn Memory.is_ahead_of(self, rest: Round, round: Round) -> Bool {
     and not @is_answered(round.stops[behind].stretch, round.sent_at)
 }
 
+// Whether either name would be ahead as a stop, if the reports of each answered both.
+spec fn Memory.heads_for_either(self, round: Round, a: Text, b: Text, now: Moment) -> Bool {
+  is_answered = @is_answered(a, round.sent_at) or @is_answered(b, round.sent_at)
+  now < round.until() and any i, stop in round.stops {
+    (stop.stretch == a or stop.stretch == b)
+      and (not is_answered or any earlier in round.stops[..i] {
+        earlier.stretch != a
+          and earlier.stretch != b
+          and not @is_answered(earlier.stretch, round.sent_at)
+      })
+  }
+}
+
+spec fn Memory.would_share_stop(self, a: Text, b: Text, now: Moment) -> Bool {
+  @rounds.count(round => @heads_for_either(round, a, b, now)) > 1
+}
+
 pub spec fn time_of(change: Change) -> Moment {
   match change {
     :learn(_, now) => now
@@ -182,13 +199,14 @@ pub fn Memory.apply(edit self, change: Change) {
   claim if succeeds { keeps_sightings(old self, self, change) }
 
   // All that's refused is a reopening that's dated before a person's closure, the recall of a robot
-  // that isn't out, and a rename that has nothing to move.
+  // that isn't out, and a rename that has nothing to move or would put a stop in two rounds.
   claim fails == match change {
     :reopen(stretch, at) => (old self).is_held_after(stretch, at)
     :recall(robot, at) => not any round in old @rounds {
       round.robot == robot and (old self).is_out(round, at)
     }
-    :rename(from, _, at) => not (old self).remembers(from, at)
+    :rename(from, to, at) =>
+      not (old self).remembers(from, at) or (old self).would_share_stop(from, to, at)
     :learn(_, _) | :close(_, _) | :dispatch(_, _, _) => false
   }
 
@@ -337,8 +355,23 @@ fn Memory.rename(edit self, from: Text, to: Text, at: Moment) {
     fail Problem { message: "nothing is remembered under {from}" }
   }
 
-  @move_stretch(from, to)
-  @rounds = @rounds.map(round => round.renamed(from, to))
+  var renamed = self
+  renamed.move_stretch(from, to)
+  renamed.rounds = @rounds.map(round => round.renamed(from, to))
+
+  // Which stops are ahead can only be told now, since either name's reports can answer them.
+  renamed.forget_finished_rounds(at)
+  check_one_round_stops_at(renamed.rounds, to)
+  self = renamed
+}
+
+// While the old name was off the map, another robot may have been sent to try the new one.
+fn check_one_round_stops_at(rounds: [Round], stretch: Text) {
+  [first, second, ..] =
+    rounds.filter(round => round.stops.any(stop => stop.stretch == stretch)) else return
+  fail Problem {
+    message: "{stretch} would be a stop for both {first.robot} and {second.robot}. Recall one of them first",
+  }
 }
 
 fn Memory.remembers(self, stretch: Text, now: Moment) -> Bool {

@@ -236,3 +236,37 @@ test "a way is remembered only while it's ahead in a round that's out" {
   memory.apply(:rename(way, "z", hour(4)))
   expect memory.rounds.map(round => (round.mentions(way), round.mentions("z"))) == [(false, true)]
 }
+
+test "a rename that would put a stop in two rounds is refused, until one is recalled or over" {
+  var memory = with_round_out()
+  memory.send_out([Round { ..round_to("z", robot: "R2"), sent_at: hour(2) }])
+  before = copy memory
+  expect memory.apply(:rename("b", "z", hour(4))) fails Problem {
+    message: "z would be a stop for both R1 and R2. Recall one of them first",
+  }
+
+  expect memory == before
+
+  is_recalled = each(false, true)
+  if is_recalled { memory.apply(:recall("R1", hour(4))) }
+  memory.apply(:rename("b", "z", hour(if is_recalled { 4 } else { 5 })))
+  expect memory.rounds.map(round => round.robot) == ["R2"]
+}
+
+test "a stop that the new name's report answers is in the way only while it stays ahead" {
+  var memory = with_round_out()
+  memory.apply(:learn([blocked("z", 2)], hour(2)))
+  memory.send_out([Round { ..round_to("z", robot: "R2"), sent_at: hour(3) }])
+  expect memory.apply(:rename("b", "z", hour(3))) fails Problem { .. }
+
+  memory.apply(:rename("a", "z", hour(3)))
+  expect memory.rounds.map(round => round.stops.map(stop => stop.stretch).join(" ")) == ["b c", "z"]
+}
+
+test "one round may stop at both names, and another may drive over them" {
+  var memory = with_round_out()
+  memory.send_out([Round { ..round_to("d", robot: "R2"), home: ["a", "c"] }])
+  memory.apply(:rename("a", "c", hour(2)))
+  expect memory.rounds[0].stops.map(stop => stop.stretch) == ["c", "b", "c"]
+  expect memory.rounds[1].home == ["c", "c"]
+}
