@@ -36,12 +36,13 @@ data Options {
 }
 
 type Command =
-  | update(reports: ReportFiles)      // learn from robots' reports (- is standard input)
-  | close(stretch: Text, Closing)     // close a stretch until a person reopens it
-  | reopen(stretch: Text)             // give your word that a stretch is open
-  | dispatch(robots: cli.FileOrDash)  // send idle robots on rounds (- is standard input)
-  | recall(robot: Text)               // end a robot's round
-  | plan                              // print the plan, and change nothing
+  | update(reports: ReportFiles)            // learn from robots' reports (- is standard input)
+  | close(stretch: Text, Closing)           // close a stretch until a person reopens it
+  | reopen(stretch: Text)                   // give your word that a stretch is open
+  | rename(old_name: Text, new_name: Text)  // carry a stretch's memory over to its new name
+  | dispatch(robots: cli.FileOrDash)        // send idle robots on rounds (- is standard input)
+  | recall(robot: Text)                     // end a robot's round
+  | plan                                    // print the plan, and change nothing
 
 data Closing {
   by: Name,     // who is closing it
@@ -83,6 +84,8 @@ spec fn Command.asks_for(self, change: Change?) -> Bool {
       and hold.by == closing.by
       and hold.note == closing.note
     :reopen(named) => change is some(:reopen(stretch, _)) and stretch == named
+    :rename(old_name, new_name) =>
+      change is some(:rename(from, to, _)) and from == old_name and to == new_name
     :dispatch(_) => change is some(:dispatch(_, _, _))
     :recall(named) => change is some(:recall(robot, _)) and robot == named
     :plan => change is none
@@ -131,6 +134,11 @@ fn change_for(options: Options, area: Area) -> Change? {
       :close(stretch, Hold { by: closing.by, at: time_of_change(options), note: closing.note })
     }
     :reopen(stretch) => :reopen(stretch, time_of_change(options))
+    :rename(from, to) => {
+      if area.has_stretch(from) { fail Problem { message: "{from} is still on the map" } }
+      area.check_has_stretch(to)
+      :rename(from, to, time_of_change(options))
+    }
     :recall(robot) => :recall(robot, time_of_change(options))
     :plan => none
   }
@@ -236,13 +244,13 @@ fn run(options: Options) -> Text? {
   }
 
   // A person's word succeeds once it's saved, and lacks a plan only if a closure is off the map.
-  claim if options.command is :close(_, _) | :reopen(_) | :recall(_)
+  claim if options.command is :close(_, _) | :reopen(_) | :rename(_, _) | :recall(_)
       and store.change_memory returned _ {
     succeeds
   }
 
   claim if succeeds and result is none {
-    options.command is :close(_, _) | :reopen(_) | :recall(_)
+    options.command is :close(_, _) | :reopen(_) | :rename(_, _) | :recall(_)
       and last store.load_area returned loaded
       and last store.change_memory returned saved
       and not saved.has_every_hold_on(loaded)
@@ -256,7 +264,7 @@ fn run(options: Options) -> Text? {
   }
 
   off_map.check_holds(area, memory) catch e {
-    if options.command is not :close(_, _) | :reopen(_) | :recall(_) { fail e }
+    if options.command is not :close(_, _) | :reopen(_) | :rename(_, _) | :recall(_) { fail e }
     Log.line("sidewalks: {system.unquoted_line(e.message)}")
     return none
   }
