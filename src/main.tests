@@ -394,7 +394,7 @@ fn held_back(closures: [(Str, Str)], exit_code: u8 = 1) -> CommandResult {
   })
 
   advice = "sidewalks: plan, update and dispatch are refused until each such stretch is back on "
-    + "the map or reopened. If it was renamed, close the new name and then reopen the old one\n"
+    + "the map or reopened. If it has a new name, run rename OLD NEW\n"
   CommandResult { exit_code, stderr: lines.join("") + advice }
 }
 
@@ -493,7 +493,8 @@ test "a saved closure that's off the map holds back the plan until it's reopened
 
 fn warning_of_blockage(stretch: Str) -> Text {
   "sidewalks: robots found {stretch} blocked, and it's no longer on the map. If it was renamed, "
-    + "it's open under its new name. Reopen the old name to end this warning\n"
+    + "it's open under its new name until you run rename OLD NEW. If it's gone, reopen it to end "
+    + "this warning\n"
 }
 
 test "a blockage that's off the map gets a warning until it's reopened" with scenarios {
@@ -1209,5 +1210,14 @@ test "reports under the new names carry on from those under the old" with scenar
         snowbank  3.0 days         1     0
 
       """
+  })
+}
+
+test "a rename ends the warning of a blockage that's off the map, and keeps it" with scenarios {
+  with_town(() => {
+    plan = output_of("update monday.csv")
+    rename("soo-1", "soo-2")
+    expect run_command("{at_ten} plan").stderr == warning_of_blockage("soo-1")
+    expect output_of("rename soo-1 soo-2") == plan.replace("soo-1", "soo-2")
   })
 }

@@ -18,7 +18,7 @@ pub fn check_holds(area: Area, memory: Memory) {
 
   fail Problem {
     message: "plan, update and dispatch are refused until each such stretch is back on the map or "
-      + "reopened. If it was renamed, close the new name and then reopen the old one",
+      + "reopened. If it has a new name, run rename OLD NEW",
   }
 }
 
@@ -27,7 +27,8 @@ pub fn warn_of_blockages(area: Area, memory: Memory) {
   for stretch, history in memory.histories {
     if area.has_stretch(stretch) or not history.is_blocked() { continue }
     line = "robots found {stretch} blocked, and it's no longer on the map. If it was renamed, it's "
-      + "open under its new name. Reopen the old name to end this warning"
+      + "open under its new name until you run rename OLD NEW. If it's gone, reopen it to end this "
+      + "warning"
     Log.line("sidewalks: {system.unquoted_line(line)}")
   }
 }
