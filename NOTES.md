@@ -52,7 +52,7 @@
   name's wins a tie. A reopening from before the rename lifts no closure of the other name, though
   it counts as a passage. A report or reopening under either name can answer a stop under the other.
 - A name isn't remembered for being in a round that's over, or in the part that's behind its robot.
-  A rename's `--now` only decides which rounds are over, and the time of its plan.
+  A rename moves all that's remembered, even what's dated later than its `--now`.
 - A run goes by the map as it was when the run began, even if it then waits for its input.
 - A recheck goes to the nearest depot. The best come first on every run, so a small detour waits for
   as long as larger ones fill the list.
@@ -73,7 +73,8 @@
   the latest on each stretch and those on either side of a blockage. Blockages are never forgotten.
   If a new one is older than that, and a later passage is known, the run warns on standard error and
   says which passages to read again. Its age is counted from that run's `--now`, so turning `--now`
-  back can hide the warning.
+  back can hide the warning. A rename warns in the same way, of a blockage that still stood under
+  the old name, if the new name has a later passage.
 - A `memory.json` that's damaged, or a broken link, is refused. A run that finds none says so just
   before it saves, so it does even if the save then fails, but not if it's refused.
 - A repeated robot or an unknown junction is a bad row, even for a robot that's already out. A

@@ -1221,3 +1221,24 @@ test "a rename ends the warning of a blockage that's off the map, and keeps it" 
     expect output_of("rename soo-1 soo-2") == plan.replace("soo-1", "soo-2")
   })
 }
+
+test "a rename that comes after the new name's passages were forgotten gets a warning"
+    with scenarios {
+  blockage = "2025-01-01T06:00:00Z,soo-1,blocked,scooter\n"
+  passages = [1, 8].map(day => "2025-01-0{day}T07:00:00Z,soo-2,passed,\n").join("")
+  with_town(() => {
+    _ = output_of("update -", input: header + blockage)
+    rename("soo-1", "soo-2")
+    expect run_command("{at_ten} update -", input: header + passages).exit_code == 0
+    result = run_command("{at_ten} rename soo-1 soo-2")
+    expect (result.exit_code, result.stderr)
+      == (0, warning_of_late_blockages("2025-01-01T06:00:00.000Z"))
+
+    // Once that's heeded, it's as if the stretch had always had its new name.
+    mended = output_of("update -", input: header + passages)
+    expect mended != result.stdout
+    remove_file("town/memory.json")
+    expect output_of("update -", input: header + blockage.replace("soo-1", "soo-2") + passages)
+      == mended
+  })
+}

@@ -182,7 +182,14 @@ pub fn Memory.is_closed(self, stretch: Text) -> Bool {
 // The time of the earliest new blockage that's so late that passages after it may be forgotten.
 // Without those, several short-lived obstacles look like one that stayed.
 pub fn Memory.earliest_late_blockage(self, change: Change) -> Moment? {
-  :learn(reports, now) = change else return none
+  match change {
+    :learn(reports, now) => @earliest_late_among(reports, now)
+    :rename(from, to, now) => @earliest_late_among(@standing_as_reports(from, to), now)
+    :close(_, _) | :reopen(_, _) | :dispatch(_, _, _) | :recall(_, _) => none
+  }
+}
+
+fn Memory.earliest_late_among(self, reports: [Report], now: Moment) -> Moment? {
   late = reports.filter(report => {
     :blocked(obstacle) = report.outcome else return false
     history = @histories.get(report.stretch) else return false
@@ -192,6 +199,13 @@ pub fn Memory.earliest_late_blockage(self, change: Change) -> Moment? {
   })
 
   late.map(report => report.at).min()
+}
+
+// What still blocks the old name comes to the new one as if it were reported late.
+fn Memory.standing_as_reports(self, from: Text, to: Text) -> List<Report> {
+  history = @histories.get(from) else return []
+  history.current_spells()
+    .map(spell => Report { stretch: to, at: spell.first_seen, outcome: :blocked(spell.obstacle) })
 }
 
 pub fn Memory.apply(edit self, change: Change) {

@@ -270,3 +270,11 @@ test "one round may stop at both names, and another may drive over them" {
   expect memory.rounds[0].stops.map(stop => stop.stretch) == ["c", "b", "c"]
   expect memory.rounds[1].home == ["c", "c"]
 }
+
+test "a rename is late only for an old blockage that the new name's passages alone clear" {
+  memory =
+    memory_of([blocked("a", 1), passed("a", 2), blocked("a", 3), passed("b", 50), passed("c", 3)])
+  expect memory.earliest_late_blockage(:rename("a", "b", hour(76))) == hour(3)
+  expect memory.earliest_late_blockage(:rename("a", "b", hour(75))) is none
+  expect memory.earliest_late_blockage(:rename("a", each("c", "d"), hour(76))) is none
+}
