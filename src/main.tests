@@ -526,19 +526,29 @@ type Step =
   | pass(Listed)
   | close(Listed)
   | reopen(Listed)
+  | rename(Listed, Listed)
   | plan
 
 // The rules for closures that go missing, if each step comes later than the last.
-type Model { missing: Set<Listed> = Set(), held: Set<Listed> = Set(), blocked: Set<Listed> = Set() }
+type Model {
+  missing: Set<Listed> = Set(),
+  held: Set<Listed> = Set(),
+  news: List<(Listed, Bool)> = [],  // each report or reopening in turn, and whether it's a blockage
+}
+
+fn Model.is_blocked(self, one: Listed) -> Bool {
+  @news.last_where(each => each.0 == one) is some((_, true))
+}
 
 // Returns the exit code, whether a plan is printed, and the lines on standard error in any order.
 fn Model.run(edit self, step: Step) -> (u8, Bool, Text) {
-  is_word = step is :close(_) | :reopen(_)
+  is_word = step is :close(_) | :reopen(_) | :rename(_, _)
   if not is_word and @held.has_any(@missing) { return (1, false, @complaint()) }
 
   is_known = match step {
     :block(one) | :pass(one) | :close(one) => not @missing.has(one)
-    :reopen(one) => not @missing.has(one) or @held.has(one) or @blocked.has(one)
+    :reopen(one) => not @missing.has(one) or @held.has(one) or @is_blocked(one)
+    :rename(_, to) => not @missing.has(to)
     :toggle(_) | :lose_memory | :plan => true
   }
 
@@ -546,21 +556,37 @@ fn Model.run(edit self, step: Step) -> (u8, Bool, Text) {
     :block(one) | :pass(one) if not is_known => {
       return (1, false, refusal("-: the map has no stretch named {one.id}, on line 2").stderr)
     }
-    :close(one) | :reopen(one) if not is_known => {
+    :rename(from, _) if not @missing.has(from) => {
+      return (1, false, refusal("{from.id} is still on the map").stderr)
+    }
+    :close(one) | :reopen(one) | :rename(_, one) if not is_known => {
       return (1, false, refusal("the map has no stretch named {one.id}").stderr)
     }
-    :block(one) => @blocked.add(one)
-    :pass(one) => @blocked.retain(other => other != one)
+    :rename(from, _) if not @held.has(from) and not @news.any(each => each.0 == from) => {
+      return (1, false, refusal("nothing is remembered under {from.id}").stderr)
+    }
+    :rename(from, to) => {
+      @held = Set.of(@held.map(one => if one == from { to } else { one }))
+      for edit each in @news {
+        if each.0 == from { each.0 = to }
+      }
+    }
+    :block(one) => @news.push((one, true))
+    :pass(one) => @news.push((one, false))
     :close(one) => @held.add(one)
     :reopen(one) => {
       @held.retain(other => other != one)
-      @blocked.retain(other => other != one)
+      @news.push((one, false))
     }
     :toggle(_) | :lose_memory | :plan => {}
   }
 
   if @held.has_any(@missing) { return (0, false, @complaint()) }
-  (0, true, @blocked.intersection(@missing).map(one => warning_of_blockage(one.id)).join(""))
+  (
+    0,
+    true,
+    @missing.filter(one => @is_blocked(one)).map(one => warning_of_blockage(one.id)).join(""),
+  )
 }
 
 fn Model.complaint(self) -> Text {
@@ -573,6 +599,7 @@ fn Step.run(self, now: Moment, format: Str) -> CommandResult {
     :pass(one) => ("update -", "{now},{one.id},passed,\n")
     :close(one) => ("close {one.id} --by Mari", "")
     :reopen(one) => ("reopen {one.id}", "")
+    :rename(from, to) => ("rename {from.id} {to.id}", "")
     :toggle(_) | :lose_memory | :plan => ("plan", "")
   }
 
@@ -1051,10 +1078,10 @@ fn Printed.expect_no_harm(self) {
   }
 }
 
-// A command for this time, and its input.
-fn random_command(edit rng: random.Rng, now: Moment) -> (Text, Text) {
+// A command for this time, and its input. Half of the stretches that they name are the `favorite`.
+fn random_command(edit rng: random.Rng, now: Moment, favorite: Text? = none) -> (Text, Text) {
   ids = stretches_csv.lines()[1..].map(row => copy row.cut(',').0)
-  stretch = ids[rng.below(ids.size)]
+  stretch = if favorite is some(id) and rng.below(2) == 0 { id } else { ids[rng.below(ids.size)] }
   robot = "R{rng.below(3)}"
   junction = ["depot", "school", "park", "museum"][rng.below(4)]
   match rng.below(12) {
@@ -1240,5 +1267,98 @@ test "a rename that comes after the new name's passages were forgotten gets a wa
     remove_file("town/memory.json")
     expect output_of("update -", input: header + blockage.replace("soo-1", "soo-2") + passages)
       == mended
+  })
+}
+
+test "after a rename, plans are those of a town where it always had the new name" (seed: u64)
+    with scenarios {
+  var rng = random.new(seed)
+  ids = ["kalaranna-1", "vabriku-2", "volta-1", "kopli-2"]
+  id = ids[rng.below(ids.size)]
+  (edit_step, rename_step) = (4, 4 + rng.below(4))
+  with_round(() => {
+    _ = output_at("09:00:00", "update -", csv_of(["05:00:00Z,{id},passed,"]))
+    for file in ["stretches.csv", "addresses.csv", "depots.csv", "memory.json"] {
+      text = read_file("town/{file}") else panic("the town has it")
+      write_file("twin/{file}", text.replace(id, "uus-1"))
+    }
+
+    for i in 0..10 {
+      now = hour(9) + 5m * (i + 1)
+      options = "--now {now} --json"
+      if i == edit_step { rename(id, "uus-1") }
+      if i == rename_step {
+        expect run_command("--area town {options} rename {id} uus-1")
+          == run_command("--area twin {options} plan")
+      }
+
+      (command, input) = random_command(edit rng, now, favorite: id)
+      (new_command, new_input) = (command.replace(id, "uus-1"), input.replace(id, "uus-1"))
+      is_between = edit_step <= i < rename_step
+
+      // Other commands go by what's closed or out, which isn't known until the rename.
+      if is_between and not command.starts_with("update") and not command.starts_with("close") {
+        continue
+      }
+
+      result = if i < edit_step {
+        run_command("--area town {options} {command}", input: input)
+      } else {
+        run_command("--area town {options} {new_command}", input: new_input)
+      }
+
+      if is_between and result == held_back([("Mari", id)]) { continue }
+      expected = run_command("--area twin {options} {new_command}", input: new_input)
+      if i >= rename_step { expect result == expected }
+    }
+
+    expect read_file("town/memory.json")?.contains(id) == false
+  })
+}
+
+// R12 is still on its way to vabriku-2, and R40 has been sent to try it as vabriku-3.
+test "a rename doesn't leave two robots on their way to one stretch" with scenarios {
+  with_round(() => {
+    rename("vabriku-2", "vabriku-3")
+    expect run_at("09:05:00", "update -", csv_of(["07:00:00Z,vabriku-3,blocked,scooter"])).exit_code
+      == 0
+    expect run_at("09:06:00", "dispatch -", "{robots_header}R40,park,9000\n").stdout
+      .contains("try vabriku-3")
+    saved = read_file("town/memory.json")
+    expect run_at("09:07:00", "rename vabriku-2 vabriku-3")
+      == refusal("vabriku-3 would be a stop for both R12 and R40. Recall one of them first")
+    expect read_file("town/memory.json") == saved
+
+    expect run_at("09:08:00", "recall {each("R12", "R40")}").exit_code == 0
+    expect output_at("09:09:00", "rename vabriku-2 vabriku-3").count("try vabriku-3") == 1
+  })
+}
+
+test "a rename and another command at once take turns" with scenarios {
+  rival = each(
+    "rename vabriku-2 vabriku-3",
+    "rename volta-1 volta-2",
+    "close vabriku-3 --by Mari",
+    "reopen vabriku-2",
+    "update answers.csv",
+    "dispatch rival.csv",
+  )
+  with_round(() => {
+    rename("vabriku-2", "vabriku-3")
+    rename("volta-1", "volta-2")
+    expect run_at("09:05:00", "update -", csv_of(["07:00:00Z,vabriku-3,blocked,scooter"])).exit_code
+      == 0
+    write_file("answers.csv", csv_of(["09:10:00Z,vabriku-3,passed,"]))
+    write_file("rival.csv", "{robots_header}R40,park,9000\n")
+    later = "--area town --now 2025-01-13T09:20:00Z"
+    check_concurrent("{later} rename vabriku-2 vabriku-3", "{later} {rival}")
+  })
+}
+
+test "whatever fails, a rename is saved completely or not at all" with scenarios {
+  with_round(() => {
+    _ = output_at("09:00:00", "close vabriku-2 --by Mari")
+    rename("vabriku-2", "vabriku-3")
+    check_all_or_nothing("{at_nine} rename vabriku-2 vabriku-3", reads: ["{at_nine} plan"])
   })
 }
