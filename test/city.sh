@@ -104,3 +104,10 @@ grep -q 'Mari closed 0-0_1-0' errors
 "$PROGRAM" --area city reopen 0-0_1-0 > out 2> errors
 grep -qx 'Closures: none' out
 test "$(grep -c 'robots found' errors)" = "$(($(cat closed) - 1))"
+
+# One stretch's memory is carried over, among all the others that are still off the map.
+"$PROGRAM" --area city rename 0-0_0-1 new-0-0_0-1 > out 2> errors
+grep -qx 'Closures: 1' out
+grep -q '^  new-0-0_0-1  *snowbank  *2025-01-13 09:00Z' out
+test "$(grep -c 'robots found' errors)" = "$(($(cat closed) - 2))"
+test "$(grep -c '"0-0_0-1"' city/memory.json)" = 0

@@ -92,3 +92,16 @@ dispatch 1000000000
 stops=$(count_stops)
 test "$stops" = 4000
 "$PROGRAM" --area city --now 2025-01-14T00:00:00Z plan | cmp - out
+
+# With all of those rounds out, a stop is renamed, and then a stretch that's driven over. Only their
+# names change, in the plan and in the rounds. The new ones are as long, so the columns stay put.
+for old in $(grep -o 'try [^ ]*' out | awk 'NR == 2000 { print $2 }') \
+  $(grep -o '> [0-9][^ ]*' out | awk 'NR == 2000 { print $2 }'); do
+  new=$(echo "$old" | tr _ +)
+  sed "s/^$old,/$new,/" city/stretches.csv > renamed.csv
+  mv renamed.csv city/stretches.csv
+  sed -E "s/ $old( |\$)/ $new\1/g" out > expected
+  "$PROGRAM" --area city --now 2025-01-14T00:00:00Z rename "$old" "$new" > out
+  grep -qF " $new" out
+  cmp expected out
+done
