@@ -103,6 +103,11 @@ fn change_for(options: Options, area: Area) -> Change? {
 
   claim if succeeds and result is some(:close(stretch, _)) { area.has_stretch(stretch) }
 
+  // A rename is from a name that has left the map to one that's on it, so the two differ.
+  claim if succeeds and result is some(:rename(from, to, _)) {
+    not area.has_stretch(from) and area.has_stretch(to)
+  }
+
   claim if succeeds and options.command is :update(files) {
     last read_reports(_, _, given) returned learned
       and given.size == files.size

@@ -75,21 +75,40 @@ spec fn Memory.is_ahead_of(self, rest: Round, round: Round) -> Bool {
     and not @is_answered(round.stops[behind].stretch, round.sent_at)
 }
 
-// Whether either name would be ahead as a stop, if the reports of each answered both.
-spec fn Memory.heads_for_either(self, round: Round, a: Text, b: Text, now: Moment) -> Bool {
-  is_answered = @is_answered(a, round.sent_at) or @is_answered(b, round.sent_at)
+// Whether a stop at that stretch is ahead.
+spec fn Memory.heads_for(self, round: Round, stretch: Text, now: Moment) -> Bool {
   now < round.until() and any i, stop in round.stops {
-    (stop.stretch == a or stop.stretch == b)
-      and (not is_answered or any earlier in round.stops[..i] {
-        earlier.stretch != a
-          and earlier.stretch != b
-          and not @is_answered(earlier.stretch, round.sent_at)
-      })
+    stop.stretch == stretch
+      and any j in 0..=i { not @is_answered(round.stops[j].stretch, round.sent_at) }
+  }
+}
+
+// Whether a stop would be answered, if `a` and `b` were one stretch.
+spec fn Memory.is_answered_as_one(self, stretch: Text, a: Text, b: Text, sent_at: Moment) -> Bool {
+  if stretch == a or stretch == b {
+    @is_answered(a, sent_at) or @is_answered(b, sent_at)
+  } else {
+    @is_answered(stretch, sent_at)
+  }
+}
+
+// Whether that one stretch would be ahead as a stop.
+spec fn Memory.heads_for_either(self, round: Round, a: Text, b: Text, now: Moment) -> Bool {
+  now < round.until() and any i, stop in round.stops {
+    (stop.stretch == a or stop.stretch == b) and any j in 0..=i {
+      not @is_answered_as_one(round.stops[j].stretch, a, b, round.sent_at)
+    }
   }
 }
 
 spec fn Memory.would_share_stop(self, a: Text, b: Text, now: Moment) -> Bool {
-  @rounds.count(round => @heads_for_either(round, a, b, now)) > 1
+  any first in @rounds {
+    any second in @rounds {
+      first.robot != second.robot
+        and @heads_for_either(first, a, b, now)
+        and @heads_for_either(second, a, b, now)
+    }
+  }
 }
 
 pub spec fn time_of(change: Change) -> Moment {
@@ -104,6 +123,19 @@ pub spec fn time_of(change: Change) -> Moment {
 }
 
 spec fn Change.recalls(self, robot: Text) -> Bool { self is :recall(named, _) and named == robot }
+
+spec fn Change.moves(self, stretch: Text) -> Bool {
+  self is :rename(from, _, _) and from == stretch
+}
+
+// The name whose memory this stretch takes over.
+spec fn Change.old_name_of(self, stretch: Text) -> Text? {
+  if self is :rename(from, to, _) and to == stretch { from } else { none }
+}
+
+spec fn Change.with_new_names(self, round: Round) -> Round {
+  if self is :rename(from, to, _) { round.renamed(from, to) } else { round }
+}
 
 spec fn Report.tells_of(self, stretch: Text, blockage: Blockage) -> Bool {
   @stretch == stretch and @at == blockage.at and @outcome == :blocked(blockage.obstacle)
@@ -126,7 +158,8 @@ spec fn Change.has_passage_after(self, stretch: Text, moment: Moment) -> Bool {
 }
 
 // A person's closure stays just as it was made, until a person reopens that stretch or closes it
-// again no earlier. Nothing but `close` adds one.
+// again no earlier. Nothing but `close` adds one. A rename moves it to the new name, unless that
+// has one that's no earlier.
 pub spec fn keeps_holds(was: Memory, now: Memory, change: Change) -> Bool {
   every stretch: Text {
     if change is :reopen(reopened, _) and reopened == stretch {
@@ -135,6 +168,11 @@ pub spec fn keeps_holds(was: Memory, now: Memory, change: Change) -> Bool {
         and closed == stretch
         and not was.is_held_after(stretch, hold.at) {
       now.holds.get(stretch) == hold
+    } else if change.old_name_of(stretch) is some(from) and was.holds.get(from) is some(moved) {
+      now.holds.get(stretch)
+        == if was.holds.get(stretch) is some(own) and own.at >= moved.at { own } else { moved }
+    } else if change.moves(stretch) {
+      not now.holds.has(stretch)
     } else {
       now.holds.get(stretch) == was.holds.get(stretch)
     }
@@ -142,30 +180,50 @@ pub spec fn keeps_holds(was: Memory, now: Memory, change: Change) -> Bool {
 }
 
 // The memory gains the blockages and the passages that the change brings, and no others. It loses
-// no blockage, and no passage that could clear one.
+// no blockage, and no passage that could clear one, though a rename moves them to the new name.
 pub spec fn keeps_sightings(was: Memory, now: Memory, change: Change) -> Bool {
   (every stretch: Text, blockage: Blockage {
     now.has_blockage(stretch, blockage)
-      == (was.has_blockage(stretch, blockage) or change.tells_of(stretch, blockage))
+      == ((was.has_blockage(stretch, blockage) and not change.moves(stretch))
+        or (change.old_name_of(stretch) is some(from) and was.has_blockage(from, blockage))
+        or change.tells_of(stretch, blockage))
   })
     and every stretch: Text, moment: Moment {
       now.was_passed_after(stretch, moment)
-        == (was.was_passed_after(stretch, moment) or change.has_passage_after(stretch, moment))
+        == ((was.was_passed_after(stretch, moment) and not change.moves(stretch))
+          or (change.old_name_of(stretch) is some(from) and was.was_passed_after(from, moment))
+          or change.has_passage_after(stretch, moment))
     }
 }
 
 // What's ahead of a round is kept exactly until it's over or recalled. Only a dispatch adds one.
 pub spec fn keeps_rounds(was: Memory, now: Memory, change: Change) -> Bool {
   at = time_of(change)
-  (every round in was.rounds {
+  (every saved in was.rounds {
+    round = change.with_new_names(saved)
     if now.is_out(round, at) and not change.recalls(round.robot) {
       any rest in now.rounds { now.is_ahead_of(rest, round) }
     }
   })
     and every rest in now.rounds {
-      (change is :dispatch(_, _, _) and rest.sent_at == at) or any round in was.rounds {
+      (change is :dispatch(_, _, _) and rest.sent_at == at) or any saved in was.rounds {
+        round = change.with_new_names(saved)
         now.is_out(round, at) and not change.recalls(round.robot) and now.is_ahead_of(rest, round)
       }
+    }
+}
+
+// Nothing is left under the old name. Every third stretch keeps just the reports and the closure
+// that it had, and `keeps_rounds` says that it keeps its places.
+pub spec fn moves_one_stretch(was: Memory, now: Memory, from: Text, to: Text) -> Bool {
+  not now.histories.has(from)
+    and not now.holds.has(from)
+    and (every round in now.rounds { not round.mentions(from) })
+    and every third: Text {
+      third == from
+        or third == to
+        or (identical(now.histories.get(third), was.histories.get(third))
+          and now.holds.get(third) == was.holds.get(third))
     }
 }
 
@@ -240,6 +298,10 @@ pub fn Memory.apply(edit self, change: Change) {
 
   claim if succeeds { keeps_rounds(old self, self, change) }
   claim if are_apart(old @rounds) { are_apart(@rounds) }
+  claim if succeeds and change is :rename(from, to, _) and from != to {
+    moves_one_stretch(old self, self, from, to)
+  }
+
   claim if change is :close(stretch, _) { succeeds and @holds.has(stretch) }
   claim if change is :reopen(stretch, _) and succeeds { not @holds.has(stretch) }
 
@@ -252,6 +314,10 @@ pub fn Memory.apply(edit self, change: Change) {
     :rename(from, to, at) => @rename(from, to, at)
   }
 
+  prove every round in @rounds {
+    any saved in old @rounds { round == change.with_new_names(saved) }
+  }
+
   @forget_finished_rounds(change.time())
 }
 
@@ -259,6 +325,7 @@ pub fn Memory.apply(edit self, change: Change) {
 fn Memory.forget_finished_rounds(edit self, now: Moment) {
   claim identical(@histories, old @histories) and identical(@holds, old @holds)
   claim if are_apart(old @rounds) { are_apart(@rounds) }
+  claim @rounds == (old self).rounds_out(now)
   claim every rest in @rounds {
     any round in old @rounds { @is_out(round, now) and @is_ahead_of(rest, round) }
   }
@@ -291,7 +358,13 @@ pub fn Memory.rounds_out(self, now: Moment) -> List<Round> {
     }
   }
 
+  claim every robot: Text, stretch: Text {
+    (any rest in result { rest.robot == robot and rest.stops_at(stretch) })
+      == any round in @rounds { round.robot == robot and @heads_for(round, stretch, now) }
+  }
+
   claim if are_apart(@rounds) { are_apart(result) }
+  claim if @rounds.all_distinct(round => round.robot) { result.all_distinct(round => round.robot) }
 
   var out = List<Round>()
   for i, round in @rounds {
@@ -300,6 +373,7 @@ pub fn Memory.rounds_out(self, now: Moment) -> List<Round> {
     }
 
     invariant if are_apart(@rounds) { are_apart(out) }
+    invariant if @rounds.all_distinct(each => each.robot) { out.all_distinct(each => each.robot) }
 
     if @still_ahead(round, now) is some(rest) { out.push(rest) }
   }
@@ -311,6 +385,9 @@ pub fn Memory.rounds_out(self, now: Moment) -> List<Round> {
 fn Memory.still_ahead(self, round: Round, now: Moment) -> Round? {
   claim (result is not none) == @is_out(round, now)
   claim if result is some(rest) { @is_ahead_of(rest, round) }
+  claim every stretch: Text {
+    (result is some(rest) and rest.stops_at(stretch)) == @heads_for(round, stretch, now)
+  }
 
   if now >= round.until() { return none }
   next = try round.stops.find_where(stop => not @has_news_after(stop.stretch, round.sent_at))
@@ -365,6 +442,17 @@ fn Memory.recall(edit self, robot: Text, at: Moment) {
 }
 
 fn Memory.rename(edit self, from: Text, to: Text, at: Moment) {
+  claim fails == (not (old self).remembers(from, at) or (old self).would_share_stop(from, to, at))
+  claim if fails { identical(self, old self) }
+  claim if succeeds { keeps_holds(old self, self, :rename(from, to, at)) }
+  claim if succeeds { keeps_sightings(old self, self, :rename(from, to, at)) }
+  claim if succeeds and from != to { moves_one_stretch(old self, self, from, to) }
+  claim if succeeds {
+    @rounds == (old @rounds).map(round => round.renamed(from, to))
+  }
+
+  claim if succeeds and are_apart(old @rounds) { are_apart(@rounds_out(at)) }
+
   if not @remembers(from, at) {
     fail Problem { message: "nothing is remembered under {from}" }
   }
@@ -374,17 +462,80 @@ fn Memory.rename(edit self, from: Text, to: Text, at: Moment) {
   renamed.rounds = @rounds.map(round => round.renamed(from, to))
 
   // Which stops are ahead can only be told now, since either name's reports can answer them.
-  renamed.forget_finished_rounds(at)
-  check_one_round_stops_at(renamed.rounds, to)
+  out = renamed.rounds_out(at)
+  prove every stretch: Text, sent_at: Moment {
+    (stretch == from and from != to)
+      or renamed.is_answered(stretch, sent_at) == @is_answered_as_one(stretch, from, to, sent_at)
+  }
+
+  prove every k, round in @rounds {
+    @heads_for_either(round, from, to, at) == renamed.heads_for(renamed.rounds[k], to, at)
+  } by {
+    heads_for_new_name(self, renamed, round, renamed.rounds[k], from, to, at)
+  }
+
+  prove if are_apart(@rounds) { out.all_distinct(round => round.robot) }
+  prove every rest in out {
+    any round in @rounds {
+      rest.robot == round.robot
+        and every stop in rest.stops { stop.stretch == to or round.stops_at(stop.stretch) }
+    }
+  }
+
+  prove every k, round in @rounds {
+    if @heads_for_either(round, from, to, at) {
+      renamed.rounds[k].robot == round.robot
+        and any rest in out { rest.robot == round.robot and rest.stops_at(to) }
+    }
+  }
+
+  check_one_robot_stops_at(out, to)
+  prove if are_apart(@rounds) { are_apart(out) }
   self = renamed
 }
 
+proof fn heads_for_new_name(
+  was: Memory,
+  now: Memory,
+  round: Round,
+  renamed: Round,
+  from: Text,
+  to: Text,
+  at: Moment,
+) {
+  require renamed.sent_at == round.sent_at and renamed.meters == round.meters
+  require renamed.stops.size == round.stops.size
+  require every i, stop in round.stops {
+    renamed.stops[i].stretch == if stop.stretch == from { to } else { stop.stretch }
+  }
+
+  require every stretch: Text, sent_at: Moment {
+    (stretch == from and from != to)
+      or now.is_answered(stretch, sent_at) == was.is_answered_as_one(stretch, from, to, sent_at)
+  }
+
+  claim was.heads_for_either(round, from, to, at) == now.heads_for(renamed, to, at)
+
+  prove every j, stop in round.stops {
+    now.is_answered(renamed.stops[j].stretch, round.sent_at)
+      == was.is_answered_as_one(stop.stretch, from, to, round.sent_at)
+  }
+}
+
 // While the old name was off the map, another robot may have been sent to try the new one.
-fn check_one_round_stops_at(rounds: [Round], stretch: Text) {
-  [first, second, ..] =
-    rounds.filter(round => round.stops.any(stop => stop.stretch == stretch)) else return
+fn check_one_robot_stops_at(rounds: [Round], stretch: Text) {
+  claim fails == any first in rounds {
+    any second in rounds {
+      first.robot != second.robot and first.stops_at(stretch) and second.stops_at(stretch)
+    }
+  }
+
+  trying = rounds.filter(round => round.stops.any(stop => stop.stretch == stretch))
+  first = trying.first() else return
+  second = trying.first_where(round => round.robot != first.robot) else return
   fail Problem {
-    message: "{stretch} would be a stop for both {first.robot} and {second.robot}. Recall one of them first",
+    message: "{stretch} would be a stop for both {first.robot} and {second.robot}. Recall one of "
+      + "them first",
   }
 }
 
@@ -396,6 +547,27 @@ fn Memory.remembers(self, stretch: Text, now: Moment) -> Bool {
 
 // The new name may have news of its own by now, and none of that is lost.
 fn Memory.move_stretch(edit self, from: Text, to: Text) {
+  claim every at: Moment { keeps_holds(old self, self, :rename(from, to, at)) }
+  claim from == to or (not @histories.has(from) and not @holds.has(from))
+  claim every third: Text {
+    third == from
+      or third == to
+      or (identical(@histories.get(third), (old @histories).get(third))
+        and @holds.get(third) == (old @holds).get(third))
+  }
+
+  claim every stretch: Text, blockage: Blockage {
+    @has_blockage(stretch, blockage)
+      == (((old self).has_blockage(stretch, blockage) and stretch != from)
+        or (stretch == to and (old self).has_blockage(from, blockage)))
+  }
+
+  claim every stretch: Text, moment: Moment {
+    @was_passed_after(stretch, moment)
+      == (((old self).was_passed_after(stretch, moment) and stretch != from)
+        or (stretch == to and (old self).was_passed_after(from, moment)))
+  }
+
   if @histories.swap_remove(from) is some(history) {
     @histories.get_or_insert(to, History()).add_all(history)
   }
@@ -493,4 +665,25 @@ pub fn persons_word_hides_no_blockage(
 
   memory.apply(word) catch _ {}
   memory.histories.get(stretch) is some(history) and history.is_blocked()
+}
+
+// Nor may a rename open a sidewalk that was closed under either name, but for a robots' closure
+// that a later passage under the other one has cleared. And it closes none that was open under
+// both.
+pub fn rename_opens_nothing(take memory: Memory, from: Text, to: Text, at: Moment) -> Bool {
+  claim if succeeds and ((old memory).holds.has(from) or (old memory).holds.has(to)) { result }
+  claim if succeeds {
+    every blockage: Blockage {
+      if ((old memory).has_blockage(from, blockage) or (old memory).has_blockage(to, blockage))
+          and not (old memory).was_passed_after(from, blockage.at)
+          and not (old memory).was_passed_after(to, blockage.at) {
+        result
+      }
+    }
+  }
+
+  claim if succeeds and result { (old memory).is_closed(from) or (old memory).is_closed(to) }
+
+  memory.apply(:rename(from, to, at))
+  memory.is_closed(to)
 }

@@ -25,10 +25,30 @@ pub fn Round.until(self) -> Moment {
 
 // Whether it stops at that stretch, or drives over it.
 pub fn Round.mentions(self, stretch: Text) -> Bool {
+  claim result
+    == (@stops_at(stretch) or @home.has(stretch) or any stop in @stops { stop.route.has(stretch) })
+
   @home.has(stretch) or @stops.any(stop => stop.stretch == stretch or stop.route.has(stretch))
 }
 
+// They're the same stretches in the same order, with `to` wherever `from` was.
+spec fn is_renamed(now: [Text], was: [Text], from: Text, to: Text) -> Bool {
+  now.size == was.size and every i, id in was {
+    now[i] == if id == from { to } else { id }
+  }
+}
+
 pub fn Round.renamed(self, from: Text, to: Text) -> Round {
+  claim Round { ..result, stops: @stops, home: @home } == self
+  claim is_renamed(result.home, @home, from, to)
+  claim result.stops.size == @stops.size and every i, stop in @stops {
+    result.stops[i].stretch == (if stop.stretch == from { to } else { stop.stretch })
+      and result.stops[i].junction == stop.junction
+      and is_renamed(result.stops[i].route, stop.route, from, to)
+  }
+
+  claim from == to or not result.mentions(from)
+
   stops = @stops.map(stop => Stop {
     ..stop,
     stretch: new_name(stop.stretch, from, to),

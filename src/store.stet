@@ -4,7 +4,7 @@ import json
 import system
 import ./area { Area }
 import ./dispatch
-import ./memory { Change, Memory, keeps_holds, keeps_rounds, keeps_sightings }
+import ./memory { Change, Memory, keeps_holds, keeps_rounds, keeps_sightings, moves_one_stretch }
 import ./off_map
 import ./plan { open_flags }
 import ./round { are_apart }
@@ -68,6 +68,12 @@ pub fn change_memory(folder: Path, area: Area, change: Change) -> Memory {
     last load_memory returned was
       and keeps_holds(was.memory, now, change)
       and keeps_sightings(was.memory, now, change)
+  }
+
+  claim before save_memory(_, now) {
+    if change is :rename(from, to, _) and from != to {
+      last load_memory returned was and moves_one_stretch(was.memory, now, from, to)
+    }
   }
 
   // No reports or rounds are saved while a person's closure is off the map.
