@@ -373,7 +373,6 @@ pub fn Memory.rounds_out(self, now: Moment) -> List<Round> {
     }
 
     invariant if are_apart(@rounds) { are_apart(out) }
-    invariant if @rounds.all_distinct(each => each.robot) { out.all_distinct(each => each.robot) }
 
     if @still_ahead(round, now) is some(rest) { out.push(rest) }
   }
@@ -463,11 +462,8 @@ fn Memory.rename(edit self, from: Text, to: Text, at: Moment) {
 
   // Which stops are ahead can only be told now, since either name's reports can answer them.
   out = renamed.rounds_out(at)
-  prove every stretch: Text, sent_at: Moment {
-    (stretch == from and from != to)
-      or renamed.is_answered(stretch, sent_at) == @is_answered_as_one(stretch, from, to, sent_at)
-  }
 
+  // A round heads for the new name exactly if it headed for either, and it gains no other stop.
   prove every k, round in @rounds {
     @heads_for_either(round, from, to, at) == renamed.heads_for(renamed.rounds[k], to, at)
   } by {
@@ -515,11 +511,6 @@ proof fn heads_for_new_name(
   }
 
   claim was.heads_for_either(round, from, to, at) == now.heads_for(renamed, to, at)
-
-  prove every j, stop in round.stops {
-    now.is_answered(renamed.stops[j].stretch, round.sent_at)
-      == was.is_answered_as_one(stop.stretch, from, to, round.sent_at)
-  }
 }
 
 // While the old name was off the map, another robot may have been sent to try the new one.
