@@ -476,6 +476,12 @@ fn Memory.rename(edit self, from: Text, to: Text, at: Moment) {
       rest.robot == round.robot
         and every stop in rest.stops { stop.stretch == to or round.stops_at(stop.stretch) }
     }
+  } by {
+    // Taking the rounds one at a time keeps this search short.
+    prove every k, round in renamed.rounds {
+      round.robot == @rounds[k].robot
+        and every stop in round.stops { stop.stretch == to or @rounds[k].stops_at(stop.stretch) }
+    }
   }
 
   prove every k, round in @rounds {
@@ -531,6 +537,14 @@ fn check_one_robot_stops_at(rounds: [Round], stretch: Text) {
 }
 
 fn Memory.remembers(self, stretch: Text, now: Moment) -> Bool {
+  claim if @histories.has(stretch) or @holds.has(stretch) { result }
+  claim if not @histories.has(stretch) and not @holds.has(stretch) {
+    result == any rest in @rounds_out(now) {
+      rest.home.has(stretch)
+        or any stop in rest.stops { stop.stretch == stretch or stop.route.has(stretch) }
+    }
+  }
+
   @histories.has(stretch)
     or @holds.has(stretch)
     or @rounds_out(now).any(round => round.mentions(stretch))
