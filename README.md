@@ -92,24 +92,36 @@ ahead is closed by a person or off the map. It then shows `call back: ` and thos
 of its route. In JSON they're in `call_back`, and its `route`s and `home` are empty. It's never
 rerouted, and stays out until it's over or recalled.
 
-## Renaming a closed stretch
-A stretch is known by its name. While one that a person closed is missing from the map, no plan is
-printed, and standard error names each such stretch and who closed it. `plan`, `update` and
-`dispatch` exit with 1 and save nothing. `close`, `reopen` and `recall` are still saved, and exit
-with 0.
+## Renaming a stretch
+A stretch is known by its name. So after you rename `volta-1` to `volta-2` in `stretches.csv`, carry
+its memory over:
 
-So after you rename `volta-1` to `volta-2` in `stretches.csv`, close the new name and then reopen
-the old one:
+    tmp/sidewalks --area example rename volta-1 volta-2
 
-    tmp/sidewalks --area example close volta-2 --by Mari --note "street fair"
-    tmp/sidewalks --area example reopen volta-1
+That moves the robots' reports, a person's closure with its name, time and note, and the stretch's
+places in the rounds that are out. The plan is then what it would have been had the sidewalk always
+been called `volta-2`. A rename isn't a passage, so it answers no stop and teaches no lifetime.
+Reports that still say `volta-1` are refused.
 
-Putting the old name back ends it too, and if the sidewalk is really gone, just reopen it. Then give
-`update` any reports that it refused.
+It exits with 1 and saves nothing if the old name is still on the map, if the new one isn't, or if
+nothing is remembered under the old one. Otherwise it takes your word that they're the same
+sidewalk.
+
+If the new name has been reported or closed in the meantime, the two memories are merged. The newest
+report counts, and a person's closure of either name holds. If that would leave the stretch ahead as
+a stop in two rounds, the rename is refused until you `recall` one of them.
+
+While a stretch that a person closed is missing from the map, no plan is printed, and standard error
+names each such stretch and who closed it. `plan`, `update` and `dispatch` exit with 1 and save
+nothing. `rename`, `close`, `reopen` and `recall` are still saved, and exit with 0, so you can
+rename several in turn. Putting the old name back ends it too, as does closing the new name and
+reopening the old, which loses the closure's date. If the sidewalk is really gone, just reopen it.
+Then give `update` any reports that it refused.
 
 A stretch that only robots had found blocked doesn't stop the plan. It's open under its new name,
-until it's closed or reported there. Every run that prints a plan warns of it on standard error,
-until you `reopen` the old name. Like any reopening, that counts as a passage at that time.
+until you `rename` it, or it's closed or reported there. Every run that prints a plan warns of it on
+standard error, until you `rename` or `reopen` the old name. Like any reopening, the latter counts
+as a passage at that time.
 
 A name that's moved to another sidewalk can't be noticed. The closure goes with the name, and the
 sidewalk that was closed is open.
@@ -134,18 +146,26 @@ panic.
   saved, for that `--now` or else the clock, and with room for as many rechecks as were asked for.
 - No report that's dated before 2020 is added to the memory. A run that's refused saves nothing.
 - A person's closure keeps its person, time and note, until `reopen` for that stretch or a `close`
-  that's dated no earlier. Only `close` adds one. Such a stretch counts as closed, and is never
-  chosen for a recheck or a round. A reopening that's dated before it is refused, and changes
-  nothing, unless the closure is later than the clock.
+  that's dated no earlier. Only `close` adds one, and only `rename` moves one or merges two. Such a
+  stretch counts as closed, and is never chosen for a recheck or a round. A reopening that's dated
+  before it is refused, and changes nothing, unless the closure is later than the clock.
 - No command loses a blockage, or adds one that wasn't reported. A blockage stands exactly if no
   strictly newer passage or reopening of its own stretch is known, whichever run brought each.
   Neither reading a report twice nor forgetting old passages changes that.
+- A rename gives the new name the blockages and the latest passage of both names, the later of their
+  people's closures, and the old name's places in the rounds. It adds no later passage. Afterward
+  nothing is remembered under the old name, and what's remembered of every third stretch is as it
+  was, but for what's over of the rounds.
+- A rename is only saved if the old name is off the map and the new one is on it. The memory refuses
+  it exactly if nothing is remembered under the old name, or two robots would have it ahead as a
+  stop.
 - The JSON that's saved reads back as the same memory. A `memory.json` that's there, but can't be
   read or decoded, is never taken for an empty one. A run that succeeds gives one notice if there
   was no `memory.json`, and otherwise none.
 - No plan is made, and no update or dispatch is saved, while a stretch that a person closed is
-  missing from the map that the run read. That never stops `close`, `reopen` or `recall` from being
-  saved, and one that's saved goes without a plan only if such a stretch is still missing.
+  missing from the map that the run read. That never stops `close`, `reopen`, `rename` or `recall`
+  from being saved, and one that's saved goes without a plan only if such a stretch is still
+  missing.
 - No run gives a robot two rounds, or makes a stretch a stop in two, unless the memory that it read
   already did. No stop that's ahead is listed as a recheck.
 - A round is in the plan, and what's ahead of it is remembered, exactly until it's over or recalled.
@@ -177,6 +197,8 @@ once these checks pass:
   and its depot the nearest, its `until`, and the order of rounds and of what calls them back.
 - That repeating reports, or splitting them among runs, doesn't change the lifetimes, once you've
   done what any warning of late blockages says.
+- That the plan after a rename, with its lifetimes, is what it would have been had the stretch
+  always had its new name, once you've done what any warning of late blockages says.
 - The warning of blockages that have left the map, and that `reopen` then gets back to a plan.
 - That a crash or a second run can't spoil a change.
 
