@@ -135,47 +135,50 @@ sidewalk that was closed is open.
   and then the longest detours. Addresses and meters are weighed by the chance that it's clear.
 
 ## What's proved, and what's tested
-The proofs start from the command line, the map and each file's reports or robots once they've been
-read, and end at the memory that's saved and the JSON that's printed. They cover runs that don't
-panic.
+The proofs cover a run that doesn't panic, from its input once that's been read, to the memory that
+it saves and the JSON that it prints. The plan's text is only tested.
+
+They know a sidewalk only by its name, on the map that the run read when it began. So don't rename a
+stretch while another command is running. A `dispatch` that overlaps a rename can send a robot
+through a blockage (see REVIEWS.md). They also believe every saved date, so a passage or reopening
+that was saved while the clock was fast hides real blockages until that date.
 
 **Proved:**
-- A command that succeeds has saved the change that it asks for, and no other but forgetting what's
-  over of the rounds. The change is dated by `--now` or else the clock, and never in the future. An
-  update takes every report that was read from its files. The plan is made from the memory as it was
-  saved, for that `--now` or else the clock, and with room for as many rechecks as were asked for.
+- A command that succeeds has saved the change that it asks for, dated by `--now` or else the clock,
+  and never in the future. An update takes every report that was read from its files. Nothing else
+  changes, except that old passages and the finished parts of rounds may be forgotten.
+- The plan is made from the memory as it was saved, for `--now` or else the clock, and with room for
+  as many rechecks as were asked for.
 - No report that's dated before 2020 is added to the memory. A run that's refused saves nothing.
-- A person's closure keeps its person, time and note, until `reopen` for that stretch or a `close`
-  that's dated no earlier. Only `close` adds one, and only `rename` moves one or merges two. Such a
-  stretch counts as closed, and is never chosen for a recheck or a round. A reopening that's dated
-  before it is refused, and changes nothing, unless the closure is later than the clock.
-- No command loses a blockage, or adds one that wasn't reported. A blockage stands exactly if no
-  strictly newer passage or reopening of its own stretch is known, whichever run brought each.
-  Neither reading a report twice nor forgetting old passages changes that.
-- A rename gives the new name the blockages and the latest passage of both names, the later of their
-  people's closures, and the old name's places in the rounds. It adds no later passage. Afterward
-  nothing is remembered under the old name, and what's remembered of every third stretch is as it
-  was, but for what's over of the rounds.
-- A rename is only saved if the old name is off the map and the new one is on it. The memory refuses
-  it exactly if nothing is remembered under the old name, or two robots would have it ahead as a
-  stop.
-- The JSON that's saved reads back as the same memory. A `memory.json` that's there, but can't be
-  read or decoded, is never taken for an empty one. A run that succeeds gives one notice if there
-  was no `memory.json`, and otherwise none.
-- No plan is made, and no update or dispatch is saved, while a stretch that a person closed is
-  missing from the map that the run read. That never stops `close`, `reopen`, `rename` or `recall`
-  from being saved, and one that's saved goes without a plan only if such a stretch is still
-  missing.
+- A person's closure keeps its person, time and note, until that stretch is reopened or closed again
+  with a date that's no earlier. Only `close` adds one, and only `rename` moves one or merges two.
+  The stretch counts as closed, and is never chosen for a recheck or a round.
+- A reopening that's dated before a person's closure is refused, unless the closure is dated later
+  than the clock.
+- No command loses a blockage or a stretch's latest passage, or adds a blockage that wasn't
+  reported. A blockage stands until its own stretch has a passage or reopening with a later date,
+  whichever arrived first. Neither reading a report twice nor forgetting old passages changes that.
+- A rename gives the new name the blockages and the latest passage of both names, and the old name's
+  places in the rounds. If people closed both names, the later closure is kept. It leaves nothing
+  under the old name, and changes nothing about any third stretch, but for forgetting the finished
+  parts of rounds.
+- A rename is refused if the old name is still on the map or has nothing remembered, if the new one
+  isn't on the map, or if two robots would have the stretch ahead as a stop.
+- What's saved in `memory.json` reads back as the same memory. One that can't be read or decoded is
+  never taken for an empty one. A run that succeeds gives one notice if there was no `memory.json`,
+  and otherwise none.
+- While a stretch that a person closed is missing from the map, no plan is made, and no update or
+  dispatch is saved. That doesn't stop `close`, `reopen`, `rename` or `recall` from being saved, and
+  nothing else holds back their plan.
 - No run gives a robot two rounds, or makes a stretch a stop in two, unless the memory that it read
   already did. No stop that's ahead is listed as a recheck.
-- A round is in the plan, and what's ahead of it is remembered, exactly until it's over or recalled.
-  Only `dispatch` adds one. That takes its `until` as given.
+- Only `dispatch` adds a round. It's in the plan, and what's ahead of it is remembered, exactly
+  until it's over or recalled.
 - A round is called back for exactly the stretches in its way. None of its routes in the plan drives
   over a closed stretch, and it's called back if a person has closed one of its stops.
 - The plan lists every closed stretch on the map once, and no other.
-- The JSON has all of the plan's closures, rechecks, rounds and cut-off addresses. Each recheck and
-  round has its own route there, and each recheck has its own stretch and depot there and in its row
-  of the text.
+- The JSON has all of the plan's closures, rechecks, rounds and cut-off addresses, and gives each
+  recheck and round its own route.
 
 **Checked on every run:** the searches for routes aren't proved, so their answers are checked, and
 the program stops if one is wrong. It stops too if a chance isn't between 0 and 1. It's proved that
@@ -185,22 +188,26 @@ once these checks pass:
   over open stretches alone. It's as long as it says, and within the robot's range.
 - An address is listed as cut off exactly if no open route leads to it from a depot.
 - The rechecks are the best of the robots' closures that are due, in reach and not ahead in a round,
-  in the order above. None is listed twice, and none is left out while there's room. That takes each
-  closure's effect, chance and next look as given, and working those out is only tested.
+  in the order above. None is listed twice, and none is left out while there's room. Working out
+  each closure's effect, chance and next look, which decide that order, is only tested.
 
 **Only tested:**
 - Reading the command line and the CSV files, that each file and folder is the one that was named,
   and the rest of what's printed.
+- That a good command isn't refused.
+- Which passages are kept besides each stretch's latest, and that a rename moves those too. They
+  don't affect what's closed.
 - The lifetimes, chances, next looks, detours, and the number of addresses behind each closure.
-- That routes are the shortest, and how ties between rechecks are broken.
+- That routes are the shortest, each recheck's distance, and how ties between rechecks are broken.
 - Which rechecks a dispatch gives out, how many and to whom, that a round's ways are the shortest
   and its depot the nearest, its `until`, and the order of rounds and of what calls them back.
 - That repeating reports, or splitting them among runs, doesn't change the lifetimes, once you've
   done what any warning of late blockages says.
 - That the plan after a rename, with its lifetimes, is what it would have been had the stretch
-  always had its new name, once you've done what any warning of late blockages says.
+  always had its new name, once you've done what any warning of late blockages says. Late blockages
+  that are reported under the new name before the rename can go without that warning.
 - The warning of blockages that have left the map, and that `reopen` then gets back to a plan.
-- That a crash or a second run can't spoil a change.
+- That a crash or a second run can't spoil a change, apart from a run that overlaps a rename.
 
 A slow model checks the closures and their effects, the chances and next looks, the choice of
 rechecks, the routes' lengths and the cut-off addresses. It takes the typical lifetimes from the
