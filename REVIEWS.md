@@ -89,3 +89,79 @@ These follow README.md or NOTES.md, but could hurt. The worst is first.
   2, which README.md doesn't mention.
 - Cities of 80,000 stretches with 5% to 100% closed, up to two million reports, and 1,000 robots.
   No run took over three seconds.
+
+## 2027-01-09, a second look, of 4eebbac
+The code is as it was in the review above, so its bugs and gaps still stand. This one looked
+elsewhere, and found two small bugs, both in the lifetimes, and four more gaps for the owner. In
+neither bug is anything wrongly open or closed.
+
+Each case starts from a fresh copy of example/ in `a`, with the helpers above and these:
+
+    day() { n=$1; shift; tmp/sidewalks --area a --now 2025-01-${n}T09:00:00Z "$@"; }
+    at() { t=$1; shift; tmp/sidewalks --area a --now 2025-01-13T$t:00Z "$@"; }
+
+### Bug 3: a stretch that's renamed twice teaches a wrong lifetime, with no warning
+    printf "$H\n2025-01-01T08:00:00Z,soo-1,blocked,scooter\n" | day 01 update -
+    edit_map soo-1 soo-2
+    for d in $(seq -w 12); do printf "$H\n2025-01-${d}T08:20:00Z,soo-2,passed,\n" | day $d update -; done
+    edit_map soo-2 soo-3
+    s rename soo-1 soo-3; s rename soo-2 soo-3
+
+**Right:** scooters last 1.2 hours, as in a town where it was always `soo-3`, or else a rename warns
+that passages have to be read again. It does warn if the two renames are run in the other order.
+
+**Did:** scooters last 2.0 hours, and no run warns of late blockages. It's the same if the map goes
+back to `soo-1`, followed by `rename soo-2 soo-1`. This is like bug 2, but every report came on time,
+so the exception that README.md makes for late ones doesn't cover it.
+
+### Bug 4: doing what the warning of late blockages says can't bring back a reopening
+    passed() { printf "$H\n2025-01-12T08:00:00Z,soo-1,passed,\n"; }
+    blocked() { echo $H; for d in 2 4; do echo 2025-01-0${d}T08:00:00Z,soo-1,blocked,scooter; done; }
+    day 02 reopen soo-1; day 04 reopen soo-1
+    passed | s update -; blocked | s update -
+    s update <(passed) <(blocked)
+
+**Right:** scooters last 1.1 hours, with 2 seen, as they do without the fourth line. README.md says
+that splitting reports among runs doesn't change the lifetimes, once you've done what the warning
+says, and the last line reads every report again.
+
+**Did:** the fourth line warns. After the last, scooters still last 3.5 hours, with 1 seen. The two
+reopenings are gone from `memory.json`, and no file of reports has them.
+
+### For the owner to decide
+These follow README.md or NOTES.md, but could hurt. The worst is first, and each starts with
+`s update a/monday.csv`.
+
+7. **Should one person's reopening lift a closure that they can't see?** Jaan closes `volta-1` for a
+   gas leak, and then Mari closes it for a street fair. Jaan's name and note are gone from the plan
+   and the memory. When Mari reopens it, a recheck is routed over it, with no warning. Likewise, if
+   robots report roadworks there while it's closed, its row shows only Mari's closure, and her
+   reopening clears the roadworks too.
+8. **Should a robot be called back from a leg that it may still be driving?** At 09:00, R40 is
+   dispatched from `station` with 9000 m, by `kopli-1`, to try `kalaranna-1` and then `vabriku-2`.
+   `at 09:01 reopen kalaranna-1` answers its first stop, when it's had a minute to go 1030 m. After
+   `at 09:02 close kopli-1 --by Mari` it isn't called back. Nor is any robot on its way home: once R12
+   has reported both its stops, closing `kopli-2`, which is ahead of it, doesn't mention R12.
+9. **Should one wrongly named obstacle put off a look for a week?** `kalaranna-1` cuts off two
+   addresses. A scooter that's reported there again at 08:30 puts its next look at 08:55. If a robot
+   had called it `roadworks` at 08:10, the next look is on January 20, though the newer report says
+   `scooter`. No command takes a report back, and only `reopen` or a passage clears it.
+10. **Should a last row with no line ending be believed?** A log that's read while it's being written
+    may end in `2025-01-13T08:30:00Z,kalaranna-1,blocked,scoo`. That's saved as a new kind of obstacle.
+    Reading the whole row later leaves both, and the next look is at 20:48, not 08:55.
+
+### Also tried, with no bug found
+- 600 random histories of 60 commands each, over months, against a model that forgets nothing: the
+  fitted lifetimes, chances, next looks, and when 4,611 rounds' stops were answered and they ended.
+  They had mixed time zones, blockages up to three days late, older passages, and prompt renames.
+- 200 runs of `close` that were killed at random moments. Each left the old memory or the new one,
+  and no stray file outlasted the next save. A failed save, and a signal while waiting for input.
+- The area's folder replaced, or its link repointed, under a waiting run. One area inside another,
+  odd folder names, a memory that's a link within the folder, and the file's mode after a save.
+- Closed standard streams, a non-blocking pipe, 5,000 files in one `update`, values that look like
+  options, and times with no zone, which are refused.
+- In a city of 80,000 stretches: five million reports over five years (5 s, 850 MB), 30,000 kinds of
+  obstacle, 200,000 blockages of one stretch, 2,000 depots, no addresses, and one robot that's given
+  about 4,000 stops (6 s).
+- Two oddities on unlikely input. 1,000 differently named obstacles on one stretch, among 25,000
+  closures, pad the plan's text to 477 MB. A round that ends after the year 9999 shows `9999-12-31`.
