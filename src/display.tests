@@ -1,4 +1,4 @@
-import ./samples { area_of, blocked, closed_by_mari, hour, memory_of, passed }
+import ./samples { area_of, blocked, clock, closed_by_mari, hour, memory_of, passed }
 
 test "the text has every part of the plan, and each recheck's own depot" {
   area = area_of(
@@ -16,7 +16,7 @@ test "the text has every part of the plan, and each recheck's own depot" {
     blocked("de", 0, "snowbank"),
     passed("de", 1),
   ])
-  memory.apply(closed_by_mari("ie", 2))
+  memory.apply(closed_by_mari("ie", 2), clock)
   expect text(Plan(area, memory, hour(6), 9), area) == """
     Closures: 6
       stretch  why             since              effect                clear by now  next look

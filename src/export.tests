@@ -1,9 +1,9 @@
-import ./samples { area_of, blocked, closed_by_mari, hour, memory_of, passed }
+import ./samples { area_of, blocked, clock, closed_by_mari, hour, memory_of, passed }
 
 test "the JSON has every part of the plan, by name" {
   area = area_of("ab:10 bc:20 ad:5", addresses: "c")
   var memory = memory_of([blocked("bc", 0)])
-  memory.apply(closed_by_mari("ad", 1))
+  memory.apply(closed_by_mari("ad", 1), clock)
   expected = [
     `{"closures":[{"stretch":"bc","effect":{"cuts_off":1},"robots":{"obstacles":["scooter"],`,
     `"since":"2025-01-13T00:00:00.000Z","chance_clear":0.5,`,

@@ -1,10 +1,10 @@
 import ./area { Area }
 import ./plan { Plan }
-import ./samples { area_of, blocked, closed_by_mari, hour, memory_of }
+import ./samples { area_of, blocked, clock, closed_by_mari, hour, memory_of }
 
 fn impacts(area: Area, blocked_ids: Str, held_ids: Str = "") -> List<Impact> {
   var memory = memory_of(blocked_ids.words().map(id => blocked(id, 0)))
-  for id in held_ids.words() { memory.apply(closed_by_mari(id, 0)) }
+  for id in held_ids.words() { memory.apply(closed_by_mari(id, 0), clock) }
   Plan(area, memory, hour(0), 9).closures.map(closure => closure.impact)
 }
 

@@ -20,7 +20,7 @@ claim never uses files except [files.read, store.change_memory]
 claim before Plan.new(area, memory, _, _) { memory.has_every_hold_on(area) }
 
 // No report from before 2020 reaches the memory. Fifty years from 1970 have 12 leap days.
-claim before Memory.apply(_, change) {
+claim before Memory.apply(_, change, _) {
   if change is :learn(batch, _) {
     every report in batch { report.at >= Moment.epoch() + 24h * (50 * 365 + 12) }
   }

@@ -52,7 +52,13 @@ pub spec fn Memory.has_every_hold_on(self, area: Area) -> Bool {
   }
 }
 
-pub spec fn Memory.is_held_after(self, stretch: Text, moment: Moment) -> Bool {
+// A closure that's later than the clock was made while the clock was fast, and mustn't hold up a
+// reopening until its date.
+pub spec fn Memory.bars_reopening(self, stretch: Text, at: Moment, clock: Moment) -> Bool {
+  @is_held_after(stretch, at) and not @is_held_after(stretch, clock)
+}
+
+spec fn Memory.is_held_after(self, stretch: Text, moment: Moment) -> Bool {
   @holds.get(stretch) is some(hold) and hold.at > moment
 }
 
@@ -266,14 +272,15 @@ fn Memory.standing_as_reports(self, from: Text, to: Text) -> List<Report> {
     .map(spell => Report { stretch: to, at: spell.first_seen, outcome: :blocked(spell.obstacle) })
 }
 
-pub fn Memory.apply(edit self, change: Change) {
+// `clock` is the computer's, whatever time the change is dated with.
+pub fn Memory.apply(edit self, change: Change, clock: Moment) {
   claim if succeeds { keeps_holds(old self, self, change) }
   claim if succeeds { keeps_sightings(old self, self, change) }
 
   // All that's refused is a reopening that's dated before a person's closure, the recall of a robot
   // that isn't out, and a rename that has nothing to move or would put a stop in two rounds.
   claim fails == match change {
-    :reopen(stretch, at) => (old self).is_held_after(stretch, at)
+    :reopen(stretch, at) => (old self).bars_reopening(stretch, at, clock)
     :recall(robot, at) => not any round in old @rounds {
       round.robot == robot and (old self).is_out(round, at)
     }
@@ -308,7 +315,7 @@ pub fn Memory.apply(edit self, change: Change) {
   match change {
     :learn(reports, now) => @learn(reports, now)
     :close(stretch, hold) => @close(stretch, hold)
-    :reopen(stretch, at) => @reopen(stretch, at)
+    :reopen(stretch, at) => @reopen(stretch, at, clock)
     :dispatch(_, _, _) => {}  // Making its rounds takes the map, so they come by `send_out`.
     :recall(robot, at) => @recall(robot, at)
     :rename(from, to, at) => @rename(from, to, at)
@@ -414,15 +421,9 @@ fn Memory.close(edit self, stretch: Text, hold: Hold) {
   @holds[stretch] = hold
 }
 
-// A closure that's later than the clock was made while the clock was fast, and mustn't hold up a
-// reopening until its date.
-pub fn Memory.lift_future_hold(edit self, stretch: Text, clock: Moment) {
-  if @holds.get(stretch) is some(hold) and hold.at > clock { _ = @holds.swap_remove(stretch) }
-}
-
 // The person vouches that the stretch is clear, which counts as a passage at that time.
-fn Memory.reopen(edit self, stretch: Text, at: Moment) {
-  if @holds.get(stretch) is some(hold) and hold.at > at {
+fn Memory.reopen(edit self, stretch: Text, at: Moment, clock: Moment) {
+  if @holds.get(stretch) is some(hold) and at < hold.at <= clock {
     fail Problem { message: "{hold.by} closed {stretch} later than that, at {hold.at}" }
   }
 
@@ -642,6 +643,7 @@ pub fn older_passage_never_overrides(
   blockage: Blockage,
   passage_arrives_first: Bool,
   now: Moment,
+  clock: Moment,
 ) -> Bool {
   proved require passed_at <= blockage.at and not memory.was_passed_after(stretch, blockage.at)
   claim succeeds and result
@@ -649,8 +651,8 @@ pub fn older_passage_never_overrides(
   passage = Report { stretch, at: passed_at, outcome: :passed }
   failure = Report { stretch, at: blockage.at, outcome: :blocked(blockage.obstacle) }
   (first, second) = if passage_arrives_first { (passage, failure) } else { (failure, passage) }
-  memory.apply(:learn([first], now))
-  memory.apply(:learn([second], now))
+  memory.apply(:learn([first], now), clock)
+  memory.apply(:learn([second], now), clock)
   memory.is_closed(stretch)
 }
 
@@ -661,6 +663,7 @@ pub fn persons_word_hides_no_blockage(
   word: Change,
   stretch: Text,
   blockage: Blockage,
+  clock: Moment,
 ) -> Bool {
   proved require memory.has_blockage(stretch, blockage)
     and not memory.was_passed_after(stretch, blockage.at)
@@ -668,14 +671,20 @@ pub fn persons_word_hides_no_blockage(
     or (word is :reopen(reopened, at) and (reopened != stretch or at <= blockage.at))
   claim result
 
-  memory.apply(word) catch _ {}
+  memory.apply(word, clock) catch _ {}
   memory.histories.get(stretch) is some(history) and history.is_blocked()
 }
 
 // Nor may a rename open a sidewalk that was closed under either name, but for a robots' closure
 // that a later passage under the other one has cleared. And it closes none that was open under
 // both.
-pub fn rename_opens_nothing(take memory: Memory, from: Text, to: Text, at: Moment) -> Bool {
+pub fn rename_opens_nothing(
+  take memory: Memory,
+  from: Text,
+  to: Text,
+  at: Moment,
+  clock: Moment,
+) -> Bool {
   claim if succeeds and ((old memory).holds.has(from) or (old memory).holds.has(to)) { result }
   claim if succeeds {
     every blockage: Blockage {
@@ -689,6 +698,6 @@ pub fn rename_opens_nothing(take memory: Memory, from: Text, to: Text, at: Momen
 
   claim if succeeds and result { (old memory).is_closed(from) or (old memory).is_closed(to) }
 
-  memory.apply(:rename(from, to, at))
+  memory.apply(:rename(from, to, at), clock)
   memory.is_closed(to)
 }

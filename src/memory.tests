@@ -1,4 +1,4 @@
-import ./samples { blocked, closed_by_mari, hour, memory_of, passed, round_to }
+import ./samples { blocked, clock, closed_by_mari, hour, memory_of, passed, round_to }
 
 test "a stretch is open until a robot is blocked there, and again once one passes" {
   expect not Memory().is_closed("a")
@@ -25,27 +25,27 @@ test "neither the order of reports nor reading them twice matters" (reports: Lis
 
 test "a person's closure outlasts any passage, and ends on a person's word" {
   var memory = Memory()
-  memory.apply(closed_by_mari("a", 2))
-  memory.apply(:learn([passed("a", each(1, 2, 3))], hour(3)))
-  memory.apply(:reopen("b", hour(4)))
+  memory.apply(closed_by_mari("a", 2), clock)
+  memory.apply(:learn([passed("a", each(1, 2, 3))], hour(3)), clock)
+  memory.apply(:reopen("b", hour(4)), clock)
   expect memory.is_closed("a")
 
-  memory.apply(:reopen("a", hour(4)))
+  memory.apply(:reopen("a", hour(4)), clock)
   expect not memory.is_closed("a")
 }
 
 test "a reopening clears older blockages, and no others" {
   blocked_at = each(1, 2, 3)
   var memory = memory_of([blocked("a", blocked_at)])
-  memory.apply(:reopen("a", hour(2)))
+  memory.apply(:reopen("a", hour(2)), clock)
   expect memory.is_closed("a") == (blocked_at >= 2)
 }
 
 test "a reopening can't be dated before the latest closure" {
   var memory = Memory()
-  memory.apply(closed_by_mari("a", 3))
-  memory.apply(closed_by_mari("a", 1))
-  expect memory.apply(:reopen("a", hour(2))) fails Problem { .. }
+  memory.apply(closed_by_mari("a", 3), clock)
+  memory.apply(closed_by_mari("a", 1), clock)
+  expect memory.apply(:reopen("a", hour(2)), clock) fails Problem { .. }
   expect memory.is_closed("a")
 }
 
@@ -53,25 +53,25 @@ test "of several closures the latest is kept, with its person and note" {
   first = Hold { by: "Mari", at: hour(1), note: "parade" }
   second = Hold { by: "Jaan", at: hour(2), note: none }
   var memory = Memory()
-  for hold in each([first, second], [second, first]) { memory.apply(:close("a", hold)) }
-  memory.apply(:learn([blocked("a", 3), blocked("b", 3)], hour(3)))
+  for hold in each([first, second], [second, first]) { memory.apply(:close("a", hold), clock) }
+  memory.apply(:learn([blocked("a", 3), blocked("b", 3)], hour(3)), clock)
   expect memory.holds == Map.of_pairs([("a", second)])
 }
 
 test "a person's word leaves other stretches' blockages, and a closure hides none" {
   var memory = memory_of([blocked("a", 2), blocked("b", 0)])
-  memory.apply(closed_by_mari("a", 1))
-  memory.apply(:reopen("a", hour(1)))
+  memory.apply(closed_by_mari("a", 1), clock)
+  memory.apply(:reopen("a", hour(1)), clock)
   expect memory.is_closed("a") and memory.is_closed("b")
 }
 
 test "old passages are forgotten, but for the latest and those beside a blockage" {
   var memory = Memory()
   passages = [1, 2, 4, 5, 6, 30, 31].map(at => passed("a", at))
-  memory.apply(:learn(passages + [blocked("a", 3)], hour(102)))
+  memory.apply(:learn(passages + [blocked("a", 3)], hour(102)), clock)
   expect memory.histories["a"].passages == Set.of([2, 4, 30, 31].map(at => hour(at)))
 
-  memory.apply(:learn([], hour(999)))
+  memory.apply(:learn([], hour(999)), clock)
   expect memory.histories["a"].passages == Set.of([2, 4, 31].map(at => hour(at)))
 }
 
@@ -104,20 +104,20 @@ test "a stop is answered by any report or reopening that's later than the dispat
     :reopen("a", hour(at)),
   ]
   var memory = with_round_out()
-  memory.apply(news[each(0..3)])
+  memory.apply(news[each(0..3)], clock)
   expect memory.rounds_out(hour(2)) == [round_to(if at == 2 { "b c" } else { "a b c" })]
 }
 
 test "an answered stop stays ahead until those before it are answered, and closing answers none" {
   var memory = with_round_out()
-  memory.apply(:learn([passed("b", 2), passed("to-a", 2)], hour(2)))
-  memory.apply(closed_by_mari("a", 2))
+  memory.apply(:learn([passed("b", 2), passed("to-a", 2)], hour(2)), clock)
+  memory.apply(closed_by_mari("a", 2), clock)
   expect memory.rounds_out(hour(2)) == [round_to("a b c")]
 
-  memory.apply(:learn([blocked("a", 3)], hour(3)))
+  memory.apply(:learn([blocked("a", 3)], hour(3)), clock)
   expect memory.rounds_out(hour(3)) == [round_to("c")]
 
-  memory.apply(:learn([blocked("c", 3)], hour(3)))
+  memory.apply(:learn([blocked("c", 3)], hour(3)), clock)
   expect memory.rounds == []
 }
 
@@ -136,42 +136,45 @@ test "a round is over on reaching its until, and any change forgets it then" {
     :rename("y", "z", now),
   ]
   change = changes[each(0..6)]
-  if change is :rename(_, _, _) { memory.apply(closed_by_mari("y", 1)) }
+  if change is :rename(_, _, _) { memory.apply(closed_by_mari("y", 1), clock) }
   if change is :recall(_, _) {
     memory.send_out([Round { ..round_to("z", robot: "R2"), sent_at: hour(2) }])
   }
 
-  memory.apply(change)
+  memory.apply(change, clock)
   expect memory.rounds == expected
 }
 
 test "a recall ends that robot's round alone, and is refused unless it's out" {
   var memory = with_round_out()
   memory.send_out([round_to("d", robot: "R2"), round_to("e", robot: "R3")])
-  expect memory.apply(:recall("R1", hour(5))) fails Problem { message: "R1 has no round out" }
-  memory.apply(:recall("R1", hour(each(0, 4))))
+  expect memory.apply(:recall("R1", hour(5)), clock) fails Problem {
+    message: "R1 has no round out",
+  }
+
+  memory.apply(:recall("R1", hour(each(0, 4))), clock)
   expect memory.rounds.map(round => round.robot) == ["R2", "R3"]
-  expect memory.apply(:recall("R1", hour(4))) fails Problem { .. }
+  expect memory.apply(:recall("R1", hour(4)), clock) fails Problem { .. }
 }
 
 fn with_trouble_on(stretch: Str) -> Memory {
   var memory =
     memory_of([blocked(stretch, 1), passed(stretch, 2), blocked(stretch, 3), blocked("c", 1)])
-  memory.apply(:close(stretch, Hold { by: "Jaan", at: hour(2), note: "parade" }))
-  memory.apply(closed_by_mari("c", 1))
+  memory.apply(:close(stretch, Hold { by: "Jaan", at: hour(2), note: "parade" }), clock)
+  memory.apply(closed_by_mari("c", 1), clock)
   memory
 }
 
 test "a rename moves a stretch's reports and closure, and leaves the others'" {
   var memory = with_trouble_on("a")
-  memory.apply(:rename("a", "b", hour(each(0, 4, 999))))
+  memory.apply(:rename("a", "b", hour(each(0, 4, 999))), clock)
   expect memory == with_trouble_on("b")
 }
 
 test "a rename is refused if nothing is remembered under the old name" {
   var memory = memory_of([passed("a", 1), blocked("c", 1)])
-  memory.apply(:rename("a", "b", hour(2)))
-  expect memory.apply(:rename("a", "c", hour(2))) fails Problem {
+  memory.apply(:rename("a", "b", hour(2)), clock)
+  expect memory.apply(:rename("a", "c", hour(2)), clock) fails Problem {
     message: "nothing is remembered under a",
   }
 
@@ -182,7 +185,7 @@ test "a rename keeps the newer news, whichever name it came under" {
   (blocked_name, passed_name) = each(("a", "b"), ("b", "a"))
   passed_at = each(1, 2, 3)
   var memory = memory_of([blocked(blocked_name, 2), passed(passed_name, passed_at)])
-  memory.apply(:rename("a", "b", hour(4)))
+  memory.apply(:rename("a", "b", hour(4)), clock)
   expect memory == memory_of([blocked("b", 2), passed("b", passed_at)])
   expect memory.is_closed("b") == (passed_at <= 2)
 }
@@ -190,50 +193,50 @@ test "a rename keeps the newer news, whichever name it came under" {
 test "a rename lifts no person's closure, whatever is known under the other name" {
   (closed_name, other_name) = each(("a", "b"), ("b", "a"))
   var memory = Memory()
-  memory.apply(closed_by_mari(closed_name, 1))
-  memory.apply(:learn([passed(other_name, 2)], hour(2)))
-  memory.apply(:reopen(other_name, hour(3)))
-  memory.apply(:rename("a", "b", hour(4)))
+  memory.apply(closed_by_mari(closed_name, 1), clock)
+  memory.apply(:learn([passed(other_name, 2)], hour(2)), clock)
+  memory.apply(:reopen(other_name, hour(3)), clock)
+  memory.apply(:rename("a", "b", hour(4)), clock)
   expect memory.holds == Map.of_pairs([("b", Hold { by: "Mari", at: hour(1), note: none })])
 }
 
 test "if both names are closed, a rename keeps the later closure, or the new name's in a tie" {
   at = each(1, 2, 3)
   var memory = Memory()
-  memory.apply(closed_by_mari("a", 2))
-  memory.apply(:close("b", Hold { by: "Jaan", at: hour(at), note: none }))
-  memory.apply(:rename("a", "b", hour(4)))
+  memory.apply(closed_by_mari("a", 2), clock)
+  memory.apply(:close("b", Hold { by: "Jaan", at: hour(at), note: none }), clock)
+  memory.apply(:rename("a", "b", hour(4)), clock)
   expect memory.holds.map((stretch, hold) => (stretch, hold.by, hold.at))
     == [("b", if at < 2 { "Mari" } else { "Jaan" }, hour(max(at, 2)))]
 }
 
 test "a rename carries a stop along, and doesn't answer it" {
   var memory = with_round_out()
-  memory.apply(:rename("a", "z", hour(2)))
-  memory.apply(:rename("to-a", "to-z", hour(2)))
+  memory.apply(:rename("a", "z", hour(2)), clock)
+  memory.apply(:rename("to-a", "to-z", hour(2)), clock)
   expect memory.rounds == [round_to("z b c")]
 
-  memory.apply(:learn([passed("z", 2)], hour(2)))
+  memory.apply(:learn([passed("z", 2)], hour(2)), clock)
   expect memory.rounds == [round_to("b c")]
 }
 
 test "a report under the new name answers the renamed stop, if it's later than the dispatch" {
   at = each(1, 2)
   var memory = with_round_out()
-  memory.apply(:learn([blocked("z", at)], hour(2)))
-  memory.apply(:rename("a", "z", hour(2)))
+  memory.apply(:learn([blocked("z", at)], hour(2)), clock)
+  memory.apply(:rename("a", "z", hour(2)), clock)
   expect memory.rounds.flat_map(round => round.stops.map(stop => stop.stretch)).join(" ")
     == if at == 2 { "b c" } else { "z b c" }
 }
 
 test "a way is remembered only while it's ahead in a round that's out" {
   var memory = with_round_out()
-  memory.apply(:learn([passed("a", 2)], hour(2)))
-  expect memory.apply(:rename("to-a", "z", hour(2))) fails Problem { .. }
+  memory.apply(:learn([passed("a", 2)], hour(2)), clock)
+  expect memory.apply(:rename("to-a", "z", hour(2)), clock) fails Problem { .. }
 
   way = each("to-c", "home")
-  expect memory.apply(:rename(way, "z", hour(5))) fails Problem { .. }
-  memory.apply(:rename(way, "z", hour(4)))
+  expect memory.apply(:rename(way, "z", hour(5)), clock) fails Problem { .. }
+  memory.apply(:rename(way, "z", hour(4)), clock)
   expect memory.rounds.map(round => (round.mentions(way), round.mentions("z"))) == [(false, true)]
 }
 
@@ -241,32 +244,32 @@ test "a rename that would put a stop in two rounds is refused, until one is reca
   var memory = with_round_out()
   memory.send_out([Round { ..round_to("z", robot: "R2"), sent_at: hour(2) }])
   before = copy memory
-  expect memory.apply(:rename("b", "z", hour(4))) fails Problem {
+  expect memory.apply(:rename("b", "z", hour(4)), clock) fails Problem {
     message: "z would be a stop for both R1 and R2. Recall one of them first",
   }
 
   expect memory == before
 
   is_recalled = each(false, true)
-  if is_recalled { memory.apply(:recall("R1", hour(4))) }
-  memory.apply(:rename("b", "z", hour(if is_recalled { 4 } else { 5 })))
+  if is_recalled { memory.apply(:recall("R1", hour(4)), clock) }
+  memory.apply(:rename("b", "z", hour(if is_recalled { 4 } else { 5 })), clock)
   expect memory.rounds.map(round => round.robot) == ["R2"]
 }
 
 test "a stop that the new name's report answers is in the way only while it stays ahead" {
   var memory = with_round_out()
-  memory.apply(:learn([blocked("z", 2)], hour(2)))
+  memory.apply(:learn([blocked("z", 2)], hour(2)), clock)
   memory.send_out([Round { ..round_to("z", robot: "R2"), sent_at: hour(3) }])
-  expect memory.apply(:rename("b", "z", hour(3))) fails Problem { .. }
+  expect memory.apply(:rename("b", "z", hour(3)), clock) fails Problem { .. }
 
-  memory.apply(:rename("a", "z", hour(3)))
+  memory.apply(:rename("a", "z", hour(3)), clock)
   expect memory.rounds.map(round => round.stops.map(stop => stop.stretch).join(" ")) == ["b c", "z"]
 }
 
 test "one round may stop at both names, and another may drive over them" {
   var memory = with_round_out()
   memory.send_out([Round { ..round_to("d", robot: "R2"), home: ["a", "c"] }])
-  memory.apply(:rename("a", "c", hour(2)))
+  memory.apply(:rename("a", "c", hour(2)), clock)
   expect memory.rounds[0].stops.map(stop => stop.stretch) == ["c", "b", "c"]
   expect memory.rounds[1].home == ["c", "c"]
 }

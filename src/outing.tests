@@ -1,4 +1,4 @@
-import ./samples { area_of, blocked, closed_by_mari, hour, memory_of, passed }
+import ./samples { area_of, blocked, clock, closed_by_mari, hour, memory_of, passed }
 
 const street = "de:1 cd:1 bc:1 ab:1 cx:1 dy:1 ea:1"
 
@@ -13,14 +13,14 @@ fn sample_round() -> Round {
 
 test "a round isn't called back for its stops' blockages, or for closures elsewhere" {
   var memory = memory_of(["cx", "dy", "de", "bc"].map(id => blocked(id, 0)) + [passed("bc", 1)])
-  memory.apply(closed_by_mari("ea", 2))
+  memory.apply(closed_by_mari("ea", 2), clock)
   expect Outing(sample_round(), area_of(street), memory)
     == Outing { round: sample_round(), call_back: [] }
 }
 
 test "a round is called back for each stretch in its way, once and in driving order" {
   var memory = memory_of([blocked("cd", 2), blocked("ab", 0)])
-  for id in ["dy", "cx", "bc"] { memory.apply(closed_by_mari(id, 2)) }
+  for id in ["dy", "cx", "bc"] { memory.apply(closed_by_mari(id, 2), clock) }
   outing = Outing(sample_round(), area_of(street), memory)
   expect outing.call_back == ["ab", "bc", "cx", "cd", "dy"]
   expect outing.round.stops.map(stop => (stop.stretch, stop.route.size)) == [("cx", 0), ("dy", 0)]

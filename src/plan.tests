@@ -1,14 +1,14 @@
 import json
 import random
 import ./memory { Change, Report }
-import ./samples { area_of, blocked, closed_by_mari, hour, memory_of, passed }
+import ./samples { area_of, blocked, clock, closed_by_mari, hour, memory_of, passed }
 
 test "an address is cut off once every way to it is closed, by robots or by people" {
   area = area_of("ab:10 bc:10 ac:10 cd:10", addresses: "a b c d")
   var memory = memory_of([blocked("bc", 0)])
   expect Plan(area, memory, hour(0), 9).cut_off == []
 
-  memory.apply(closed_by_mari("ac", 0))
+  memory.apply(closed_by_mari("ac", 0), clock)
   plan = Plan(area, memory, hour(0), 9)
   expect plan.cut_off == ["c", "d"]
   expect plan.closures.map(closure => closure.stretch) == [1, 2]
@@ -131,11 +131,11 @@ test "closures, routes and cut-off addresses match a simple model, after any eve
     since_reopened = logs[link][(logs[link].find_last_where(each => each.act is :reopen) else 0)..]
     if event.act is :reopen
         and since_reopened.any(each => each.act is :close and each.at > event.at) {
-      expect memory.apply(change_for(event, "{link}", now)) fails _
+      expect memory.apply(change_for(event, "{link}", now), clock) fails _
       continue
     }
 
-    memory.apply(change_for(event, "{link}", now))
+    memory.apply(change_for(event, "{link}", now), clock)
     memory = json.decode_saved<Memory>(json.encode(memory))
     logs[link].push(event)
   }
@@ -231,7 +231,7 @@ fn model_priority(impact: Impact, chance: F64) -> (Int, F64, F64) {
 fn compare_with_model(town: Town, now: Moment, limit: Size) {
   area = town.area
   var memory = memory_of(town.blockages)
-  for id in town.held { memory.apply(closed_by_mari(id, 0)) }
+  for id in town.held { memory.apply(closed_by_mari(id, 0), clock) }
   plan = Plan(area, memory, now, limit)
 
   is_held = area.stretches.map(stretch => town.held.has(stretch.id))

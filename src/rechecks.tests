@@ -1,7 +1,7 @@
 import ./area { Area }
 import ./memory { Memory }
 import ./plan { Plan }
-import ./samples { area_of, blocked, closed_by_mari, hour, memory_of, passed }
+import ./samples { area_of, blocked, clock, closed_by_mari, hour, memory_of, passed }
 
 fn chosen(area: Area, memory: Memory, at: Int, limit: Size = 9) -> Text {
   Plan(area, memory, hour(at), limit).rechecks
@@ -31,7 +31,7 @@ test "a failed recheck puts off the next, and one that gets through ends them" {
   expect chosen(two_loops(), memory, 26) == ""
   expect chosen(two_loops(), memory, 30) == "ab"
 
-  memory.apply(:learn([passed("ab", 30)], hour(30)))
+  memory.apply(:learn([passed("ab", 30)], hour(30)), clock)
   expect chosen(two_loops(), memory, 30) == ""
 }
 
@@ -67,7 +67,7 @@ test "a closure that's out of reach takes no place in the list" {
 
 test "no robot is sent to what a person closed" {
   var memory = memory_of([blocked("ab", 0), blocked("ad", 0)])
-  memory.apply(closed_by_mari("ad", 1))
+  memory.apply(closed_by_mari("ad", 1), clock)
   expect chosen(two_loops(), memory, 99) == "ab"
 }
 

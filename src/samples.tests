@@ -6,6 +6,9 @@ import ./round { Round, Stop }
 // Counts hours from the start of 2025-01-13.
 pub fn hour(count: Int) -> Moment { Moment.from_seconds(1_736_726_400) + 1h * count }
 
+// The computer's clock, which is later than the tests' other times.
+pub const clock = hour(5000)
+
 pub fn passed(stretch: Str, at: Int) -> Report {
   Report { stretch, at: hour(at), outcome: :passed }
 }
@@ -16,7 +19,7 @@ pub fn blocked(stretch: Str, at: Int, obstacle: Str = "scooter") -> Report {
 
 pub fn memory_of(reports: [Report]) -> Memory {
   var memory = Memory()
-  memory.apply(:learn(copy reports, hour(0)))
+  memory.apply(:learn(copy reports, hour(0)), clock)
   memory
 }
 

@@ -99,15 +99,11 @@ pub fn change_memory(folder: Path, area: Area, change: Change) -> Memory {
     if change is :reopen(stretch, at) {
       last load_memory returned was
         and last Clock.now returned clock
-        and (was.memory.is_held_after(stretch, clock) or not was.memory.is_held_after(stretch, at))
+        and not was.memory.bars_reopening(stretch, at, clock)
     }
   }
 
-  claim before Memory.apply(memory, _) {
-    if change is :reopen(stretch, _) {
-      last Clock.now returned clock and not memory.is_held_after(stretch, clock)
-    }
-  }
+  claim before Memory.apply(_, _, clock) { last Clock.now returned clock }
 
   claim before save_memory(_, now) {
     last load_memory returned was and keeps_rounds(was.memory, now, change)
@@ -151,17 +147,14 @@ pub fn change_memory(folder: Path, area: Area, change: Change) -> Memory {
   match change {
     :learn(_, _) | :dispatch(_, _, _) => off_map.check_holds(area, memory)
     :close(_, _) | :recall(_, _) | :rename(_, _, _) => {}
-    :reopen(stretch, _) => {
-      if not memory.is_closed(stretch) { area.check_has_stretch(stretch) }
-
-      // By an earlier reading of the clock, a closure that another run has just made would seem to
-      // be from the future.
-      memory.lift_future_hold(stretch, Clock.now())
-    }
+    :reopen(stretch, _) => if not memory.is_closed(stretch) { area.check_has_stretch(stretch) }
   }
 
+  // By an earlier reading of the clock, what another run has just saved would seem to be from the
+  // future.
+  clock = Clock.now()
   warn_of_late_blockages(memory, change)
-  memory.apply(change)
+  memory.apply(change, clock)
   if change is :dispatch(robots, max_stops, now) {
     memory.send_out(dispatch.new_rounds(area, memory, robots, max_stops, now))
   }
