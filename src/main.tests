@@ -1362,3 +1362,68 @@ test "whatever fails, a rename is saved completely or not at all" with scenarios
     check_all_or_nothing("{at_nine} rename vabriku-2 vabriku-3", reads: ["{at_nine} plan"])
   })
 }
+
+const gas_leak = `{"by":"Jaan","at":"2025-01-13T08:00:00.000Z","note":"gas leak"}`
+const street_fair = `{"by":"Mari","at":"2025-01-13T09:00:00.000Z","note":"street fair"}`
+
+const closed_by_both = """
+  Closures: 1
+    stretch  why                                                    since              effect              clear by now  next look
+    vene-1   closed by Jaan: gas leak; closed by Mari: street fair  2025-01-13 08:00Z  cuts off 1 address  -             -
+
+  Rechecks: none
+
+  Addresses cut off: 1
+    Sadama 5
+
+  """
+
+// It's in the form that was saved while a stretch could have only one person's closure.
+fn save_memory_of(histories: Str, holds: Str = "") {
+  write_file("town/memory.json", "\{\"histories\":\{{histories}},\"holds\":\{{holds}}}")
+}
+
+test "a gas leak outlasts someone else's street fair" with scenarios {
+  kinds = "\nKinds of obstacle: 1\n  kind     typically lasts  seen  cleared\n"
+    + "  scooter  2.0 hours        1     0\n"
+  as_json = [
+    `{"closures":[{"stretch":"vene-1","effect":{"cuts_off":1},`,
+    "\"person\":{street_fair},\"earlier\":[{gas_leak}]}],",
+    `"rechecks":[],"rounds":[],"cut_off":["Sadama 5"],`,
+    `"obstacles":[{"kind":"scooter","typical_minutes":120,"seen":1,"cleared":0}]}`,
+  ]
+  with_street("vene-1", "lai-1", () => {
+    save_memory_of("\"vene-1\":{scooter_at_six.replace("T06", "T07")}", "\"vene-1\":{gas_leak}")
+    expect output_at("09:00:00", "close vene-1 --by Mari --note 'street fair'")
+      == closed_by_both + kinds
+    expect output_at("09:05:00", "--json plan") == "{as_json.join("")}\n"
+
+    saved = read_file("town/memory.json")
+    expect run_at("09:10:00", "reopen vene-1")
+      == refusal("vene-1 was closed by several people: Jaan, Mari. Lift one closure with --by NAME")
+    expect run_at("09:10:00", "reopen vene-1 --by mari") == refusal("mari has no closure of vene-1")
+    expect run_at("09:10:00", "reopen vene-1 --by ' '")
+      == refusal("--by: can't be blank (see --help)", exit_code: 2)
+    expect read_file("town/memory.json") == saved
+
+    expect output_at("09:15:00", "reopen vene-1 --by Mari") == """
+      Closures: 1
+        stretch  why                       since              effect              clear by now  next look
+        vene-1   closed by Jaan: gas leak  2025-01-13 08:00Z  cuts off 1 address  -             -
+
+      Rechecks: none
+
+      Addresses cut off: 1
+        Sadama 5
+      {kinds}
+      """
+  })
+}
+
+test "a rename that merges keeps a gas leak beside someone else's street fair" with scenarios {
+  with_street("vene-1", "lai-1", () => {
+    save_memory_of("", "\"vene-0\":{gas_leak},\"vene-1\":{street_fair}")
+    expect output_at("09:30:00", "rename vene-0 vene-1")
+      == "{closed_by_both}\nKinds of obstacle: none\n"
+  })
+}
