@@ -1058,7 +1058,7 @@ data Printed {
   rounds: List<PrintedRound>,
 }
 
-data PrintedClosure { stretch: Text, person: Hold? }
+data PrintedClosure { stretch: Text, person: Hold?, earlier: List<Hold>? }
 data PrintedStop { stretch: Text, route: List<Text> }
 data PrintedRound { robot: Text, stops: List<PrintedStop>, home: List<Text>, call_back: List<Text> }
 
@@ -1425,5 +1425,90 @@ test "a rename that merges keeps a gas leak beside someone else's street fair" w
     save_memory_of("", "\"vene-0\":{gas_leak},\"vene-1\":{street_fair}")
     expect output_at("09:30:00", "rename vene-0 vene-1")
       == "{closed_by_both}\nKinds of obstacle: none\n"
+  })
+}
+
+// The rules for several people's closures of one stretch, where a scooter was seen before any.
+type Sidewalk { id: Text, by_person: Map<Text, Hold> = Map(), is_blocked: Bool = true }
+
+fn Sidewalk.close(edit self, hold: Hold) {
+  edit own = @by_person.get_or_insert(hold.by, hold)
+  if own.at <= hold.at { own = hold }
+}
+
+// Returns whether it's taken.
+fn Sidewalk.reopen(edit self, by: Text?, at: Moment) -> Bool {
+  named = @by_person.values().filter(hold => by is none or by == hold.by)
+  if named.size > 1 or (by is not none and named.is_empty()) { return false }
+  if named.any(hold => hold.at > at and hold.at <= Clock.now()) { return false }
+
+  @by_person.retain((_, hold) => not named.has(hold))
+  if @by_person.is_empty() { @is_blocked = false }
+  true
+}
+
+// The old name is then used for a sidewalk with a scooter and no closure.
+fn Sidewalk.take_over(edit self, edit other: Sidewalk) {
+  own = replace(edit @by_person, other.by_person)
+  for _, hold in own { @close(hold) }
+  @is_blocked = @is_blocked and other.is_blocked
+  other = Sidewalk { id: other.id }
+}
+
+fn Sidewalk.expect_in(self, printed: Printed, plan: Str) {
+  closure = printed.closures.first_where(each => each.stretch == @id)
+  expect (closure is not none) == (@is_blocked or not @by_person.is_empty())
+
+  var holds = @by_person.values().sorted_by(hold => hold.by[..]).sorted_by(hold => hold.at)
+  why = holds.map(hold => "closed by {hold.by}: {hold.note else ""}").join("; ")
+  if holds.first() is some(oldest) {
+    row = plan.lines().first_where(line => line.starts_with("  {@id} ")) else panic("it's closed")
+    expect row.words()
+      .list()
+      .join(" ")
+      .starts_with("{@id} {why} {"{oldest.at}"[..16].replace("T", " ")}Z")
+  }
+
+  expect closure?.person == holds.pop()
+  expect closure?.earlier == if holds.is_empty() { none } else { some(holds) }
+}
+
+test "each person's closure stands until it's lifted, whatever the others do" (seed: u64)
+    with scenarios {
+  var rng = random.new(seed)
+  var sidewalks = ["soo-1", "volta-1"].map(id => Sidewalk { id })
+  with_town(() => {
+    // Jaan's first closure was made while the clock was fast.
+    first = Hold { by: "Jaan", at: Clock.now() + 24h, note: "fast" }
+    sidewalks[0].close(first)
+    save_memory_of(
+      "\"soo-1\":{scooter_at_six},\"volta-1\":{scooter_at_six}",
+      "\"soo-1\":\{\"by\":\"Jaan\",\"at\":\"{first.at}\",\"note\":\"fast\"}",
+    )
+    for i in 0..12 {
+      (here, at) = (rng.below(2), hour(7 + rng.below(3)))
+      (id, by) = (copy sidewalks[here].id, ["Jaan", "Mari", "mari"][rng.below(3)])
+      options = "--area town --now {at}"
+      match rng.below(8) {
+        0..=3 => {
+          expect run_command("{options} close {id} --by {by} --note {i}").exit_code == 0
+          sidewalks[here].close(Hold { by, at, note: "{i}" })
+        }
+        4 | 5 => expect run_command("{options} reopen {id} --by {by}").exit_code
+          == if sidewalks[here].reopen(by, at) { 0 } else { 1 }
+        6 => expect run_command("{options} reopen {id}").exit_code
+          == if sidewalks[here].reopen(none, at) { 0 } else { 1 }
+        else => {
+          rename(id, "uus-1")
+          expect run_command("{options} rename {id} {sidewalks[1 - here].id}").exit_code == 0
+          rename("uus-1", id)
+          _ = output_of("update -", input: csv_of(["06:00:00Z,{id},blocked,scooter"]))
+          sidewalks.edit_two(1 - here, here, (to, from) => to.take_over(edit from))
+        }
+      }
+
+      (printed, plan) = (json.decode<Printed>(output_of("plan --json")), output_of("plan"))
+      for sidewalk in sidewalks { sidewalk.expect_in(printed, plan) }
+    }
   })
 }

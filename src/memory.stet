@@ -52,6 +52,10 @@ pub spec fn Memory.has_every_hold_on(self, area: Area) -> Bool {
   }
 }
 
+spec fn Memory.is_closed_by(self, stretch: Text, person: Text) -> Bool {
+  @holds.get(stretch) is some(hold) and hold.by == person
+}
+
 // A closure that's later than the clock was made while the clock was fast, and mustn't hold up a
 // reopening until its date.
 pub spec fn Memory.bars_reopening(self, stretch: Text, at: Moment, clock: Moment) -> Bool {
@@ -185,6 +189,20 @@ pub spec fn keeps_holds(was: Memory, now: Memory, change: Change) -> Bool {
   }
 }
 
+// The harm that must never happen: someone needs a sidewalk closed, and their closure goes though
+// nobody lifted it.
+pub spec fn loses_no_closure(was: Memory, now: Memory, change: Change) -> Bool {
+  every stretch: Text, person: Text {
+    if was.is_closed_by(stretch, person) {
+      match change {
+        :reopen(reopened, _) if reopened == stretch => true
+        :rename(from, to, _) if from == stretch => now.is_closed_by(to, person)
+        else => now.is_closed_by(stretch, person)
+      }
+    }
+  }
+}
+
 // The memory gains the blockages and the passages that the change brings, and no others. It loses
 // no blockage, and no passage that could clear one, though a rename moves them to the new name.
 pub spec fn keeps_sightings(was: Memory, now: Memory, change: Change) -> Bool {
@@ -275,6 +293,7 @@ fn Memory.standing_as_reports(self, from: Text, to: Text) -> List<Report> {
 // `clock` is the computer's, whatever time the change is dated with.
 pub fn Memory.apply(edit self, change: Change, clock: Moment) {
   claim if succeeds { keeps_holds(old self, self, change) }
+  claim if succeeds { loses_no_closure(old self, self, change) }
   claim if succeeds { keeps_sightings(old self, self, change) }
 
   // All that's refused is a reopening that's dated before a person's closure, the recall of a robot

@@ -4,7 +4,9 @@ import json
 import system
 import ./area { Area }
 import ./dispatch
-import ./memory { Change, Memory, keeps_holds, keeps_rounds, keeps_sightings, moves_one_stretch }
+import ./memory {
+  Change, Memory, keeps_holds, keeps_rounds, keeps_sightings, loses_no_closure, moves_one_stretch,
+}
 import ./off_map
 import ./plan { open_flags }
 import ./round { are_apart }
@@ -67,6 +69,7 @@ pub fn change_memory(folder: Path, area: Area, change: Change) -> Memory {
   claim before save_memory(_, now) {
     last load_memory returned was
       and keeps_holds(was.memory, now, change)
+      and loses_no_closure(was.memory, now, change)
       and keeps_sightings(was.memory, now, change)
   }
 
