@@ -9,7 +9,8 @@
   always had the new name. Only the second keeps rules 1 and 2, so the two memories are merged.
 
 ## Rules that must always hold
-1. A stretch that a person closed reopens only on a person's word, and no robot is sent to try it.
+1. A stretch stays closed until every person's closure of it has been lifted, which takes a person's
+   word. Until then, no robot is sent to try it.
 2. An older passage never overrides a newer blockage, whichever report arrives first.
 3. A robot can get to every recheck from a depot, over open sidewalks alone.
 4. Every address that robots can't reach is listed, and no other.
@@ -41,16 +42,16 @@
 - One bad row refuses its whole batch.
 - A robot's closure never lapses, however likely the obstacle is to have gone. It takes a later
   passage or reopening, so a blockage wins a tie.
-- Anyone may reopen a stretch, but not with a date before its latest closure, unless that closure is
-  dated later than the computer's clock. If several people close one, the latest is shown. One
-  reopening lifts them all, and clears earlier blockages.
+- Anyone may lift anyone's closure, but not with a date before it, unless it's dated later than the
+  computer's clock. Other people's dates don't matter. Closing a stretch again with an earlier date
+  leaves your later closure. Names that tie are ordered by their bytes, so `Mari` is before `jaan`.
 - A stretch that leaves the map is still remembered. An `update` or `dispatch` that's refused
   because a person had closed it says so in place of any fault in its input. A map that's itself
   wrong, such as one with an address that no stretch leads to, is refused by every command until
   it's mended.
-- If a person has closed each name of a renamed stretch, the later closure is kept, and the new
-  name's wins a tie. A reopening from before the rename lifts no closure of the other name, though
-  it counts as a passage. A report or reopening under either name can answer a stop under the other.
+- If one person closed both names of a renamed stretch at the same time, the new name's closure is
+  kept. A reopening from before the rename lifts no closure of the other name, though it can count
+  as a passage. A report or reopening under either name can answer a stop under the other.
 - A name isn't remembered for being in a round that's over, or in the part that's behind its robot.
   A rename moves all that's remembered, even what's dated later than its `--now`.
 - A run goes by the map as it was when the run began, even if it then waits for its input.

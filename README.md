@@ -65,6 +65,20 @@ Give reports that are over three days old to one `update`, or oldest day first. 
 forgotten, so blockages that follow them in a later run can teach wrong lifetimes. That run warns
 you, and says which passages to read again. What's closed doesn't depend on this.
 
+## When several people close a stretch
+    tmp/sidewalks --area example close volta-1 --by Jaan --note "gas leak"
+    tmp/sidewalks --area example close volta-1 --by Mari --note "street fair"
+    tmp/sidewalks --area example reopen volta-1 --by Mari
+
+Each person's closure is kept, and the stretch stays closed until all of them have been lifted.
+Closing it again replaces only your own, and names have to match exactly. Its row shows them all,
+oldest first and then by name, since the oldest. In JSON, `person` is the last of those, and
+`earlier` has the rest in that order, if there are any.
+
+`reopen --by NAME` lifts that person's closure, and exits with 1 if they have none. Without `--by`,
+it exits with 1 and names the people if there are several. Only a reopening that leaves no closure
+counts as a passage, which clears older blockages and can answer a round's stop.
+
 ## Sending robots on rounds
     tmp/sidewalks --area example --now 2025-01-13T11:00:00+02:00 dispatch example/idle.csv
 
@@ -98,18 +112,18 @@ its memory over:
 
     tmp/sidewalks --area example rename volta-1 volta-2
 
-That moves the robots' reports, a person's closure with its name, time and note, and the stretch's
-places in the rounds that are out. The plan is then what it would have been had the sidewalk always
-been called `volta-2`. A rename isn't a passage, so it answers no stop and teaches no lifetime.
-Reports that still say `volta-1` are refused.
+That moves the robots' reports, each person's closure with its name, time and note, and the
+stretch's places in the rounds that are out. The plan is then what it would have been had the
+sidewalk always been called `volta-2`. A rename isn't a passage, so it answers no stop and teaches no
+lifetime. Reports that still say `volta-1` are refused.
 
 It exits with 1 and saves nothing if the old name is still on the map, if the new one isn't, or if
 nothing is remembered under the old one. Otherwise it takes your word that they're the same
 sidewalk.
 
 If the new name has been reported or closed in the meantime, the two memories are merged. The newest
-report counts, and a person's closure of either name holds. If that would leave the stretch ahead as
-a stop in two rounds, the rename is refused until you `recall` one of them.
+report counts, and each person's later closure of either name holds. If that would leave the stretch
+ahead as a stop in two rounds, the rename is refused until you `recall` one of them.
 
 While a stretch that a person closed is missing from the map, no plan is printed, and standard error
 names each such stretch and who closed it. `plan`, `update` and `dispatch` exit with 1 and save
@@ -150,16 +164,18 @@ that was saved while the clock was fast hides real blockages until that date.
 - The plan is made from the memory as it was saved, for `--now` or else the clock, and with room for
   as many rechecks as were asked for.
 - No report that's dated before 2020 is added to the memory. A run that's refused saves nothing.
-- A person's closure keeps its person, time and note, until that stretch is reopened or closed again
-  with a date that's no earlier. Only `close` adds one, and only `rename` moves one or merges two.
-  The stretch counts as closed, and is never chosen for a recheck or a round.
-- A reopening that's dated before a person's closure is refused, unless the closure is dated later
-  than the clock.
+- A person's closure keeps its time and note, until it's lifted or they close that stretch again with
+  a date that's no earlier. Only `close` adds one, and only `rename` moves one or merges two. While
+  a stretch has any, it counts as closed, and is never chosen for a recheck or a round.
+- A reopening lifts only the closure of the person that it names, or else the stretch's only one. It
+  counts as a passage exactly if none is left. It's refused if that person has none, if it names
+  nobody and there are several, or if it's dated before the closure, unless that's dated later than
+  the clock.
 - No command loses a blockage or a stretch's latest passage, or adds a blockage that wasn't
   reported. A blockage stands until its own stretch has a passage or reopening with a later date,
   whichever arrived first. Neither reading a report twice nor forgetting old passages changes that.
 - A rename gives the new name the blockages and the latest passage of both names, and the old name's
-  places in the rounds. If people closed both names, the later closure is kept. It leaves nothing
+  places in the rounds. Everyone who closed either name keeps their later closure. It leaves nothing
   under the old name, and changes nothing about any third stretch, but for forgetting the finished
   parts of rounds.
 - A rename is refused if the old name is still on the map or has nothing remembered, if the new one
@@ -178,11 +194,11 @@ that was saved while the clock was fast hides real blockages until that date.
   over a closed stretch, and it's called back if a person has closed one of its stops.
 - The plan lists every closed stretch on the map once, and no other.
 - The JSON has all of the plan's closures, rechecks, rounds and cut-off addresses, and gives each
-  recheck and round its own route.
+  recheck and round its own route. A stretch that people closed has each of their closures.
 
 **Checked on every run:** the searches for routes aren't proved, so their answers are checked, and
-the program stops if one is wrong. It stops too if a chance isn't between 0 and 1. It's proved that
-once these checks pass:
+the program stops if one is wrong. It stops too if a chance isn't between 0 and 1, or if a stretch's
+closures are out of order or have a person twice. It's proved that once these checks pass:
 - Each recheck's route runs from a depot, over open stretches alone, to an end of the closed one.
 - Each round, as it's dispatched, takes its robot to an end of each of its stops and then a depot,
   over open stretches alone. It's as long as it says, and within the robot's range.
@@ -194,7 +210,7 @@ once these checks pass:
 **Only tested:**
 - Reading the command line and the CSV files, that each file and folder is the one that was named,
   and the rest of what's printed.
-- That a good command isn't refused.
+- That a good command isn't refused, and that a `memory.json` from an older version still opens.
 - Which passages are kept besides each stretch's latest, and that a rename moves those too. They
   don't affect what's closed.
 - The lifetimes, chances, next looks, detours, and the number of addresses behind each closure.

@@ -45,9 +45,13 @@ fn closure_row(closure: Closure, area: Area) -> List<Text> {
   id = area.stretches[closure.stretch].id
   effect = describe(closure.impact)
   match closure.cause {
-    :person(hold) => {
-      note = hold.note.map(note => ": {note}") else ""
-      [id, "closed by {hold.by}{note}", minute(hold.at), effect, "-", "-"]
+    :person(holds) => {
+      reasons = holds.list.map(hold => {
+        note = hold.note.map(note => ": {note}") else ""
+        "closed by {hold.by}{note}"
+      })
+
+      [id, reasons.join("; "), minute(holds.list[0].at), effect, "-", "-"]
     }
     :robots(belief) => {
       obstacles = belief.spells.map(spell => spell.obstacle).join(", ")

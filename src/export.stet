@@ -2,7 +2,7 @@
 import json { Json }
 import ./area { Area }
 import ./impact { Impact }
-import ./memory { Hold }
+import ./memory { Hold, Holds }
 import ./outing { Outing }
 import ./plan { Closure, Plan }
 import ./rechecks { Recheck }
@@ -20,7 +20,8 @@ data Document {
 data ClosureEntry {
   stretch: Text,
   effect: Impact,
-  person: Hold? = none,
+  person: Hold? = none,         // the latest closure
+  earlier: List<Hold>? = none,  // other people's, if there are any
   robots: BeliefEntry? = none,
 }
 
@@ -54,8 +55,11 @@ spec fn ClosureEntry.shows(self, closure: Closure, area: Area) -> Bool {
   area.stretches.get(closure.stretch)?.id == @stretch
     and @effect == closure.impact
     and match closure.cause {
-      :person(hold) => @person == hold and @robots is none
+      :person(Holds { list: holds }) => @person == holds.last()
+        and (if @earlier is some(rest) { rest == holds[..holds.size - 1] } else { holds.size == 1 })
+        and @robots is none
       :robots(belief) => @person is none
+        and @earlier is none
         and @robots is some(entry)
         and entry.next_look == belief.next_look
         and entry.since == belief.spells.first()?.first_seen
@@ -108,7 +112,10 @@ fn document_for(plan: Plan, area: Area) -> Document {
 fn closure_entry(closure: Closure, area: Area) -> ClosureEntry {
   entry = ClosureEntry { stretch: area.stretches[closure.stretch].id, effect: closure.impact }
   match closure.cause {
-    :person(hold) => ClosureEntry { ..entry, person: hold }
+    :person(Holds { list: holds }) => {
+      earlier = if holds.size > 1 { some(copy holds[..holds.size - 1]) } else { none }
+      ClosureEntry { ..entry, person: holds.last(), earlier }
+    }
     :robots(belief) => {
       robots = BeliefEntry {
         obstacles: belief.spells.map(spell => spell.obstacle),

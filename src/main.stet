@@ -38,7 +38,7 @@ data Options {
 type Command =
   | update(reports: ReportFiles)            // learn from robots' reports (- is standard input)
   | close(stretch: Text, Closing)           // close a stretch until a person reopens it
-  | reopen(stretch: Text)                   // give your word that a stretch is open
+  | reopen(stretch: Text, Reopening)        // give your word that a stretch is open
   | rename(old_name: Text, new_name: Text)  // carry a stretch's memory over to its new name
   | dispatch(robots: cli.FileOrDash)        // send idle robots on rounds (- is standard input)
   | recall(robot: Text)                     // end a robot's round
@@ -47,6 +47,10 @@ type Command =
 data Closing {
   by: Name,     // who is closing it
   note: Text?,  // why
+}
+
+data Reopening {
+  by: Name?,  // lift only this person's closure
 }
 
 type ReportFiles = List<cli.FileOrDash> where it.size > 0
@@ -59,6 +63,7 @@ Options is cli.Cli {
 }
 
 Closing is cli.Cli { by as "--by NAME" }
+Reopening is cli.Cli { by as "--by NAME" }
 
 // The time of a change. Something dated in the future would outrank all news until then.
 fn time_of_change(options: Options) -> Moment {
@@ -83,7 +88,8 @@ spec fn Command.asks_for(self, change: Change?) -> Bool {
       and stretch == named
       and hold.by == closing.by
       and hold.note == closing.note
-    :reopen(named) => change is some(:reopen(stretch, _)) and stretch == named
+    :reopen(named, reopening) =>
+      change is some(:reopen(stretch, by, _)) and stretch == named and by == reopening.by
     :rename(old_name, new_name) =>
       change is some(:rename(from, to, _)) and from == old_name and to == new_name
     :dispatch(_) => change is some(:dispatch(_, _, _))
@@ -95,8 +101,8 @@ spec fn Command.asks_for(self, change: Change?) -> Bool {
 // Returns none for a command that changes nothing.
 fn change_for(options: Options, area: Area) -> Change? {
   // Only a person's own command can reopen what a person closed.
-  claim if succeeds and result is some(:reopen(stretch, _)) {
-    options.command is :reopen(named) and named == stretch
+  claim if succeeds and result is some(:reopen(stretch, _, _)) {
+    options.command is :reopen(named, _) and named == stretch
   }
 
   claim if succeeds { options.command.asks_for(result) }
@@ -138,7 +144,7 @@ fn change_for(options: Options, area: Area) -> Change? {
       area.check_has_stretch(stretch)
       :close(stretch, Hold { by: closing.by, at: time_of_change(options), note: closing.note })
     }
-    :reopen(stretch) => :reopen(stretch, time_of_change(options))
+    :reopen(stretch, reopening) => :reopen(stretch, reopening.by, time_of_change(options))
     :rename(from, to) => {
       if area.has_stretch(from) { fail Problem { message: "{from} is still on the map" } }
       area.check_has_stretch(to)
@@ -249,13 +255,13 @@ fn run(options: Options) -> Text? {
   }
 
   // A person's word succeeds once it's saved, and lacks a plan only if a closure is off the map.
-  claim if options.command is :close(_, _) | :reopen(_) | :rename(_, _) | :recall(_)
+  claim if options.command is :close(_, _) | :reopen(_, _) | :rename(_, _) | :recall(_)
       and store.change_memory returned _ {
     succeeds
   }
 
   claim if succeeds and result is none {
-    options.command is :close(_, _) | :reopen(_) | :rename(_, _) | :recall(_)
+    options.command is :close(_, _) | :reopen(_, _) | :rename(_, _) | :recall(_)
       and last store.load_area returned loaded
       and last store.change_memory returned saved
       and not saved.has_every_hold_on(loaded)
@@ -269,7 +275,7 @@ fn run(options: Options) -> Text? {
   }
 
   off_map.check_holds(area, memory) catch e {
-    if options.command is not :close(_, _) | :reopen(_) | :rename(_, _) | :recall(_) { fail e }
+    if options.command is not :close(_, _) | :reopen(_, _) | :rename(_, _) | :recall(_) { fail e }
     Log.line("sidewalks: {system.unquoted_line(e.message)}")
     return none
   }

@@ -1512,3 +1512,23 @@ test "each person's closure stands until it's lifted, whatever the others do" (s
     }
   })
 }
+
+test "closures that are off the map name each person, and are lifted one at a time" with scenarios {
+  with_town(() => {
+    for by in ["Mari", "Jaan"] { _ = output_of("close volta-1 --by {by}") }
+    rename("volta-1", "volta-2")
+    expect run_command("{at_ten} plan") == held_back([("Jaan", "volta-1"), ("Mari", "volta-1")])
+    expect run_command("{at_ten} reopen volta-1 --by Jaan")
+      == held_back([("Mari", "volta-1")], exit_code: 0)
+    expect output_of("reopen volta-1 --by Mari").starts_with("Closures: none")
+  })
+}
+
+test "people who close and reopen one stretch at once take turns" with scenarios {
+  first = each("close soo-1 --by Mari", "reopen soo-1 --by Jaan", "reopen soo-1")
+  second = each("close soo-1 --by Liis", "reopen soo-1 --by Mari")
+  with_town(() => {
+    _ = output_of("close soo-1 --by Jaan")
+    check_concurrent("{at_ten} {first}", "{at_ten} {second}")
+  })
+}

@@ -18,10 +18,30 @@ pub data Report { stretch: Text, at: Moment, outcome: Outcome }
 // A person's closure of a stretch.
 pub data Hold { by: Text, at: Moment, note: Text? }
 
+pub Hold is Json
+
+// The closures of one stretch, in the order in which they're shown.
+pub data Holds { list: List<Hold> } where not list.is_empty() and are_in_order(list)
+
+// In older memories, a stretch has just one closure.
+pub Holds is Json {
+  version = 2
+  fn upgrade(take old: Hold) -> Holds { Holds { list: [old] } }
+}
+
+// Each is a different person's. The oldest is first, and ties go by name.
+fn are_in_order(holds: [Hold]) -> Bool {
+  every i in 0..holds.size {
+    every j in 0..i {
+      holds[j].by != holds[i].by and (holds[j].at, holds[j].by[..]) < (holds[i].at, holds[i].by[..])
+    }
+  }
+}
+
 pub type Change =
   | learn(reports: List<Report>, now: Moment)
   | close(stretch: Text, hold: Hold)
-  | reopen(stretch: Text, at: Moment)
+  | reopen(stretch: Text, by: Text?, at: Moment)  // `by` is whose closure to lift
   | dispatch(robots: Robots, max_stops: Size, now: Moment)
   | recall(robot: Text, at: Moment)
   | rename(from: Text, to: Text, at: Moment)
@@ -30,7 +50,7 @@ pub type Change =
 // default, for memories from before there were any. One that lacks another field is damaged.
 pub type Memory {
   pub readonly histories: Map<Text, History>,
-  pub readonly holds: Map<Text, Hold>,
+  pub readonly holds: Map<Text, Holds>,
   pub readonly rounds: List<Round> = [],  // in the order in which they were saved
 }
 
@@ -52,18 +72,46 @@ pub spec fn Memory.has_every_hold_on(self, area: Area) -> Bool {
   }
 }
 
+spec fn Memory.has_hold(self, stretch: Text, hold: Hold) -> Bool {
+  @holds.get(stretch) is some(holds) and holds.list.has(hold)
+}
+
 spec fn Memory.is_closed_by(self, stretch: Text, person: Text) -> Bool {
-  @holds.get(stretch) is some(hold) and hold.by == person
+  @holds.get(stretch) is some(holds) and any hold in holds.list { hold.by == person }
 }
 
-// A closure that's later than the clock was made while the clock was fast, and mustn't hold up a
-// reopening until its date.
-pub spec fn Memory.bars_reopening(self, stretch: Text, at: Moment, clock: Moment) -> Bool {
-  @is_held_after(stretch, at) and not @is_held_after(stretch, clock)
+// Whether the same person has a later closure of that stretch.
+spec fn Memory.outdates(self, stretch: Text, hold: Hold) -> Bool {
+  @holds.get(stretch) is some(holds)
+    and any own in holds.list { own.by == hold.by and own.at > hold.at }
 }
 
-spec fn Memory.is_held_after(self, stretch: Text, moment: Moment) -> Bool {
-  @holds.get(stretch) is some(hold) and hold.at > moment
+// The same, but a tie counts too.
+spec fn Memory.replaces(self, stretch: Text, hold: Hold) -> Bool {
+  @holds.get(stretch) is some(holds)
+    and any own in holds.list { own.by == hold.by and own.at >= hold.at }
+}
+
+// It has to be clear whose closure is meant, and that can't be later than the reopening. But one
+// that's later than the clock was made while the clock was fast, and mustn't stay until its date.
+pub spec fn Memory.bars_reopening(
+  self,
+  stretch: Text,
+  by: Text?,
+  at: Moment,
+  clock: Moment,
+) -> Bool {
+  holds = @holds.get(stretch) else return by is not none
+  match by {
+    some(person) => not any hold in holds.list { hold.by == person and not (at < hold.at <= clock) }
+    none => holds.list.size > 1 or at < holds.list[0].at <= clock
+  }
+}
+
+// Whether no closure would be left, after a reopening of that stretch.
+spec fn Memory.is_last_word(self, stretch: Text, by: Text?) -> Bool {
+  holds = @holds.get(stretch) else return true
+  by is none or every hold in holds.list { by == hold.by }
 }
 
 spec fn Memory.is_answered(self, stretch: Text, sent_at: Moment) -> Bool {
@@ -125,7 +173,7 @@ pub spec fn time_of(change: Change) -> Moment {
   match change {
     :learn(_, now) => now
     :close(_, hold) => hold.at
-    :reopen(_, at) => at
+    :reopen(_, _, at) => at
     :dispatch(_, _, now) => now
     :recall(_, at) => at
     :rename(_, _, at) => at
@@ -159,43 +207,47 @@ spec fn Change.tells_of(self, stretch: Text, blockage: Blockage) -> Bool {
   self is :learn(reports, _) and any report in reports { report.tells_of(stretch, blockage) }
 }
 
-spec fn Change.has_passage_after(self, stretch: Text, moment: Moment) -> Bool {
+spec fn Change.has_passage_after(self, was: Memory, stretch: Text, moment: Moment) -> Bool {
   match self {
     :learn(reports, _) => any report in reports { report.is_passage_after(stretch, moment) }
     :close(_, _) | :dispatch(_, _, _) | :recall(_, _) | :rename(_, _, _) => false
-    :reopen(reopened, at) => reopened == stretch and at > moment
+    :reopen(reopened, by, at) =>
+      reopened == stretch and at > moment and was.is_last_word(stretch, by)
   }
 }
 
-// A person's closure stays just as it was made, until a person reopens that stretch or closes it
-// again no earlier. Nothing but `close` adds one. A rename moves it to the new name, unless that
-// has one that's no earlier.
+// A person's closure stays just as it was made, until it's lifted or they close that stretch again
+// no earlier. Nothing but `close` adds one. A rename moves it to the new name, unless they have one
+// there that's no earlier.
 pub spec fn keeps_holds(was: Memory, now: Memory, change: Change) -> Bool {
-  every stretch: Text {
-    if change is :reopen(reopened, _) and reopened == stretch {
-      not now.holds.has(stretch)
-    } else if change is :close(closed, hold)
-        and closed == stretch
-        and not was.is_held_after(stretch, hold.at) {
-      now.holds.get(stretch) == hold
-    } else if change.old_name_of(stretch) is some(from) and was.holds.get(from) is some(moved) {
-      now.holds.get(stretch)
-        == if was.holds.get(stretch) is some(own) and own.at >= moved.at { own } else { moved }
-    } else if change.moves(stretch) {
-      not now.holds.has(stretch)
-    } else {
-      now.holds.get(stretch) == was.holds.get(stretch)
+  every stretch: Text, hold: Hold {
+    had = was.has_hold(stretch, hold)
+    now.has_hold(stretch, hold) == match change {
+      :reopen(reopened, by, _) if reopened == stretch => had and by is not none and by != hold.by
+      :close(closed, new) if closed == stretch and new.by == hold.by => if was.outdates(
+        stretch, new,
+      ) {
+        had
+      } else {
+        hold == new
+      }
+      :rename(from, to, _) if to == stretch => (had and not was.outdates(from, hold))
+        or (was.has_hold(from, hold) and not was.replaces(to, hold))
+      else => had and not change.moves(stretch)
     }
   }
 }
 
 // The harm that must never happen: someone needs a sidewalk closed, and their closure goes though
-// nobody lifted it.
+// the reopening didn't name them, or could have meant someone else.
 pub spec fn loses_no_closure(was: Memory, now: Memory, change: Change) -> Bool {
   every stretch: Text, person: Text {
     if was.is_closed_by(stretch, person) {
       match change {
-        :reopen(reopened, _) if reopened == stretch => true
+        :reopen(reopened, some(by), _) if reopened == stretch and by == person => true
+        :reopen(reopened, none, _) if reopened == stretch => every other: Text {
+          other == person or not was.is_closed_by(stretch, other)
+        }
         :rename(from, to, _) if from == stretch => now.is_closed_by(to, person)
         else => now.is_closed_by(stretch, person)
       }
@@ -216,7 +268,7 @@ pub spec fn keeps_sightings(was: Memory, now: Memory, change: Change) -> Bool {
       now.was_passed_after(stretch, moment)
         == ((was.was_passed_after(stretch, moment) and not change.moves(stretch))
           or (change.old_name_of(stretch) is some(from) and was.was_passed_after(from, moment))
-          or change.has_passage_after(stretch, moment))
+          or change.has_passage_after(was, stretch, moment))
     }
 }
 
@@ -267,7 +319,7 @@ pub fn Memory.earliest_late_blockage(self, change: Change) -> Moment? {
   match change {
     :learn(reports, now) => @earliest_late_among(reports, now)
     :rename(from, to, now) => @earliest_late_among(@standing_as_reports(from, to), now)
-    :close(_, _) | :reopen(_, _) | :dispatch(_, _, _) | :recall(_, _) => none
+    :close(_, _) | :reopen(_, _, _) | :dispatch(_, _, _) | :recall(_, _) => none
   }
 }
 
@@ -296,10 +348,10 @@ pub fn Memory.apply(edit self, change: Change, clock: Moment) {
   claim if succeeds { loses_no_closure(old self, self, change) }
   claim if succeeds { keeps_sightings(old self, self, change) }
 
-  // All that's refused is a reopening that's dated before a person's closure, the recall of a robot
-  // that isn't out, and a rename that has nothing to move or would put a stop in two rounds.
+  // All that's refused is a reopening that's barred, the recall of a robot that isn't out, and a
+  // rename that has nothing to move or would put a stop in two rounds.
   claim fails == match change {
-    :reopen(stretch, at) => (old self).bars_reopening(stretch, at, clock)
+    :reopen(stretch, by, at) => (old self).bars_reopening(stretch, by, at, clock)
     :recall(robot, at) => not any round in old @rounds {
       round.robot == robot and (old self).is_out(round, at)
     }
@@ -329,12 +381,14 @@ pub fn Memory.apply(edit self, change: Change, clock: Moment) {
   }
 
   claim if change is :close(stretch, _) { succeeds and @holds.has(stretch) }
-  claim if change is :reopen(stretch, _) and succeeds { not @holds.has(stretch) }
+  claim if change is :reopen(stretch, by, _) and succeeds {
+    @holds.has(stretch) == not (old self).is_last_word(stretch, by)
+  }
 
   match change {
     :learn(reports, now) => @learn(reports, now)
     :close(stretch, hold) => @close(stretch, hold)
-    :reopen(stretch, at) => @reopen(stretch, at, clock)
+    :reopen(stretch, by, at) => @reopen(stretch, by, at, clock)
     :dispatch(_, _, _) => {}  // Making its rounds takes the map, so they come by `send_out`.
     :recall(robot, at) => @recall(robot, at)
     :rename(from, to, at) => @rename(from, to, at)
@@ -367,7 +421,8 @@ fn Memory.forget_finished_rounds(edit self, now: Moment) {
 
 fn Change.time(self) -> Moment {
   match self {
-    :learn(_, at) | :reopen(_, at) | :dispatch(_, _, at) | :recall(_, at) | :rename(_, _, at) => at
+    :learn(_, at) | :recall(_, at) => at
+    :reopen(_, _, at) | :dispatch(_, _, at) | :rename(_, _, at) => at
     :close(_, hold) => hold.at
   }
 }
@@ -434,18 +489,66 @@ pub fn Memory.send_out(edit self, rounds: [Round]) {
   @rounds.extend(rounds)
 }
 
-// If several people close a stretch, the latest closure is the one that's kept.
-fn Memory.close(edit self, stretch: Text, hold: Hold) {
-  if @holds.get(stretch) is some(existing) and existing.at > hold.at { return }
-  @holds[stretch] = hold
+fn Memory.holds_on(self, stretch: Text) -> [Hold] {
+  holds = @holds.get(stretch) else return []
+  holds.list
 }
 
-// The person vouches that the stretch is clear, which counts as a passage at that time.
-fn Memory.reopen(edit self, stretch: Text, at: Moment, clock: Moment) {
-  if @holds.get(stretch) is some(hold) and at < hold.at <= clock {
+fn Memory.close(edit self, stretch: Text, hold: Hold) {
+  claim keeps_holds(old self, self, :close(stretch, hold))
+  claim loses_no_closure(old self, self, :close(stretch, hold))
+  claim @holds.has(stretch)
+
+  @holds[stretch] = merged(@holds_on(stretch), [hold])
+}
+
+// Keeps each person's later closure. In a tie, that's the one in `second`.
+fn merged(first: [Hold], second: [Hold]) -> Holds {
+  claim every hold: Hold {
+    result.list.has(hold)
+      == ((first.has(hold) and not any own in second { own.by == hold.by and own.at >= hold.at })
+        or (second.has(hold) and not any own in first { own.by == hold.by and own.at > hold.at }))
+  }
+
+  kept = first.filter(hold => not second.any(own => own.by == hold.by and own.at >= hold.at))
+    + second.filter(hold => not first.any(own => own.by == hold.by and own.at > hold.at))
+  Holds { list: kept.sorted_by(hold => (hold.at, hold.by[..])) }
+}
+
+fn Memory.reopen(edit self, stretch: Text, by: Text?, at: Moment, clock: Moment) {
+  claim fails == (old self).bars_reopening(stretch, by, at, clock)
+  claim if fails { identical(self, old self) }
+  claim if succeeds { keeps_holds(old self, self, :reopen(stretch, by, at)) }
+  claim if succeeds { loses_no_closure(old self, self, :reopen(stretch, by, at)) }
+  claim if succeeds { keeps_sightings(old self, self, :reopen(stretch, by, at)) }
+  claim if succeeds {
+    @holds.has(stretch) == not (old self).is_last_word(stretch, by)
+  }
+
+  holds = @holds_on(stretch)
+  if by is some(person) and not holds.any(hold => hold.by == person) {
+    fail Problem { message: "{person} has no closure of {stretch}" }
+  }
+
+  if by is none and holds.size > 1 {
+    people = holds.map(hold => hold.by).join(", ")
+    fail Problem {
+      message: "{stretch} was closed by several people: {people}. Lift one closure with --by NAME",
+    }
+  }
+
+  if holds.first_where(hold => by is none or by == hold.by) is some(hold)
+      and at < hold.at <= clock {
     fail Problem { message: "{hold.by} closed {stretch} later than that, at {hold.at}" }
   }
 
+  others = holds.filter(hold => by is not none and by != hold.by)
+  if not others.is_empty() {
+    @holds[stretch] = Holds { list: others }
+    return
+  }
+
+  // With no closure left, the person vouches that it's clear, which counts as a passage.
   _ = @holds.swap_remove(stretch)
   @record(Report { stretch, at, outcome: :passed })
 }
@@ -464,6 +567,7 @@ fn Memory.rename(edit self, from: Text, to: Text, at: Moment) {
   claim fails == (not (old self).remembers(from, at) or (old self).would_share_stop(from, to, at))
   claim if fails { identical(self, old self) }
   claim if succeeds { keeps_holds(old self, self, :rename(from, to, at)) }
+  claim if succeeds { loses_no_closure(old self, self, :rename(from, to, at)) }
   claim if succeeds { keeps_sightings(old self, self, :rename(from, to, at)) }
   claim if succeeds and from != to { moves_one_stretch(old self, self, from, to) }
   claim if succeeds {
@@ -573,6 +677,7 @@ fn Memory.remembers(self, stretch: Text, now: Moment) -> Bool {
 // The new name may have news of its own by now, and none of that is lost.
 fn Memory.move_stretch(edit self, from: Text, to: Text) {
   claim every at: Moment { keeps_holds(old self, self, :rename(from, to, at)) }
+  claim every at: Moment { loses_no_closure(old self, self, :rename(from, to, at)) }
   claim from == to or (not @histories.has(from) and not @holds.has(from))
   claim every third: Text {
     third == from
@@ -597,9 +702,9 @@ fn Memory.move_stretch(edit self, from: Text, to: Text) {
     @histories.get_or_insert(to, History()).add_all(history)
   }
 
-  // The new name was closed after the old one had left the map, so its closure wins a tie.
-  hold = @holds.swap_remove(from) else return
-  if @holds.put(to, hold) is some(own) { @close(to, own) }
+  // The new name was closed after the old one had left the map, so its closures win a tie.
+  moved = @holds.swap_remove(from) else return
+  @holds[to] = merged(moved.list, @holds_on(to))
 }
 
 fn Memory.learn(edit self, reports: [Report], now: Moment) {
@@ -687,7 +792,7 @@ pub fn persons_word_hides_no_blockage(
   proved require memory.has_blockage(stretch, blockage)
     and not memory.was_passed_after(stretch, blockage.at)
   proved require word is :close(_, _)
-    or (word is :reopen(reopened, at) and (reopened != stretch or at <= blockage.at))
+    or (word is :reopen(reopened, _, at) and (reopened != stretch or at <= blockage.at))
   claim result
 
   memory.apply(word, clock) catch _ {}

@@ -27,17 +27,17 @@ test "a person's closure outlasts any passage, and ends on a person's word" {
   var memory = Memory()
   memory.apply(closed_by_mari("a", 2), clock)
   memory.apply(:learn([passed("a", each(1, 2, 3))], hour(3)), clock)
-  memory.apply(:reopen("b", hour(4)), clock)
+  memory.apply(:reopen("b", none, hour(4)), clock)
   expect memory.is_closed("a")
 
-  memory.apply(:reopen("a", hour(4)), clock)
+  memory.apply(:reopen("a", none, hour(4)), clock)
   expect not memory.is_closed("a")
 }
 
 test "a reopening clears older blockages, and no others" {
   blocked_at = each(1, 2, 3)
   var memory = memory_of([blocked("a", blocked_at)])
-  memory.apply(:reopen("a", hour(2)), clock)
+  memory.apply(:reopen("a", none, hour(2)), clock)
   expect memory.is_closed("a") == (blocked_at >= 2)
 }
 
@@ -45,23 +45,27 @@ test "a reopening can't be dated before the latest closure" {
   var memory = Memory()
   memory.apply(closed_by_mari("a", 3), clock)
   memory.apply(closed_by_mari("a", 1), clock)
-  expect memory.apply(:reopen("a", hour(2)), clock) fails Problem { .. }
+  expect memory.apply(:reopen("a", none, hour(2)), clock) fails Problem { .. }
   expect memory.is_closed("a")
 }
 
-test "of several closures the latest is kept, with its person and note" {
+test "each person's latest closure is kept, with its note" {
   first = Hold { by: "Mari", at: hour(1), note: "parade" }
   second = Hold { by: "Jaan", at: hour(2), note: none }
+  again = Hold { by: "Mari", at: hour(3), note: "fair" }
   var memory = Memory()
-  for hold in each([first, second], [second, first]) { memory.apply(:close("a", hold), clock) }
+  for hold in each([first, second, again], [again, second, first]) {
+    memory.apply(:close("a", hold), clock)
+  }
+
   memory.apply(:learn([blocked("a", 3), blocked("b", 3)], hour(3)), clock)
-  expect memory.holds == Map.of_pairs([("a", second)])
+  expect memory.holds.map((stretch, holds) => (stretch, holds.list)) == [("a", [second, again])]
 }
 
 test "a person's word leaves other stretches' blockages, and a closure hides none" {
   var memory = memory_of([blocked("a", 2), blocked("b", 0)])
   memory.apply(closed_by_mari("a", 1), clock)
-  memory.apply(:reopen("a", hour(1)), clock)
+  memory.apply(:reopen("a", none, hour(1)), clock)
   expect memory.is_closed("a") and memory.is_closed("b")
 }
 
@@ -101,11 +105,22 @@ test "a stop is answered by any report or reopening that's later than the dispat
   news: List<Change> = [
     :learn([passed("a", at)], hour(2)),
     :learn([blocked("a", at)], hour(2)),
-    :reopen("a", hour(at)),
+    :reopen("a", none, hour(at)),
   ]
   var memory = with_round_out()
   memory.apply(news[each(0..3)], clock)
   expect memory.rounds_out(hour(2)) == [round_to(if at == 2 { "b c" } else { "a b c" })]
+}
+
+test "lifting one of two closures answers no stop, and lifting the other does" {
+  var memory = with_round_out()
+  memory.apply(closed_by_mari("a", 2), clock)
+  memory.apply(:close("a", Hold { by: "Jaan", at: hour(2), note: none }), clock)
+  memory.apply(:reopen("a", "Mari", hour(3)), clock)
+  expect memory.rounds == [round_to("a b c")]
+
+  memory.apply(:reopen("a", "Jaan", hour(3)), clock)
+  expect memory.rounds == [round_to("b c")]
 }
 
 test "an answered stop stays ahead until those before it are answered, and closing answers none" {
@@ -130,7 +145,7 @@ test "a round is over on reaching its until, and any change forgets it then" {
   changes: List<Change> = [
     :learn([], now),
     :close("z", Hold { by: "Mari", at: now, note: none }),
-    :reopen("z", now),
+    :reopen("z", none, now),
     :dispatch(Map(), 0, now),
     :recall("R2", now),
     :rename("y", "z", now),
@@ -195,19 +210,20 @@ test "a rename lifts no person's closure, whatever is known under the other name
   var memory = Memory()
   memory.apply(closed_by_mari(closed_name, 1), clock)
   memory.apply(:learn([passed(other_name, 2)], hour(2)), clock)
-  memory.apply(:reopen(other_name, hour(3)), clock)
+  memory.apply(:reopen(other_name, none, hour(3)), clock)
   memory.apply(:rename("a", "b", hour(4)), clock)
-  expect memory.holds == Map.of_pairs([("b", Hold { by: "Mari", at: hour(1), note: none })])
+  expect memory.holds.map((stretch, holds) => (stretch, holds.list))
+    == [("b", [Hold { by: "Mari", at: hour(1), note: none }])]
 }
 
-test "if both names are closed, a rename keeps the later closure, or the new name's in a tie" {
+test "if a person closed both names, a rename keeps the later closure, or the new name's in a tie" {
   at = each(1, 2, 3)
   var memory = Memory()
   memory.apply(closed_by_mari("a", 2), clock)
-  memory.apply(:close("b", Hold { by: "Jaan", at: hour(at), note: none }), clock)
+  memory.apply(:close("b", Hold { by: "Mari", at: hour(at), note: "new" }), clock)
   memory.apply(:rename("a", "b", hour(4)), clock)
-  expect memory.holds.map((stretch, hold) => (stretch, hold.by, hold.at))
-    == [("b", if at < 2 { "Mari" } else { "Jaan" }, hour(max(at, 2)))]
+  kept = Hold { by: "Mari", at: hour(max(at, 2)), note: if at < 2 { none } else { "new" } }
+  expect memory.holds.map((stretch, holds) => (stretch, holds.list)) == [("b", [kept])]
 }
 
 test "a rename carries a stop along, and doesn't answer it" {

@@ -11,9 +11,11 @@ pub fn check_holds(area: Area, memory: Memory) {
 
   missing = memory.holds.filter((stretch, _) => not area.has_stretch(stretch))
   if missing.is_empty() { return }
-  for stretch, hold in missing {
-    line = "{hold.by} closed {stretch}, which is no longer on the map"
-    Log.line("sidewalks: {system.unquoted_line(line)}")
+  for stretch, holds in missing {
+    for hold in holds.list {
+      line = "{hold.by} closed {stretch}, which is no longer on the map"
+      Log.line("sidewalks: {system.unquoted_line(line)}")
+    }
   }
 
   fail Problem {

@@ -2,7 +2,7 @@
 import ./area { Area }
 import ./impact { Impact, Survey }
 import ./lifetimes { Lifetimes }
-import ./memory { Hold, Memory }
+import ./memory { Holds, Memory }
 import ./outing { Outing }
 import ./reach { Reach, can_reach }
 import ./rechecks { Belief, Candidate, Recheck }
@@ -19,7 +19,7 @@ pub data Plan {
 // `stretch` is a position in the Area.
 pub data Closure { stretch: Size, cause: Cause, impact: Impact }
 
-pub type Cause = person(Hold) | robots(Belief)
+pub type Cause = person(Holds) | robots(Belief)
 
 pub fn Plan.new(area: Area, memory: Memory, now: Moment, max_rechecks: Size) -> Plan {
   // Each recheck has a route over open sidewalks, to a closure that isn't a person's, and that no
@@ -81,7 +81,7 @@ pub fn Plan.new(area: Area, memory: Memory, now: Moment, max_rechecks: Size) -> 
   claim result.closures.all_distinct(closure => closure.stretch)
   claim every closure in result.closures {
     area.stretches.get(closure.stretch) is some(stretch)
-      and closure.names_hold(memory.holds.get(stretch.id))
+      and closure.names_holds(memory.holds.get(stretch.id))
   }
 
   reach = Reach(area, open_flags(area, memory))
@@ -132,10 +132,10 @@ fn unassigned(closures: [Closure], area: Area, rounds: [Round]) -> List<Candidat
     .filter(candidate => not taken.has(area.stretches[candidate.stretch].id))
 }
 
-spec fn Closure.names_hold(self, hold: Hold?) -> Bool {
+spec fn Closure.names_holds(self, holds: Holds?) -> Bool {
   match @cause {
-    :person(named) => hold == named
-    :robots(_) => hold is none
+    :person(named) => holds == named
+    :robots(_) => holds is none
   }
 }
 
@@ -191,7 +191,7 @@ fn list_closures(reach: Reach, memory: Memory, lifetimes: Lifetimes, now: Moment
 
   claim every closure in result {
     reach.area.stretches.get(closure.stretch) is some(stretch)
-      and closure.names_hold(memory.holds.get(stretch.id))
+      and closure.names_holds(memory.holds.get(stretch.id))
   }
 
   claim result.all_distinct(closure => closure.stretch)
@@ -203,7 +203,7 @@ fn list_closures(reach: Reach, memory: Memory, lifetimes: Lifetimes, now: Moment
     if reach.is_open[i] { continue }
     impact = survey.impact_of(i)
     cause: Cause = match memory.holds.get(stretch.id) {
-      some(hold) => :person(hold)
+      some(holds) => :person(holds)
       none => :robots(Belief(memory.histories[stretch.id].current_spells(), impact, lifetimes, now))
     }
 

@@ -112,7 +112,7 @@ fn change_for(event: Event, id: Text, now: Moment) -> Change {
     :pass => :learn([passed(id, event.at)], now)
     :block => :learn([blocked(id, event.at)], now)
     :close => closed_by_mari(id, event.at)
-    :reopen => :reopen(id, hour(event.at))
+    :reopen => :reopen(id, none, hour(event.at))
   }
 }
 

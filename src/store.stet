@@ -86,7 +86,7 @@ pub fn change_memory(folder: Path, area: Area, change: Change) -> Memory {
 
   // A stretch that has left the map can be reopened exactly if it's closed.
   claim before save_memory(_, _) {
-    if change is :reopen(stretch, _) {
+    if change is :reopen(stretch, _, _) {
       area.has_stretch(stretch) or (last load_memory returned was and was.memory.is_closed(stretch))
     }
   }
@@ -95,14 +95,14 @@ pub fn change_memory(folder: Path, area: Area, change: Change) -> Memory {
     last load_memory returned was and not was.memory.is_closed(stretch)
   }
 
-  // A reopening that's dated before a person's closure lifts it exactly if the closure is later
-  // than the clock, as that's read after the memory.
+  // A reopening has to say whose closure it lifts, if there are several. One that's dated before
+  // the closure lifts it exactly if that's later than the clock, as that's read after the memory.
   claim before Clock.now { load_memory returned _ }
   claim before save_memory(_, _) {
-    if change is :reopen(stretch, at) {
+    if change is :reopen(stretch, by, at) {
       last load_memory returned was
         and last Clock.now returned clock
-        and not was.memory.bars_reopening(stretch, at, clock)
+        and not was.memory.bars_reopening(stretch, by, at, clock)
     }
   }
 
@@ -150,7 +150,7 @@ pub fn change_memory(folder: Path, area: Area, change: Change) -> Memory {
   match change {
     :learn(_, _) | :dispatch(_, _, _) => off_map.check_holds(area, memory)
     :close(_, _) | :recall(_, _) | :rename(_, _, _) => {}
-    :reopen(stretch, _) => if not memory.is_closed(stretch) { area.check_has_stretch(stretch) }
+    :reopen(stretch, _, _) => if not memory.is_closed(stretch) { area.check_has_stretch(stretch) }
   }
 
   // By an earlier reading of the clock, what another run has just saved would seem to be from the
