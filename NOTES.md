@@ -1,12 +1,7 @@
 # Notes
 
 ## Open questions
-- **What should `rename` do if one round has a stop ahead at the old name, and another at the new?**
-  The ticket would have it succeed, but that would break rule 10. So it exits with 1, names the two
-  robots and saves nothing, until one of them is recalled or is past that stop.
-- **Is it right to merge, if something is already remembered under the new name?** The ticket says
-  both that it's then open or closed just as the old name was, and that the plan is as if it had
-  always had the new name. Only the second keeps rules 1 and 2, so the two memories are merged.
+None.
 
 ## Rules that must always hold
 1. A stretch stays closed until every person's closure of it has been lifted, which takes a person's
