@@ -1532,3 +1532,30 @@ test "people who close and reopen one stretch at once take turns" with scenarios
     check_concurrent("{at_ten} {first}", "{at_ten} {second}")
   })
 }
+
+test "a run that waits for its input through a rename is refused" with scenarios {
+  (command, input) = each(
+    ("dispatch -", copy idle_csv),
+    ("update -", csv_of(["08:55:00Z,volta-1,blocked,roadworks"])),
+  )
+  with_town(() => {
+    write_file("town/memory.json", monday_json)
+    _ = output_at("09:00:00", "update -", csv_of(["08:50:00Z,volta-1,blocked,snowbank"]))
+    waiting = start_command("{at_nine} {command}")
+    wait(1m)
+    rename("volta-1", "volta-2")
+    _ = output_at("09:00:00", "rename volta-1 volta-2")
+    saved = read_file("town/memory.json")
+
+    waiting.type_text(input)
+    waiting.close_input()
+    exit_code = waiting.wait_for_exit(1s)
+    expect not waiting.stdout().contains("volta-1")
+    expect read_file("town/memory.json") == saved
+    expect exit_code == 1 and waiting.stderr() == map_changed("volta-1").stderr
+  })
+}
+
+fn map_changed(stretch: Str) -> CommandResult {
+  refusal("{stretch} changed on the map during this run, so nothing was saved. Run it again")
+}
