@@ -1559,3 +1559,64 @@ test "a run that waits for its input through a rename is refused" with scenarios
 fn map_changed(stretch: Str) -> CommandResult {
   refusal("{stretch} changed on the map during this run, so nothing was saved. Run it again")
 }
+
+// What a run and a rename of volta-1 come to: the run's answer, the rename's, and what's saved.
+fn outcome_of(run: CommandResult, renaming: CommandResult) -> (Int, Text, Int, Memory) {
+  saved = read_file("town/memory.json") else panic("the town has a memory")
+  (run.exit_code, run.stdout, renaming.exit_code, json.decode_saved<Memory>(saved))
+}
+
+fn rename_volta() -> CommandResult {
+  rename("volta-1", "volta-2")
+  run_at("09:00:00", "rename volta-1 volta-2")
+}
+
+test "a run that overlaps a rename acts as if before it or after it, or else is refused"
+    with scenarios {
+  set_time_limit(120s)
+  command = each(
+    "plan",
+    "update snow.csv",
+    "update later.csv",
+    "dispatch idle.csv",
+    "close volta-1 --by Mari",
+    "close kopli-1 --by Mari",
+    "reopen volta-1",
+    "recall R07",
+    "rename uus-1 volta-1",
+  )
+  with_town(() => {
+    write_file("town/memory.json", monday_json.replace("soo-1", "uus-1"))
+    write_file("snow.csv", csv_of(["08:55:00Z,volta-1,blocked,snowbank"]))
+    setup = csv_of(["08:50:00Z,volta-1,blocked,snowbank"])
+    expect run_at("09:00:00", "update -", setup).exit_code == 0
+    expect run_at("09:00:00", "dispatch -", "{robots_header}R07,station,710\n").stdout
+      .contains("R07")
+    saved = read_file("town/memory.json") else panic("it was just saved")
+
+    before = outcome_of(run_at("09:00:00", command), rename_volta())
+    start_over(saved)
+    renaming = rename_volta()
+    refused = outcome_of(CommandResult { exit_code: 1 }, renaming)
+    after = outcome_of(run_at("09:00:00", command), renaming)
+
+    for operation in 1..1000 {
+      start_over(saved)
+      (run, overlapping) = sim.pause_at_file_operation(
+        operation,
+        1m,
+        () => run_at("09:00:00", command),
+        _ => rename_volta(),
+      )
+
+      expect [before, after, refused].has(outcome_of(run, overlapping else return))
+    }
+
+    panic("the run has more file operations than were tried")
+  })
+}
+
+fn start_over(memory_json: Str) {
+  write_file("town/stretches.csv", stretches_csv)
+  write_file("town/memory.json", memory_json)
+}
