@@ -19,7 +19,8 @@ None.
     dispatches run side by side.
 11. Every round, as dispatched, takes its robot to its stops and then a depot, over open sidewalks
     and within its range.
-12. No printed route drives over a closed stretch or tries one that a person closed.
+12. No printed route drives over a closed stretch or tries one that a person closed, even if its run
+    overlaps a rename.
 13. After a rename, nothing is remembered under the old name.
 14. A rename changes nothing that's remembered about any third stretch, apart from forgetting what's
     over of the rounds.
@@ -49,7 +50,9 @@ None.
   as a passage. A report or reopening under either name can answer a stop under the other.
 - A name isn't remembered for being in a round that's over, or in the part that's behind its robot.
   A rename moves all that's remembered, even what's dated later than its `--now`.
-- A run goes by the map as it was when the run began, even if it then waits for its input.
+- A run is refused if one of its stretches is renamed, removed or given other ends meanwhile, even
+  if `rename` hasn't been run yet, or if `stretches.csv` can no longer be read. It takes no notice
+  of other edits, such as a new length, stretch or address.
 - A recheck goes to the nearest depot. The best come first on every run, so a small detour waits for
   as long as larger ones fill the list.
 - A recheck is listed until a report answers it, a better one takes its place, or it's dispatched.

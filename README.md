@@ -137,6 +137,10 @@ until you `rename` it, or it's closed or reported there. Every run that prints a
 standard error, until you `rename` or `reopen` the old name. Like any reopening, the latter counts
 as a passage at that time.
 
+A run goes by the map that it read when it began. If one of that map's stretches has lost its name or
+its junctions by the time that the run reads the memory, it exits with 1 and saves nothing, so run
+it again. That way, a run that overlaps a rename can't mix the old map with the new memory.
+
 A name that's moved to another sidewalk can't be noticed. The closure goes with the name, and the
 sidewalk that was closed is open.
 
@@ -152,10 +156,9 @@ sidewalk that was closed is open.
 The proofs cover a run that doesn't panic, from its input once that's been read, to the memory that
 it saves and the JSON that it prints. The plan's text is only tested.
 
-They know a sidewalk only by its name, on the map that the run read when it began. So don't rename a
-stretch while another command is running. A `dispatch` that overlaps a rename can send a robot
-through a blockage (see REVIEWS.md). They also believe every saved date, so a passage or reopening
-that was saved while the clock was fast hides real blockages until that date.
+They know a sidewalk only by its name, on the map that the run read when it began. They also believe
+every saved date, so a passage or reopening that was saved while the clock was fast hides real
+blockages until that date.
 
 **Proved:**
 - A command that succeeds has saved the change that it asks for, dated by `--now` or else the clock,
@@ -186,6 +189,8 @@ that was saved while the clock was fast hides real blockages until that date.
 - While a stretch that a person closed is missing from the map, no plan is made, and no update or
   dispatch is saved. That doesn't stop `close`, `reopen`, `rename` or `recall` from being saved, and
   nothing else holds back their plan.
+- Nothing is saved and no plan is made unless the map was read again after the memory, and compared
+  with the run's own. That the comparison notices a rename is only tested.
 - No run gives a robot two rounds, or makes a stretch a stop in two, unless the memory that it read
   already did. No stop that's ahead is listed as a recheck.
 - Only `dispatch` adds a round. It's in the plan, and what's ahead of it is remembered, exactly
@@ -223,7 +228,8 @@ closures are out of order or have a person twice. It's proved that once these ch
   always had its new name, once you've done what any warning of late blockages says. Late blockages
   that are reported under the new name before the rename can go without that warning.
 - The warning of blockages that have left the map, and that `reopen` then gets back to a plan.
-- That a crash or a second run can't spoil a change, apart from a run that overlaps a rename.
+- That a crash or a second run can't spoil a change, and that a run which overlaps a rename acts as
+  if it ran before or after, or else is refused.
 
 A slow model checks the closures and their effects, the chances and next looks, the choice of
 rechecks, the routes' lengths and the cut-off addresses. It takes the typical lifetimes from the

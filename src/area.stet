@@ -18,6 +18,7 @@ pub type Area {
   pub readonly addresses: List<Place>,
   pub readonly depots: List<Place>,
   stretch_ids: Set<Text>,
+  stretches_csv: Text,  // as it was read
 }
   claim every id: Text {
     @stretch_ids.has(id) == any stretch in @stretches { stretch.id == id }
@@ -46,7 +47,7 @@ pub fn Area.parse(stretches_csv: Str, addresses_csv: Str, depots_csv: Str) -> Ar
     fail Problem { message: "depots.csv: there has to be a depot" }
   }
 
-  Area { junctions: junctions.keys(), stretches, addresses, depots, stretch_ids }
+  Area { junctions: junctions.keys(), stretches, addresses, depots, stretch_ids, stretches_csv }
 }
 
 // Junctions are numbered in the order in which they're first mentioned.
@@ -74,6 +75,21 @@ pub fn Area.check_has_stretch(self, id: Str) {
   if not @has_stretch(id) {
     fail Problem { message: "the map has no stretch named {id}" }
   }
+}
+
+// The first stretch that a later stretches.csv no longer has by that name, between those junctions.
+pub fn Area.first_changed_in(self, later_csv: Str) -> Text? {
+  if later_csv == @stretches_csv { return none }
+
+  var later = Set<(Text, Text, Text)>()
+  each_row<StretchRow>(
+    "stretches.csv",
+    later_csv,
+    row => later.add((row.stretch, row.from, row.to)),
+  )
+  @stretches.first_where(
+    each => not later.has((each.id, @junctions[each.from], @junctions[each.to]))
+  )?.id
 }
 
 pub fn Area.lengths(self) -> List<u32> { @stretches.map(stretch => u32(stretch.meters)) }

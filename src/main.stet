@@ -19,6 +19,11 @@ claim never uses files except [files.read, store.change_memory]
 // A plan could send robots through a closure that it can't find, so none is made without them all.
 claim before Plan.new(area, memory, _, _) { memory.has_every_hold_on(area) }
 
+// Nor is one made from a memory that was loaded for another map, which may have other names.
+claim before Plan.new(area, _, _, _) {
+  last store.load_memory(_, checked) returned _ and identical(checked, area)
+}
+
 // No report from before 2020 reaches the memory. Fifty years from 1970 have 12 leap days.
 claim before Memory.apply(_, change, _) {
   if change is :learn(batch, _) {
@@ -158,7 +163,7 @@ fn change_for(options: Options, area: Area) -> Change? {
 // A closure that's off the map is told of in place of bad input, since mending that wouldn't be
 // enough.
 fn check_saved_holds(options: Options, area: Area) {
-  off_map.check_holds(area, store.load_memory(options.area.path()).memory)
+  off_map.check_holds(area, store.load_memory(options.area.path(), area).memory)
 }
 
 fn read_reports(options: Options, area: Area, files: [cli.FileOrDash]) -> Change {
@@ -271,7 +276,7 @@ fn run(options: Options) -> Text? {
   area = store.load_area(folder)
   memory = match change_for(options, area) {
     some(change) => store.change_memory(folder, area, change)
-    none => store.read_memory(folder)
+    none => store.read_memory(folder, area)
   }
 
   off_map.check_holds(area, memory) catch e {

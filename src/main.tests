@@ -1604,7 +1604,7 @@ test "a run that overlaps a rename acts as if before it or after it, or else is 
       start_over(saved)
       (run, overlapping) = sim.pause_at_file_operation(
         operation,
-        1m,
+        2s,  // A run that has the lock goes on after this, and a minute would time out its read.
         () => run_at("09:00:00", command),
         _ => rename_volta(),
       )
@@ -1619,4 +1619,31 @@ test "a run that overlaps a rename acts as if before it or after it, or else is 
 fn start_over(memory_json: Str) {
   write_file("town/stretches.csv", stretches_csv)
   write_file("town/memory.json", memory_json)
+}
+
+test "a waiting run goes by the map that it began with, if that still has the right names"
+    with scenarios {
+  (edited, is_taken) = each(
+    (stretches_csv.replace(",420", ",9000"), true),
+    ("{stretches_csv}uus-1,depot,harbor,10\n", true),
+    (stretches_csv.replace("volta-1", "volta-2"), false),
+    (
+      stretches_csv
+        .replace("volta-1", "?")
+        .replace("kalaranna-1", "volta-1")
+        .replace("?", "kalaranna-1"),
+      false,
+    ),
+  )
+  with_town(() => {
+    write_file("town/memory.json", monday_json)
+    waiting = start_command("{at_nine} dispatch -")
+    wait(1m)
+    write_file("town/stretches.csv", edited)
+    waiting.type_text(idle_csv)
+    waiting.close_input()
+    expect waiting.wait_for_exit(1s) == if is_taken { 0 } else { 1 }
+    expect waiting.stdout().contains("R12    Telliskivi  1960 m") == is_taken
+    expect waiting.stderr() == if is_taken { "" } else { map_changed("volta-1").stderr }
+  })
 }

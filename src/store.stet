@@ -29,7 +29,30 @@ spec fn reads_back(saved: [u8], loaded: Memory) -> Bool {
 
 pub data Loaded { memory: Memory, was_missing: Bool }
 
-pub fn load_memory(folder: Path) -> Loaded {
+// A rename may have been saved since `area` was read, and the memory would then know a sidewalk by
+// a name that `area` doesn't. The map is always edited before a rename, so that shows in the map.
+pub fn load_memory(folder: Path, area: Area) -> Loaded {
+  claim before io.read_text(_, _) { load_memory_file returned _ }
+  claim if succeeds {
+    last load_memory_file returned loaded
+      and identical(loaded, result)
+      and last io.read_text(_, _) returned stretches_csv
+      and last Area.first_changed_in(checked, later_csv) returned none
+      and identical(checked, area)
+      and later_csv == stretches_csv
+  }
+
+  loaded = load_memory_file(folder)
+  if area.first_changed_in(io.read_text("{folder}/stretches.csv")) is some(stretch) {
+    fail Problem {
+      message: "{stretch} changed on the map during this run, so nothing was saved. Run it again",
+    }
+  }
+
+  loaded
+}
+
+fn load_memory_file(folder: Path) -> Loaded {
   // It's the memory that was written to the file. An empty one is only made up if nothing at all
   // has that name, not even a broken link.
   claim if succeeds {
@@ -58,8 +81,8 @@ pub fn load_memory(folder: Path) -> Loaded {
 }
 
 // For a run that changes nothing.
-pub fn read_memory(folder: Path) -> Memory {
-  Loaded { memory, was_missing } = load_memory(folder)
+pub fn read_memory(folder: Path, area: Area) -> Memory {
+  Loaded { memory, was_missing } = load_memory(folder, area)
   if was_missing { warn_of_no_memory() }
   memory
 }
@@ -77,6 +100,10 @@ pub fn change_memory(folder: Path, area: Area, change: Change) -> Memory {
     if change is :rename(from, to, _) and from != to {
       last load_memory returned was and moves_one_stretch(was.memory, now, from, to)
     }
+  }
+
+  claim before save_memory(_, _) {
+    last load_memory(_, checked) returned _ and identical(checked, area)
   }
 
   // No reports or rounds are saved while a person's closure is off the map.
@@ -139,13 +166,13 @@ pub fn change_memory(folder: Path, area: Area, change: Change) -> Memory {
   claim never uses files except [files.read, io.lock, save_memory]
 
   // The memory is read after the lock is taken, and the one that's returned has been saved.
-  claim before load_memory(_) { io.lock returned _ }
+  claim before load_memory(_, _) { io.lock returned _ }
   claim if succeeds {
     last save_memory(_, saved) returned _ and identical(saved, result)
   }
 
   _lock = io.lock("{folder}/")
-  loaded = load_memory(folder)
+  loaded = load_memory(folder, area)
   var memory = take loaded.memory
   match change {
     :learn(_, _) | :dispatch(_, _, _) => off_map.check_holds(area, memory)
