@@ -1647,3 +1647,33 @@ test "a waiting run goes by the map that it began with, if that still has the ri
     expect waiting.stderr() == if is_taken { "" } else { map_changed("volta-1").stderr }
   })
 }
+
+fn warning_of_future_passages(stretch: Str) -> Text {
+  "sidewalks: {stretch} has a new blockage, so its passages and reopenings that are dated later "
+    + "than this computer's clock are forgotten\n"
+}
+
+test "a new blockage isn't hidden by a passage from the future" with scenarios {
+  input = csv_of(["08:50:00Z,lai-1,blocked,scooter"])
+  stdout = """
+    Closures: 1
+      stretch  why      since              effect              clear by now  next look
+      lai-1    scooter  2025-01-13 08:50Z  cuts off 1 address  0%            2025-01-13 09:50Z
+
+    Rechecks: none
+
+    Addresses cut off: 1
+      Sadama 5
+
+    Kinds of obstacle: 1
+      kind     typically lasts  seen  cleared
+      scooter  2.0 hours        1     0
+
+    """
+  with_street("vene-1", "lai-1", () => {
+    save_memory_of(`"lai-1":{"passages":["2999-01-13T07:00:00.000Z"],"blockages":[]}`)
+    expect run_at("09:00:00", "update -", input)
+      == CommandResult { stdout, stderr: warning_of_future_passages("lai-1") }
+    expect output_at("09:00:00", "update -", input) == stdout
+  })
+}
