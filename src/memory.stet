@@ -66,6 +66,11 @@ pub spec fn Memory.was_passed_after(self, stretch: Text, moment: Moment) -> Bool
   @histories.get(stretch) is some(history) and history.was_passed_after(moment)
 }
 
+spec fn Memory.was_passed_between(self, stretch: Text, moment: Moment, latest: Moment) -> Bool {
+  @histories.get(stretch) is some(history)
+    and any passage in history.passages { moment < passage <= latest }
+}
+
 pub spec fn Memory.has_every_hold_on(self, area: Area) -> Bool {
   every id, _ in @holds {
     any stretch in area.stretches { stretch.id == id }
@@ -272,6 +277,18 @@ pub spec fn keeps_sightings(was: Memory, now: Memory, change: Change) -> Bool {
     }
 }
 
+// Nor may a blockage that's just been reported be hidden by a passage that can't have happened yet.
+pub spec fn heeds_new_blockages(was: Memory, now: Memory, change: Change, clock: Moment) -> Bool {
+  every stretch: Text, blockage: Blockage {
+    if change.tells_of(stretch, blockage)
+        and not was.has_blockage(stretch, blockage)
+        and not was.was_passed_between(stretch, blockage.at, clock)
+        and not change.has_passage_after(was, stretch, blockage.at) {
+      now.has_blockage(stretch, blockage) and not now.was_passed_after(stretch, blockage.at)
+    }
+  }
+}
+
 // What's ahead of a round is kept exactly until it's over or recalled. Only a dispatch adds one.
 pub spec fn keeps_rounds(was: Memory, now: Memory, change: Change) -> Bool {
   at = time_of(change)
@@ -347,6 +364,7 @@ pub fn Memory.apply(edit self, change: Change, clock: Moment) {
   claim if succeeds { keeps_holds(old self, self, change) }
   claim if succeeds { loses_no_closure(old self, self, change) }
   claim if succeeds { keeps_sightings(old self, self, change) }
+  claim if succeeds { heeds_new_blockages(old self, self, change, clock) }
 
   // All that's refused is a reopening that's barred, the recall of a robot that isn't out, and a
   // rename that has nothing to move or would put a stop in two rounds.

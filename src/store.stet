@@ -5,7 +5,8 @@ import system
 import ./area { Area }
 import ./dispatch
 import ./memory {
-  Change, Memory, keeps_holds, keeps_rounds, keeps_sightings, loses_no_closure, moves_one_stretch,
+  Change, Memory, heeds_new_blockages, keeps_holds, keeps_rounds, keeps_sightings, loses_no_closure,
+  moves_one_stretch,
 }
 import ./off_map
 import ./plan { open_flags }
@@ -94,6 +95,8 @@ pub fn change_memory(folder: Path, area: Area, change: Change) -> Memory {
       and keeps_holds(was.memory, now, change)
       and loses_no_closure(was.memory, now, change)
       and keeps_sightings(was.memory, now, change)
+      and last Clock.now returned clock
+      and heeds_new_blockages(was.memory, now, change, clock)
   }
 
   claim before save_memory(_, now) {
