@@ -1,7 +1,9 @@
 # Notes
 
 ## Open questions
-None.
+- **Should a merging `rename` forget passages from the future too?** If one name has such a passage
+  and the other a real blockage, the merged stretch is open until robots report a new blockage
+  there. Only `update` was asked to forget them, and merging was to stay as it is, so it doesn't.
 
 ## Rules that must always hold
 1. A stretch stays closed until every person's closure of it has been lifted, which takes a person's
@@ -41,6 +43,9 @@ None.
 - Anyone may lift anyone's closure, but not with a date before it, unless it's dated later than the
   computer's clock. Other people's dates don't matter. Closing a stretch again with an earlier date
   leaves your later closure. Names that tie are ordered by their bytes, so `Mari` is before `jaan`.
+- A blockage is new unless one of that kind is saved for that stretch at that time, so reading a
+  report again forgets no passage from the future. A stretch is named only if it loses one. The older
+  blockages that only such a passage cleared then stand again.
 - A stretch that leaves the map is still remembered. An `update` or `dispatch` that's refused
   because a person had closed it says so in place of any fault in its input. A map that's itself
   wrong, such as one with an address that no stretch leads to, is refused by every command until

@@ -61,9 +61,16 @@ While this computer's clock is fast, a closure or a report can be saved with a d
 passage never overrides a newer blockage. That stretch stays closed until a passage or a reopening
 that's dated later still.
 
+A passage or reopening with such a date would hide real blockages. So when `update` takes a new
+blockage, it forgets that stretch's passages and reopenings that are dated later than the computer's
+clock (not `--now`), and names the stretch on standard error. The limit is that once the clock
+reaches such a date, it's believed. It also counts until that stretch has a new report of a blockage,
+even against one that a `rename` merges in.
+
 Give reports that are over three days old to one `update`, or oldest day first. Old passages are
 forgotten, so blockages that follow them in a later run can teach wrong lifetimes. That run warns
-you, and says which passages to read again. What's closed doesn't depend on this.
+you, and says which passages to read again. What's closed doesn't depend on this, unless that
+run also forgets a passage from the future, which can leave the stretch closed until you do.
 
 ## When several people close a stretch
     tmp/sidewalks --area example close volta-1 --by Jaan --note "gas leak"
@@ -157,13 +164,13 @@ The proofs cover a run that doesn't panic, from its input once that's been read,
 it saves and the JSON that it prints. The plan's text is only tested.
 
 They know a sidewalk only by its name, on the map that the run read when it began. They also believe
-every saved date, so a passage or reopening that was saved while the clock was fast hides real
-blockages until that date.
+every saved date that the clock has reached.
 
 **Proved:**
 - A command that succeeds has saved the change that it asks for, dated by `--now` or else the clock,
   and never in the future. An update takes every report that was read from its files. Nothing else
-  changes, except that old passages and the finished parts of rounds may be forgotten.
+  changes, except that passages that are old or from the future, and the finished parts of rounds,
+  may be forgotten.
 - The plan is made from the memory as it was saved, for `--now` or else the clock, and with room for
   as many rechecks as were asked for.
 - No report that's dated before 2020 is added to the memory. A run that's refused saves nothing.
@@ -174,9 +181,11 @@ blockages until that date.
   counts as a passage exactly if none is left. It's refused if that person has none, if it names
   nobody and there are several, or if it's dated before the closure, unless that's dated later than
   the clock.
-- No command loses a blockage or a stretch's latest passage, or adds a blockage that wasn't
-  reported. A blockage stands until its own stretch has a passage or reopening with a later date,
-  whichever arrived first. Neither reading a report twice nor forgetting old passages changes that.
+- No command loses a blockage, or adds one that wasn't reported. A blockage stands until its own
+  stretch has a passage or reopening with a later date, whichever arrived first. Neither reading a
+  report twice nor forgetting old passages changes that.
+- An update that brings a stretch a new blockage forgets the passages saved for it that are later
+  than the clock, so none of those can hide it. No command otherwise loses a stretch's latest passage.
 - A rename gives the new name the blockages and the latest passage of both names, and the old name's
   places in the rounds. Everyone who closed either name keeps their later closure. It leaves nothing
   under the old name, and changes nothing about any third stretch, but for forgetting the finished
@@ -228,6 +237,7 @@ closures are out of order or have a person twice. It's proved that once these ch
   always had its new name, once you've done what any warning of late blockages says. Late blockages
   that are reported under the new name before the rename can go without that warning.
 - The warning of blockages that have left the map, and that `reopen` then gets back to a plan.
+- The warning that passages from the future have been forgotten.
 - That a crash or a second run can't spoil a change, and that a run which overlaps a rename acts as
   if it ran before or after, or else is refused.
 

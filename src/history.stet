@@ -62,6 +62,15 @@ pub fn History.current_spells(self) -> List<Spell> {
   @spells().filter(spell => spell.cleared_by is none)
 }
 
+pub fn History.forget_passages_after(edit self, latest: Moment) {
+  claim identical(@blockages, old @blockages)
+  claim every moment: Moment {
+    @was_passed_after(moment) == any passage in old @passages { moment < passage <= latest }
+  }
+
+  @passages.retain(passage => passage <= latest)
+}
+
 // Most reports are of uneventful passages, which would fill the memory. Of those before `horizon`,
 // this keeps only the latest, and the nearest on each side of a blockage.
 pub fn History.forget_routine_passages(edit self, horizon: Moment) {

@@ -1677,3 +1677,28 @@ test "a new blockage isn't hidden by a passage from the future" with scenarios {
     expect output_at("09:00:00", "update -", input) == stdout
   })
 }
+
+test "a passage from the future is believed once the clock reaches it, whatever --now says"
+    with scenarios {
+  has_come = each(false, true)
+  with_town(() => {
+    save_memory_of("\"soo-1\":\{\"passages\":[\"{Clock.now() + 1h}\"],\"blockages\":[]}")
+    wait(if has_come { 1h } else { 59m })
+    result = run_at("09:00:00", "update -", csv_of(["08:50:00Z,soo-1,blocked,snowbank"]))
+    expect result.stderr == if has_come { "" } else { warning_of_future_passages("soo-1") }
+    expect closed_stretches().has("soo-1") == not has_come
+  })
+}
+
+test "a reopening that's saved while an update waits isn't from the future" with scenarios {
+  with_town(() => {
+    _ = output_of("update later.csv")
+    update = start_command("--area town update -")
+    wait(10m)
+    expect run_command("--area town reopen soo-1").exit_code == 0
+    update.type_text("{header}{Clock.now() - 5m},soo-1,blocked,snowbank\n")
+    update.close_input()
+    expect (update.wait_for_exit(1s), update.stderr()) == (0, "")
+    expect closed_stretches() == []
+  })
+}

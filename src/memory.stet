@@ -212,6 +212,29 @@ spec fn Change.tells_of(self, stretch: Text, blockage: Blockage) -> Bool {
   self is :learn(reports, _) and any report in reports { report.tells_of(stretch, blockage) }
 }
 
+spec fn Memory.gains_blockage(self, stretch: Text, reports: [Report]) -> Bool {
+  any report in reports {
+    report.stretch == stretch
+      and report.outcome is :blocked(obstacle)
+      and not @has_blockage(stretch, Blockage { at: report.at, obstacle })
+  }
+}
+
+// Whether a passage after `moment` is known, and is still believed once the change has come.
+spec fn Memory.keeps_passage_after(
+  self,
+  stretch: Text,
+  moment: Moment,
+  change: Change,
+  clock: Moment,
+) -> Bool {
+  if change is :learn(reports, _) and @gains_blockage(stretch, reports) {
+    @was_passed_between(stretch, moment, clock)
+  } else {
+    @was_passed_after(stretch, moment)
+  }
+}
+
 spec fn Change.has_passage_after(self, was: Memory, stretch: Text, moment: Moment) -> Bool {
   match self {
     :learn(reports, _) => any report in reports { report.is_passage_after(stretch, moment) }
@@ -261,8 +284,9 @@ pub spec fn loses_no_closure(was: Memory, now: Memory, change: Change) -> Bool {
 }
 
 // The memory gains the blockages and the passages that the change brings, and no others. It loses
-// no blockage, and no passage that could clear one, though a rename moves them to the new name.
-pub spec fn keeps_sightings(was: Memory, now: Memory, change: Change) -> Bool {
+// no blockage, and no passage that could clear one, though a rename moves them to the new name. But
+// a stretch that gains a blockage by a report loses the passages that are later than the clock.
+pub spec fn keeps_sightings(was: Memory, now: Memory, change: Change, clock: Moment) -> Bool {
   (every stretch: Text, blockage: Blockage {
     now.has_blockage(stretch, blockage)
       == ((was.has_blockage(stretch, blockage) and not change.moves(stretch))
@@ -271,7 +295,7 @@ pub spec fn keeps_sightings(was: Memory, now: Memory, change: Change) -> Bool {
   })
     and every stretch: Text, moment: Moment {
       now.was_passed_after(stretch, moment)
-        == ((was.was_passed_after(stretch, moment) and not change.moves(stretch))
+        == ((was.keeps_passage_after(stretch, moment, change, clock) and not change.moves(stretch))
           or (change.old_name_of(stretch) is some(from) and was.was_passed_after(from, moment))
           or change.has_passage_after(was, stretch, moment))
     }
@@ -363,7 +387,7 @@ fn Memory.standing_as_reports(self, from: Text, to: Text) -> List<Report> {
 pub fn Memory.apply(edit self, change: Change, clock: Moment) {
   claim if succeeds { keeps_holds(old self, self, change) }
   claim if succeeds { loses_no_closure(old self, self, change) }
-  claim if succeeds { keeps_sightings(old self, self, change) }
+  claim if succeeds { keeps_sightings(old self, self, change, clock) }
   claim if succeeds { heeds_new_blockages(old self, self, change, clock) }
 
   // All that's refused is a reopening that's barred, the recall of a robot that isn't out, and a
@@ -380,12 +404,12 @@ pub fn Memory.apply(edit self, change: Change, clock: Moment) {
 
   claim if fails { identical(self, old self) }
 
-  // A blockage stands exactly if no newer passage is known, whichever run brought each of them.
+  // A blockage stands exactly if no newer passage is believed, whichever run brought each of them.
   claim if change is :learn(reports, _) {
     every stretch: Text, blockage: Blockage {
       is_known = (old self).has_blockage(stretch, blockage)
         or any report in reports { report.tells_of(stretch, blockage) }
-      is_outdated = (old self).was_passed_after(stretch, blockage.at)
+      is_outdated = (old self).keeps_passage_after(stretch, blockage.at, change, clock)
         or any report in reports { report.is_passage_after(stretch, blockage.at) }
       (@has_blockage(stretch, blockage) and not @was_passed_after(stretch, blockage.at))
         == (is_known and not is_outdated)
@@ -404,7 +428,7 @@ pub fn Memory.apply(edit self, change: Change, clock: Moment) {
   }
 
   match change {
-    :learn(reports, now) => @learn(reports, now)
+    :learn(reports, now) => @learn(reports, now, clock)
     :close(stretch, hold) => @close(stretch, hold)
     :reopen(stretch, by, at) => @reopen(stretch, by, at, clock)
     :dispatch(_, _, _) => {}  // Making its rounds takes the map, so they come by `send_out`.
@@ -538,7 +562,10 @@ fn Memory.reopen(edit self, stretch: Text, by: Text?, at: Moment, clock: Moment)
   claim if fails { identical(self, old self) }
   claim if succeeds { keeps_holds(old self, self, :reopen(stretch, by, at)) }
   claim if succeeds { loses_no_closure(old self, self, :reopen(stretch, by, at)) }
-  claim if succeeds { keeps_sightings(old self, self, :reopen(stretch, by, at)) }
+  claim if succeeds {
+    keeps_sightings(old self, self, :reopen(stretch, by, at), clock)
+  }
+
   claim if succeeds {
     @holds.has(stretch) == not (old self).is_last_word(stretch, by)
   }
@@ -586,7 +613,12 @@ fn Memory.rename(edit self, from: Text, to: Text, at: Moment) {
   claim if fails { identical(self, old self) }
   claim if succeeds { keeps_holds(old self, self, :rename(from, to, at)) }
   claim if succeeds { loses_no_closure(old self, self, :rename(from, to, at)) }
-  claim if succeeds { keeps_sightings(old self, self, :rename(from, to, at)) }
+  claim if succeeds {
+    every clock: Moment {
+      keeps_sightings(old self, self, :rename(from, to, at), clock)
+    }
+  }
+
   claim if succeeds and from != to { moves_one_stretch(old self, self, from, to) }
   claim if succeeds {
     @rounds == (old @rounds).map(round => round.renamed(from, to))
@@ -725,9 +757,56 @@ fn Memory.move_stretch(edit self, from: Text, to: Text) {
   @holds[to] = merged(moved.list, @holds_on(to))
 }
 
-fn Memory.learn(edit self, reports: [Report], now: Moment) {
+fn Memory.learn(edit self, reports: [Report], now: Moment, clock: Moment) {
+  @forget_future_passages(reports, clock)
   @record_all(reports)
   @forget_routine_passages(now - detail_period)
+}
+
+// A passage that's later than the clock was saved while the clock was fast, and would hide every
+// blockage until its date.
+fn Memory.forget_future_passages(edit self, reports: [Report], clock: Moment) {
+  claim every stretch: Text, blockage: Blockage {
+    @has_blockage(stretch, blockage) == (old self).has_blockage(stretch, blockage)
+  }
+
+  claim every stretch: Text, moment: Moment {
+    @was_passed_after(stretch, moment)
+      == if (old self).gains_blockage(stretch, reports) {
+        (old self).was_passed_between(stretch, moment, clock)
+      } else {
+        (old self).was_passed_after(stretch, moment)
+      }
+  }
+
+  blocked = @newly_blocked(reports)
+  for stretch, edit history in @histories {
+    if blocked.has(stretch) { history.forget_passages_after(clock) }
+  }
+}
+
+// The stretches that lose such passages, if these reports are learned.
+pub fn Memory.with_passages_to_doubt(self, reports: [Report], clock: Moment) -> List<Text> {
+  @newly_blocked(reports).keys().filter(stretch => {
+    @histories.get(stretch) is some(history) and history.passages.any(passage => passage > clock)
+  })
+}
+
+fn Memory.newly_blocked(self, reports: [Report]) -> Set<Text> {
+  claim every stretch: Text { result.has(stretch) == @gains_blockage(stretch, reports) }
+
+  var stretches = Set<Text>()
+  for report in reports {
+    if @is_new_blockage(report) { stretches.add(report.stretch) }
+  }
+
+  stretches
+}
+
+fn Memory.is_new_blockage(self, report: Report) -> Bool {
+  :blocked(obstacle) = report.outcome else return false
+  history = @histories.get(report.stretch) else return true
+  not history.blockages.has(Blockage { at: report.at, obstacle })
 }
 
 fn Memory.forget_routine_passages(edit self, horizon: Moment) {

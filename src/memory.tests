@@ -79,6 +79,25 @@ test "old passages are forgotten, but for the latest and those beside a blockage
   expect memory.histories["a"].passages == Set.of([2, 4, 31].map(at => hour(at)))
 }
 
+test "a new blockage makes its own stretch forget the passages that are later than the clock" {
+  kept: List<Report> = [
+    passed("a", 1),
+    passed("a", 5),
+    blocked("a", 7),
+    passed("b", 6),
+    blocked("c", 2),
+    passed("c", 6),
+    passed("d", 6),
+  ]
+  news: List<Report> = [blocked("a", each(0, 2)), blocked("a", 3), blocked("c", 2), passed("d", 2)]
+  var memory = memory_of(kept + [passed("a", 6), passed("a", 8)])
+  expect memory.with_passages_to_doubt(news, hour(5)) == ["a"]
+
+  // The update is dated before a passage that's kept.
+  memory.apply(:learn(news, hour(3)), hour(5))
+  expect memory == memory_of(kept + news)
+}
+
 test "a blockage is late if it's new, over three days old, and has a known passage after it" {
   memory = memory_of([blocked("a", 1), passed("a", 50), passed("b", 3)])
   in_time: List<Report> = [

@@ -94,8 +94,8 @@ pub fn change_memory(folder: Path, area: Area, change: Change) -> Memory {
     last load_memory returned was
       and keeps_holds(was.memory, now, change)
       and loses_no_closure(was.memory, now, change)
-      and keeps_sightings(was.memory, now, change)
       and last Clock.now returned clock
+      and keeps_sightings(was.memory, now, change, clock)
       and heeds_new_blockages(was.memory, now, change, clock)
   }
 
@@ -187,6 +187,7 @@ pub fn change_memory(folder: Path, area: Area, change: Change) -> Memory {
   // future.
   clock = Clock.now()
   warn_of_late_blockages(memory, change)
+  warn_of_future_passages(memory, change, clock)
   memory.apply(change, clock)
   if change is :dispatch(robots, max_stops, now) {
     memory.send_out(dispatch.new_rounds(area, memory, robots, max_stops, now))
@@ -208,6 +209,16 @@ fn warn_of_late_blockages(memory: Memory, change: Change) {
   warning = "some blockages came over three days late, so the lifetimes may be wrong until you "
     + "update again with the passages since {since}"
   Log.line("sidewalks: {system.unquoted_line(warning)}")
+}
+
+// So does this, since no later run can tell that there were such passages.
+fn warn_of_future_passages(memory: Memory, change: Change, clock: Moment) {
+  :learn(reports, _) = change else return
+  for stretch in memory.with_passages_to_doubt(reports, clock) {
+    warning = "{stretch} has a new blockage, so its passages and reopenings that are dated later "
+      + "than this computer's clock are forgotten"
+    Log.line("sidewalks: {system.unquoted_line(warning)}")
+  }
 }
 
 fn save_memory(folder: Path, memory: Memory) {
