@@ -1702,3 +1702,35 @@ test "a reopening that's saved while an update waits isn't from the future" with
     expect closed_stretches() == []
   })
 }
+
+test "one misnamed obstacle cuts addresses off for only a day before the next look" with scenarios {
+  input = csv_of([
+    "06:20:00Z,lai-1,blocked,scooter",
+    "08:10:00Z,lai-1,blocked,roadworks",
+    "08:30:00Z,lai-1,blocked,scooter",
+  ])
+  with_street("vene-1", "lai-1", () => {
+    save_memory_of("")
+    expect run_command("--area town --now 2025-01-14T08:30:00Z update -", input: input)
+      == CommandResult {
+        stdout: """
+          Closures: 1
+            stretch  why                 since              effect              clear by now  next look
+            lai-1    scooter, roadworks  2025-01-13 06:20Z  cuts off 1 address  0%            2025-01-14 08:30Z
+
+          Rechecks: 1
+            stretch  depot  distance  route
+            lai-1    Hub    300 m     pikk-1 > vene-1
+
+          Addresses cut off: 1
+            Sadama 5
+
+          Kinds of obstacle: 2
+            kind       typically lasts  seen  cleared
+            roadworks  14.0 days        1     0
+            scooter    2.5 hours        1     0
+
+          """,
+      }
+  })
+}
