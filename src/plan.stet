@@ -1,5 +1,6 @@
 // What a run tells the fleet. It's worked out afresh each time, from the map and the memory.
 import ./area { Area }
+import ./history { Blockage }
 import ./impact { Impact, Survey }
 import ./lifetimes { Lifetimes }
 import ./memory { Holds, Memory }
@@ -84,6 +85,8 @@ pub fn Plan.new(area: Area, memory: Memory, now: Moment, max_rechecks: Size) -> 
       and closure.names_holds(memory.holds.get(stretch.id))
   }
 
+  claim every closure in result.closures { closure.is_due_in_time(area, memory) }
+
   reach = Reach(area, open_flags(area, memory))
   lifetimes = Lifetimes.learn(memory)
   closures = list_closures(reach, memory, lifetimes, now)
@@ -136,6 +139,15 @@ spec fn Closure.names_holds(self, holds: Holds?) -> Bool {
   match @cause {
     :person(named) => holds == named
     :robots(_) => holds is none
+  }
+}
+
+// Whatever robots have reported, an address waits at most a day after the newest of it for a look.
+spec fn Closure.is_due_in_time(self, area: Area, memory: Memory) -> Bool {
+  if @cause is :robots(belief) and @impact is :cuts_off(_) {
+    area.stretches.get(@stretch) is some(stretch) and any blockage: Blockage {
+      memory.has_blockage(stretch.id, blockage) and belief.next_look <= blockage.at + 24h
+    }
   }
 }
 

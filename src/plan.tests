@@ -186,9 +186,8 @@ fn random_town(edit rng: random.Rng) -> Town {
     junctions.extend([from, to])
     if rng.below(8) == 0 { held.push("{i}") }
     while rng.below(2) == 0 {
-      blockages.push(
-        blocked("{i}", rng.below(6), if rng.below(6) == 0 { "ice" } else { "scooter" })
-      )
+      obstacle = if rng.below(4) == 0 { ["ice", "roadworks"][rng.below(2)] } else { "scooter" }
+      blockages.push(blocked("{i}", rng.below(6), obstacle))
     }
   }
 
@@ -252,10 +251,17 @@ fn compare_with_model(town: Town, now: Moment, limit: Size) {
 
     needed = if impact is :cuts_off(_) { 0.2 } else { 0.5 }
     expect model_chance(blockages, plan.lifetimes, belief.next_look - 1m) < needed
-    expect model_chance(blockages, plan.lifetimes, belief.next_look) > needed - 1e-9
+
+    // It's due then, or after a day if it cuts off addresses.
+    newest = blockages.map(each => each.at).max() else panic("it's blocked")
+    deadline = if impact is :cuts_off(_) { some(newest + 24h) } else { none }
+    if deadline is some(latest) { expect belief.next_look <= latest }
+    expect belief.next_look == deadline
+      or model_chance(blockages, plan.lifetimes, belief.next_look) > needed - 1e-9
+    is_due = chance > needed - 1e-9 or (deadline is some(latest) and latest <= now)
 
     // The plan's own chance is used from here, so that rounding can't turn a tie.
-    if chance > needed - 1e-9 and impact is not :out_of_reach {
+    if is_due and impact is not :out_of_reach {
       waiting.push((closure.stretch, model_priority(impact, belief.chance_clear)))
     }
   }
