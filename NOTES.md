@@ -26,6 +26,7 @@
 13. After a rename, nothing is remembered under the old name.
 14. A rename changes nothing that's remembered about any third stretch, apart from forgetting what's
     over of the rounds.
+15. A robots' closure that cuts off addresses is due within 24 hours of its newest blockage.
 
 ## Other rules
 - A report is refused if it names a stretch that isn't on the map. Only `plan` takes a `--now`
@@ -67,6 +68,8 @@
 - A detour is how much longer the shortest open way between the stretch's ends is than the stretch.
 - The addresses that a closure cuts off include those behind further blockages, but not those behind
   a person's closure. If there are none, its detour supposes that those further blockages clear.
+- A closure that's out of reach doesn't count as cutting off addresses, so the 24 hours apply to it
+  only once a robot can get to it.
 - An address that the map never joins to a depot is listed as cut off.
 - Obstacles' names are the same if they differ only in case, in spaces at the ends, or in how an
   accent is encoded, and a blank one is `unknown`. Stretches, junctions and robots have to match

@@ -154,8 +154,8 @@ sidewalk that was closed is open.
 ## How rechecks are chosen
 - Each kind of obstacle has a typical lifetime. It starts as a guess (2 hours for a `scooter`, 3 days
   for a `snowbank`, 14 for `roadworks` and 1 for anything else), and is then fitted to the reports.
-- A closure is due for a look once it's 50% likely to be clear, or 20% if it cuts off addresses. A
-  failed look puts off the next one.
+- A closure is due for a look once it's 50% likely to be clear. One that cuts off addresses is due
+  at 20%, or 24 hours after its newest blockage if that's sooner. A failed look puts off the next.
 - Of those that are due, closures that cut off addresses come first, then those with no way around,
   and then the longest detours. Addresses and meters are weighed by the chance that it's clear.
 
@@ -206,6 +206,8 @@ every saved date that the clock has reached.
   until it's over or recalled.
 - A round is called back for exactly the stretches in its way. None of its routes in the plan drives
   over a closed stretch, and it's called back if a person has closed one of its stops.
+- A robots' closure that the plan shows as cutting off addresses has its next look within 24 hours
+  of its newest blockage. Telling which closures cut off addresses is only tested.
 - The plan lists every closed stretch on the map once, and no other.
 - The JSON has all of the plan's closures, rechecks, rounds and cut-off addresses, and gives each
   recheck and round its own route. A stretch that people closed has each of their closures.
@@ -227,7 +229,7 @@ closures are out of order or have a person twice. It's proved that once these ch
 - That a good command isn't refused, and that a `memory.json` from an older version still opens.
 - Which passages are kept besides each stretch's latest, and that a rename moves those too. They
   don't affect what's closed.
-- The lifetimes, chances, next looks, detours, and the number of addresses behind each closure.
+- The lifetimes, chances, exact next looks, detours, and the number of addresses behind each closure.
 - That routes are the shortest, each recheck's distance, and how ties between rechecks are broken.
 - Which rechecks a dispatch gives out, how many and to whom, that a round's ways are the shortest
   and its depot the nearest, its `until`, and the order of rounds and of what calls them back.

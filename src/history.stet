@@ -10,6 +10,11 @@ pub data Blockage { at: Moment, obstacle: Obstacle }
 // The stay of one obstacle, which is all the blockages of one kind with no passage between them.
 pub data Spell { obstacle: Obstacle, first_seen: Moment, last_seen: Moment, cleared_by: Moment? }
 
+// The time of their newest blockage.
+pub fn last_seen_of(spells: [Spell]) -> Moment {
+  spells.map(spell => spell.last_seen).max() else panic("a blocked stretch has a spell")
+}
+
 pub type History { pub readonly passages: Set<Moment>, pub readonly blockages: Set<Blockage> }
 
 pub History is Json
@@ -45,6 +50,10 @@ fn History.latest_passage(self) -> Moment? { @passages.keys().max() }
 
 // In the order in which they began.
 pub fn History.spells(self) -> List<Spell> {
+  claim every spell in result {
+    any blockage in @blockages { blockage.at == spell.last_seen }
+  }
+
   passages = @passages.keys().sorted()
   var spells = Map<(Size, Obstacle), Spell>()
   for blockage in @blockages.keys().sorted_by(each => (each.at, each.obstacle[..])) {
@@ -59,6 +68,10 @@ pub fn History.spells(self) -> List<Spell> {
 
 // The obstacles that no robot has got past yet.
 pub fn History.current_spells(self) -> List<Spell> {
+  claim every spell in result {
+    any blockage in @blockages { blockage.at == spell.last_seen }
+  }
+
   @spells().filter(spell => spell.cleared_by is none)
 }
 

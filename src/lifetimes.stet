@@ -4,7 +4,7 @@
 // time t after their first report. That's a log-logistic distribution. Its long tail means that one
 // abandoned scooter barely moves the estimate, and that an obstacle which has outstayed its kind is
 // expected to stay longer still.
-import ./history { Obstacle, Spell }
+import ./history { Obstacle, Spell, last_seen_of }
 import ./memory { Memory }
 
 // A starting guess counts for as much as this many obstacles that were timed exactly.
@@ -86,7 +86,7 @@ pub fn Lifetimes.chance_clear(self, spells: [Spell], now: Moment) -> F64 {
 
 // When `chance_clear` will have grown to `chance`, if there's no more news.
 pub fn Lifetimes.time_of_chance(self, spells: [Spell], chance: F64) -> Moment {
-  last_seen = spells.map(spell => spell.last_seen).max() else panic("a blocked stretch has a spell")
+  last_seen = last_seen_of(spells)
   last_seen + fewest_minutes(wait => @chance_clear(spells, last_seen + wait) >= chance - rounding)
 }
 

@@ -310,7 +310,7 @@ test "an area can begin with a report from the first moment of 2020" with scenar
   stdout = """
     Closures: 1
       stretch  why       since              effect              clear by now  next look
-      pikk-2   snowbank  2020-01-01 00:00Z  cuts off 1 address  0%            2020-01-02 12:00Z
+      pikk-2   snowbank  2020-01-01 00:00Z  cuts off 1 address  0%            2020-01-02 00:00Z
 
     Rechecks: none
 
@@ -889,7 +889,7 @@ test "a round is called back while a stretch ahead is closed, and isn't rerouted
         stretch      why             since              effect                clear by now  next look
         kopli-2      closed by Mari  2025-01-13 09:22Z  cuts off 3 addresses  -             -
         vabriku-2    scooter         2025-01-13 06:40Z  cuts off 3 addresses  67%           2025-01-13 07:36Z
-        soo-1        snowbank        2025-01-13 07:15Z  cuts off 3 addresses  0%            2025-01-14 19:15Z
+        soo-1        snowbank        2025-01-13 07:15Z  cuts off 3 addresses  0%            2025-01-14 07:15Z
         kalaranna-1  scooter         2025-01-13 06:20Z  out of reach          5%            2025-01-13 10:52Z
 
       Rechecks: none
@@ -941,7 +941,7 @@ test "a recall frees the robot's stops" with scenarios {
         stretch      why             since              effect                clear by now  next look
         kopli-2      closed by Mari  2025-01-13 09:22Z  cuts off 3 addresses  -             -
         vabriku-2    scooter         2025-01-13 06:40Z  cuts off 3 addresses  68%           2025-01-13 07:36Z
-        soo-1        snowbank        2025-01-13 07:15Z  cuts off 3 addresses  0%            2025-01-14 19:15Z
+        soo-1        snowbank        2025-01-13 07:15Z  cuts off 3 addresses  0%            2025-01-14 07:15Z
         kalaranna-1  scooter         2025-01-13 06:20Z  out of reach          7%            2025-01-13 10:52Z
 
       Rechecks: 1
@@ -1003,7 +1003,7 @@ test "a recheck that fits nobody stays listed, and a round is gone at its until"
         stretch      why             since              effect                clear by now  next look
         vabriku-2    scooter         2025-01-13 06:40Z  570 m detour          74%           2025-01-13 08:01Z
         valgevase-1  closed by Mari  2999-01-13 07:00Z  cuts off 1 address    -             -
-        soo-1        snowbank        2025-01-13 07:15Z  cuts off 1 address    0%            2025-01-14 19:15Z
+        soo-1        snowbank        2025-01-13 07:15Z  cuts off 1 address    0%            2025-01-14 07:15Z
         kalaranna-1  scooter         2025-01-13 06:20Z  cuts off 2 addresses  79%           2025-01-13 07:01Z
 
       Rechecks: 1
@@ -1157,7 +1157,7 @@ test "renames in turn bring back the closures, and the round's route" with scena
         stretch      why                          since              effect                clear by now  next look
         vabriku-2    scooter                      2025-01-13 06:40Z  570 m detour          76%           2025-01-13 08:01Z
         valgevase-2  closed by Mari: street fair  2025-01-13 08:30Z  cuts off 1 address    -             -
-        soo-1        snowbank                     2025-01-13 07:15Z  cuts off 1 address    0%            2025-01-14 19:15Z
+        soo-1        snowbank                     2025-01-13 07:15Z  cuts off 1 address    0%            2025-01-14 07:15Z
         sadama-1     scooter                      2025-01-13 06:20Z  cuts off 2 addresses  80%           2025-01-13 07:01Z
 
       Rechecks: none
@@ -1193,7 +1193,7 @@ test "reports under the new names carry on from those under the old" with scenar
     `"at":"2025-01-13T08:30:00.000Z","note":"street fair"}},{"stretch":"soo-1",`,
     `"effect":{"cuts_off":1},"robots":{"obstacles":["snowbank"],`,
     `"since":"2025-01-13T07:15:00.000Z","chance_clear":0.0006958888582604406,`,
-    `"next_look":"2025-01-14T19:15:00.000Z"}},{"stretch":"sadama-1","effect":{"cuts_off":2},`,
+    `"next_look":"2025-01-14T07:15:00.000Z"}},{"stretch":"sadama-1","effect":{"cuts_off":2},`,
     `"robots":{"obstacles":["scooter"],"since":"2025-01-13T06:20:00.000Z",`,
     `"chance_clear":0.8131940094527647,"next_look":"2025-01-13T07:01:00.000Z"}}],"rechecks":[],`,
     `"rounds":[{"robot":"R12","depot":"Telliskivi","meters":1960,`,
@@ -1220,7 +1220,7 @@ test "reports under the new names carry on from those under the old" with scenar
         stretch      why                          since              effect              clear by now  next look
         vabriku-2    scooter                      2025-01-13 06:40Z  570 m detour        82%           2025-01-13 07:57Z
         valgevase-2  closed by Mari: street fair  2025-01-13 08:30Z  cuts off 1 address  -             -
-        soo-1        snowbank                     2025-01-13 07:15Z  cuts off 1 address  0%            2025-01-14 19:15Z
+        soo-1        snowbank                     2025-01-13 07:15Z  cuts off 1 address  0%            2025-01-14 07:15Z
 
       Rechecks: none
 

@@ -207,6 +207,7 @@ fn list_closures(reach: Reach, memory: Memory, lifetimes: Lifetimes, now: Moment
   }
 
   claim result.all_distinct(closure => closure.stretch)
+  claim every closure in result { closure.is_due_in_time(reach.area, memory) }
 
   var closures = List<Closure>(), survey = Survey(reach, memory)
   for i, stretch in reach.area.stretches {

@@ -1,9 +1,13 @@
 // Chooses when each closure deserves another look, and which to send a robot to now.
 import ./area { Area }
-import ./history { Spell }
+import ./history { Spell, last_seen_of }
 import ./impact { Impact }
 import ./lifetimes { Lifetimes }
 import ./reach { Reach, Route, can_reach }
+
+// However unlikely it is to be clear, a stretch that cuts off addresses gets a look after this
+// long.
+const longest_wait = 24h
 
 pub type Chance = F64 where 0.0 <= it <= 1.0
 
@@ -27,8 +31,16 @@ pub fn Belief.new(
   lifetimes: Lifetimes,
   now: Moment,
 ) -> Belief {
+  claim if impact is :cuts_off(_) {
+    any spell in spells { result.next_look <= spell.last_seen + 24h }
+  }
+
   chance_clear = lifetimes.chance_clear(spells, now)
-  next_look = lifetimes.time_of_chance(spells, chance_needed(impact))
+  var next_look = lifetimes.time_of_chance(spells, chance_needed(impact))
+  if impact is :cuts_off(_) {
+    next_look = min(next_look, last_seen_of(spells) + longest_wait)
+  }
+
   Belief { spells, chance_clear, next_look }
 }
 

@@ -47,6 +47,14 @@ test "a closure that cuts off an address is tried sooner, and before any detour"
   expect chosen(area, memory, 2) == "ad ab af"
 }
 
+test "a closure that cuts off an address is due a day after its newest blockage, and no other is" {
+  area = area_of("ab:1 ac:1 cd:1 ae:1 af:1 fe:1", addresses: "c d")
+  roadworks = ["ab", "ac", "cd", "ae"].map(id => blocked(id, 0, "roadworks"))
+  memory = memory_of(roadworks + [blocked("ac", 3)])
+  expect chosen(area, memory, 26) == ""
+  expect chosen(area, memory, each(27, 300)) == "ac"
+}
+
 test "more addresses come first, then no way around, and then the longest detour" {
   area = area_of("ab:1 ac:9000 cb:9000 ad:1 ae:1 af:1 fg:1", addresses: "e f g", depots: "a d")
   memory = memory_of(["ab", "ad", "ae", "af"].map(id => blocked(id, 0)))
