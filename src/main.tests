@@ -1734,3 +1734,36 @@ test "one misnamed obstacle cuts addresses off for only a day before the next lo
       }
   })
 }
+
+test "putting a name back warns of the passages that the other name forgot" with scenarios {
+  passages = [13, 20].map(day => "2025-01-{day}T09:30:00Z,volta-2,passed,\n")
+  (on_13th, on_20th) =
+    ("--area town --now 2025-01-13T10:00:00Z", "--area town --now 2025-01-20T10:00:00Z")
+  with_town(() => {
+    _ = output_of("update -", input: csv_of(["08:00:00Z,volta-1,blocked,scooter"]))
+    rename("volta-1", "volta-2")
+    expect run_command("{on_13th} update -", input: header + passages[0]).exit_code == 0
+    expect run_command("{on_20th} update -", input: header + passages[1]).exit_code == 0
+    rename("volta-2", "volta-1")
+    result = run_command("{on_20th} rename volta-2 volta-1")
+    expect (result.exit_code, result.stderr)
+      == (0, warning_of_late_blockages("2025-01-13T08:00:00.000Z"))
+
+    again = header + passages.join("").replace("volta-2", "volta-1")
+    expect run_command("{on_20th} update -", input: again).stdout.contains("scooter  1.6 hours")
+  })
+}
+
+test "a rename warns of an old blockage under the new name" with scenarios {
+  blockage = scooter_at_six.replace("T06", "T08")
+  passage = `{"passages":["2025-01-20T09:30:00.000Z"],"blockages":[]}`
+  with_street("vene-1", "lai-1", () => {
+    save_memory_of("\"vene-1\":{blockage},\"vene-2\":{passage}")
+    expect run_command("--area town --now 2025-01-20T10:00:00Z rename vene-2 vene-1")
+      == CommandResult {
+        stdout: "Closures: none\n\nRechecks: none\n\nAddresses cut off: none\n\nKinds of obstacle: 1\n"
+          + "  kind     typically lasts  seen  cleared\n  scooter  2.0 hours        1     1\n",
+        stderr: warning_of_late_blockages("2025-01-13T08:00:00.000Z"),
+      }
+  })
+}
