@@ -1767,3 +1767,51 @@ test "a rename warns of an old blockage under the new name" with scenarios {
       }
   })
 }
+
+// Runs a command, and does what any warning of late blockages says. `rows` are all the reports so
+// far, under the name that's on the map.
+fn run_and_heed(options: Str, command: Str, input: Str, rows: [Text]) {
+  result = run_command("{options} {command}", input: input)
+  expect result.exit_code == 0 or result.stderr.contains("nothing is remembered")
+
+  warning = result.stderr.lines().first_where(line => line.contains("days late")) else return
+  since = warning.cut_last(' ').1 else panic("it has several words")
+  passages = rows.filter(row => row.contains("passed") and row[..19] >= since[..19])
+  expect run_command("{options} update -", input: header + passages.join("")).exit_code == 0
+}
+
+test "however a stretch is renamed over weeks, no lifetime changes, once warnings are heeded" (
+  seed: u64,
+) with scenarios {
+  var rng = random.new(seed)
+  names = ["soo-1", "soo-2", "soo-3"]
+  with_town(() => {
+    var name = names[0], now = hour(0), rows = List<Text>()
+    for i in 0..8 {
+      now += 12h * rng.below(10)
+      options = "--area town --now {now}"
+      next_name = names[rng.below(3)]
+      rename(name, next_name)
+      rows = rows.map(row => row.replace(name, next_name))
+      name = next_name
+
+      batch = List.filled_by(rng.below(4), _ => {
+        at = now - 1h * rng.below(if rng.below(4) == 0 { 200 } else { 12 })
+        "{at},{name},{if rng.below(3) == 0 { "blocked,scooter" } else { "passed," }}\n"
+      })
+
+      rows.extend(batch)
+      run_and_heed(options, "update -", header + batch.join(""), rows)
+      for other in names {
+        if other != name and (i == 7 or rng.below(4) == 0) {
+          run_and_heed(options, "rename {other} {name}", "", rows)
+        }
+      }
+    }
+
+    renamed = run_command("--area town --now {now} --json plan")
+    save_memory_of("")
+    expect run_command("--area town --now {now} --json update -", input: header + rows.join(""))
+      == renamed
+  })
+}
