@@ -80,8 +80,7 @@
   the latest on each stretch and those on either side of a blockage. Blockages are never forgotten.
   If a new one is older than that, and a later passage is known, the run warns on standard error and
   says which passages to read again. Its age is counted from that run's `--now`, so turning `--now`
-  back can hide the warning. A rename warns in the same way, of a blockage that still stood under
-  the old name, if the new name has a later passage.
+  back can hide the warning. The same goes for a rename's warning.
 - A `memory.json` that's damaged, or a broken link, is refused. A run that finds none says so just
   before it saves, so it does even if the save then fails, but not if it's refused.
 - A repeated robot or an unknown junction is a bad row, even for a robot that's already out. A

@@ -144,6 +144,10 @@ until you `rename` it, or it's closed or reported there. Every run that prints a
 standard error, until you `rename` or `reopen` the old name. Like any reopening, the latter counts
 as a passage at that time.
 
+A merge gives the warning of late blockages if either name has a blockage that's over three days old,
+cleared or not, and the other has a later passage. It gives the earliest such blockage's time. This
+warning may be needless, since the program can't tell whether a passage that matters was forgotten.
+
 A run goes by the map that it read when it began. If one of that map's stretches has lost its name or
 its junctions by the time that the run reads the memory, it exits with 1 and saves nothing, so run
 it again. That way, a run that overlaps a rename can't mix the old map with the new memory.
@@ -234,10 +238,10 @@ closures are out of order or have a person twice. It's proved that once these ch
 - Which rechecks a dispatch gives out, how many and to whom, that a round's ways are the shortest
   and its depot the nearest, its `until`, and the order of rounds and of what calls them back.
 - That repeating reports, or splitting them among runs, doesn't change the lifetimes, once you've
-  done what any warning of late blockages says.
+  done what any warning of late blockages says. That can't bring back an old reopening that was
+  forgotten, since no file of reports has it (bug 4 in REVIEWS.md).
 - That the plan after a rename, with its lifetimes, is what it would have been had the stretch
-  always had its new name, once you've done what any warning of late blockages says. Late blockages
-  that are reported under the new name before the rename can go without that warning.
+  always had its new name, once you've done what any warning of late blockages says.
 - The warning of blockages that have left the map, and that `reopen` then gets back to a plan.
 - The warning that passages from the future have been forgotten.
 - That a crash or a second run can't spoil a change, and that a run which overlaps a rename acts as

@@ -46,6 +46,12 @@ pub fn History.has_news_after(self, moment: Moment) -> Bool {
   @passages.any(passage => passage > moment) or @blockages.any(blockage => blockage.at > moment)
 }
 
+// The times of the blockages that have a later passage in `other`.
+pub fn History.blockages_cleared_by(self, other: History) -> List<Moment> {
+  latest = other.latest_passage() else return []
+  @blockages.map(blockage => blockage.at).filter(at => at < latest)
+}
+
 fn History.latest_passage(self) -> Moment? { @passages.keys().max() }
 
 // In the order in which they began.

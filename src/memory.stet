@@ -359,28 +359,27 @@ pub fn Memory.is_closed(self, stretch: Text) -> Bool {
 pub fn Memory.earliest_late_blockage(self, change: Change) -> Moment? {
   match change {
     :learn(reports, now) => @earliest_late_among(reports, now)
-    :rename(from, to, now) => @earliest_late_among(@standing_as_reports(from, to), now)
+    :rename(from, to, now) => @earliest_late_between(from, to, now)
     :close(_, _) | :reopen(_, _, _) | :dispatch(_, _, _) | :recall(_, _) => none
   }
 }
 
 fn Memory.earliest_late_among(self, reports: [Report], now: Moment) -> Moment? {
   late = reports.filter(report => {
-    :blocked(obstacle) = report.outcome else return false
-    history = @histories.get(report.stretch) else return false
     report.at < now - detail_period
-      and not history.blockages.has(Blockage { at: report.at, obstacle })
+      and @is_new_blockage(report)
+      and @histories.get(report.stretch) is some(history)
       and history.passages.any(passage => passage > report.at)
   })
 
   late.map(report => report.at).min()
 }
 
-// What still blocks the old name comes to the new one as if it were reported late.
-fn Memory.standing_as_reports(self, from: Text, to: Text) -> List<Report> {
-  history = @histories.get(from) else return []
-  history.current_spells()
-    .map(spell => Report { stretch: to, at: spell.first_seen, outcome: :blocked(spell.obstacle) })
+// Each name forgets its passages with no regard for the other's blockages, cleared or not.
+fn Memory.earliest_late_between(self, from: Text, to: Text, now: Moment) -> Moment? {
+  (old_name, new_name) = (try @histories.get(from), try @histories.get(to))
+  times = old_name.blockages_cleared_by(new_name) + new_name.blockages_cleared_by(old_name)
+  times.filter(at => at < now - detail_period).min()
 }
 
 // `clock` is the computer's, whatever time the change is dated with.

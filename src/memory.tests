@@ -309,10 +309,27 @@ test "one round may stop at both names, and another may drive over them" {
   expect memory.rounds[1].home == ["c", "c"]
 }
 
-test "a rename is late only for an old blockage that the new name's passages alone clear" {
-  memory =
-    memory_of([blocked("a", 1), passed("a", 2), blocked("a", 3), passed("b", 50), passed("c", 3)])
-  expect memory.earliest_late_blockage(:rename("a", "b", hour(76))) == hour(3)
-  expect memory.earliest_late_blockage(:rename("a", "b", hour(75))) is none
-  expect memory.earliest_late_blockage(:rename("a", each("c", "d"), hour(76))) is none
+test "a rename is late for either name's old blockage, if the other name has a later passage" {
+  memory = memory_of([
+    blocked("a", 1),
+    passed("a", 2),
+    blocked("a", 3),
+    passed("b", 50),
+    passed("c", 1),
+    blocked("e", 1),
+    passed("e", 2),
+    blocked("f", 0),
+    passed("f", 9),
+  ])
+  is_backward = each(false, true)
+  (other, at, expected) = each(
+    ("b", 74, some(hour(1))),
+    ("b", 73, none),
+    ("c", 99, none),
+    ("d", 99, none),
+    ("e", 99, some(hour(1))),
+    ("f", 99, some(hour(0))),
+  )
+  (from, to) = if is_backward { (other, "a") } else { ("a", other) }
+  expect memory.earliest_late_blockage(:rename(from, to, hour(at))) == expected
 }
