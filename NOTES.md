@@ -45,20 +45,21 @@
   computer's clock. Other people's dates don't matter. Closing a stretch again with an earlier date
   leaves your later closure. Names that tie are ordered by their bytes, so `Mari` is before `jaan`.
 - A blockage is new unless one of that kind is saved for that stretch at that time, so reading a
-  report again forgets no passage from the future. A stretch is named only if it loses one. The older
-  blockages that only such a passage cleared then stand again.
+  report again forgets no passage from the future. A stretch is named only if it loses one. The
+  older blockages that only such a passage cleared then stand again.
 - A stretch that leaves the map is still remembered. An `update` or `dispatch` that's refused
   because a person had closed it says so in place of any fault in its input. A map that's itself
   wrong, such as one with an address that no stretch leads to, is refused by every command until
   it's mended.
 - If one person closed both names of a renamed stretch at the same time, the new name's closure is
   kept. A reopening from before the rename lifts no closure of the other name, though it can count
-  as a passage. A report or reopening under either name can answer a stop under the other.
+  as a passage. A report or such a reopening under either name can answer a stop under the other.
 - A name isn't remembered for being in a round that's over, or in the part that's behind its robot.
   A rename moves all that's remembered, even what's dated later than its `--now`.
 - A run is refused if one of its stretches is renamed, removed or given other ends meanwhile, even
   if `rename` hasn't been run yet, or if `stretches.csv` can no longer be read. It takes no notice
-  of other edits, such as a new length, stretch or address.
+  of other edits, such as a new length, stretch or address. So if its map had neither name of a
+  rename, it may call the new one off the map.
 - A recheck goes to the nearest depot. The best come first on every run, so a small detour waits for
   as long as larger ones fill the list.
 - A recheck is listed until a report answers it, a better one takes its place, or it's dispatched.

@@ -64,8 +64,8 @@ that's dated later still.
 A passage or reopening with such a date would hide real blockages. So when `update` takes a new
 blockage, it forgets that stretch's passages and reopenings that are dated later than the computer's
 clock (not `--now`), and names the stretch on standard error. The limit is that once the clock
-reaches such a date, it's believed. It also counts until that stretch has a new report of a blockage,
-even against one that a `rename` merges in.
+reaches such a date, it's believed. Only `update` forgets such a passage, so it can still hide a
+blockage that a `rename` merges in, until robots report another.
 
 Give reports that are over three days old to one `update`, or oldest day first. Old passages are
 forgotten, so blockages that follow them in a later run can teach wrong lifetimes. That run warns
@@ -100,9 +100,9 @@ stop of the new round that it lengthens least, among those that stay within thei
 round ends at the depot that's nearest its last stop, and never counts on crossing a closure.
 
 Every plan shows the rounds that are out, each with its whole length but only what's still ahead. A
-stop is answered by any report or reopening of its stretch that's dated later than the dispatch. It
-stays ahead until the stops before it have been answered too, and until then it isn't listed under
-Rechecks or dispatched again.
+stop is answered by any report of its stretch that's dated later than the dispatch, or such a
+reopening that leaves no closure. It stays ahead until the stops before it have been answered too,
+and until then it isn't listed under Rechecks or dispatched again.
 
 A round is over when no stop is ahead, or at its `until`, which is 30 minutes after its dispatch,
 plus a minute for each 50 m or part of it. `recall` ends it sooner, and exits with 1 if that robot
@@ -121,8 +121,8 @@ its memory over:
 
 That moves the robots' reports, each person's closure with its name, time and note, and the
 stretch's places in the rounds that are out. The plan is then what it would have been had the
-sidewalk always been called `volta-2`. A rename isn't a passage, so it answers no stop and teaches no
-lifetime. Reports that still say `volta-1` are refused.
+sidewalk always been called `volta-2`. A rename isn't a passage, so it answers no stop and teaches
+no lifetime. Reports that still say `volta-1` are refused.
 
 It exits with 1 and saves nothing if the old name is still on the map, if the new one isn't, or if
 nothing is remembered under the old one. Otherwise it takes your word that they're the same
@@ -141,16 +141,17 @@ Then give `update` any reports that it refused.
 
 A stretch that only robots had found blocked doesn't stop the plan. It's open under its new name,
 until you `rename` it, or it's closed or reported there. Every run that prints a plan warns of it on
-standard error, until you `rename` or `reopen` the old name. Like any reopening, the latter counts
-as a passage at that time.
+standard error, until you `rename` or `reopen` the old name. The latter counts as a passage at that
+time.
 
-A merge gives the warning of late blockages if either name has a blockage that's over three days old,
-cleared or not, and the other has a later passage. It gives the earliest such blockage's time. This
-warning may be needless, since the program can't tell whether a passage that matters was forgotten.
+A merge gives the warning of late blockages if either name has a blockage that's over three days
+old, cleared or not, and the other has a later passage. It gives the earliest such blockage's time.
+This warning may be needless, since the program can't tell whether a passage that matters was
+forgotten.
 
-A run goes by the map that it read when it began. If one of that map's stretches has lost its name or
-its junctions by the time that the run reads the memory, it exits with 1 and saves nothing, so run
-it again. That way, a run that overlaps a rename can't mix the old map with the new memory.
+A run goes by the map that it read when it began. If one of that map's stretches has lost its name
+or its junctions by the time that the run reads the memory, it exits with 1 and saves nothing, so
+run it again. That way, a run that overlaps a rename can't mix the old map with the new memory.
 
 A name that's moved to another sidewalk can't be noticed. The closure goes with the name, and the
 sidewalk that was closed is open.
@@ -178,9 +179,9 @@ every saved date that the clock has reached.
 - The plan is made from the memory as it was saved, for `--now` or else the clock, and with room for
   as many rechecks as were asked for.
 - No report that's dated before 2020 is added to the memory. A run that's refused saves nothing.
-- A person's closure keeps its time and note, until it's lifted or they close that stretch again with
-  a date that's no earlier. Only `close` adds one, and only `rename` moves one or merges two. While
-  a stretch has any, it counts as closed, and is never chosen for a recheck or a round.
+- A person's closure keeps its time and note, until it's lifted or they close that stretch again
+  with a date that's no earlier. Only `close` adds one, and only `rename` moves one or merges two.
+  While a stretch has any, it counts as closed, and is never chosen for a recheck or a round.
 - A reopening lifts only the closure of the person that it names, or else the stretch's only one. It
   counts as a passage exactly if none is left. It's refused if that person has none, if it names
   nobody and there are several, or if it's dated before the closure, unless that's dated later than
@@ -189,7 +190,8 @@ every saved date that the clock has reached.
   stretch has a passage or reopening with a later date, whichever arrived first. Neither reading a
   report twice nor forgetting old passages changes that.
 - An update that brings a stretch a new blockage forgets the passages saved for it that are later
-  than the clock, so none of those can hide it. No command otherwise loses a stretch's latest passage.
+  than the clock, so none of those can hide it. No command otherwise loses a stretch's latest
+  passage.
 - A rename gives the new name the blockages and the latest passage of both names, and the old name's
   places in the rounds. Everyone who closed either name keeps their later closure. It leaves nothing
   under the old name, and changes nothing about any third stretch, but for forgetting the finished
@@ -232,8 +234,9 @@ closures are out of order or have a person twice. It's proved that once these ch
   and the rest of what's printed.
 - That a good command isn't refused, and that a `memory.json` from an older version still opens.
 - Which passages are kept besides each stretch's latest, and that a rename moves those too. They
-  don't affect what's closed.
-- The lifetimes, chances, exact next looks, detours, and the number of addresses behind each closure.
+  don't affect what's closed, unless the latest is from the future and gets forgotten.
+- The lifetimes, chances, exact next looks, detours, and the number of addresses behind each
+  closure.
 - That routes are the shortest, each recheck's distance, and how ties between rechecks are broken.
 - Which rechecks a dispatch gives out, how many and to whom, that a round's ways are the shortest
   and its depot the nearest, its `until`, and the order of rounds and of what calls them back.

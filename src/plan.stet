@@ -142,7 +142,7 @@ spec fn Closure.names_holds(self, holds: Holds?) -> Bool {
   }
 }
 
-// Whatever robots have reported, an address waits at most a day after the newest of it for a look.
+// Whatever the obstacle is called, a cut-off address waits at most a day after its newest report.
 spec fn Closure.is_due_in_time(self, area: Area, memory: Memory) -> Bool {
   if @cause is :robots(belief) and @impact is :cuts_off(_) {
     area.stretches.get(@stretch) is some(stretch) and any blockage: Blockage {

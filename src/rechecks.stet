@@ -5,8 +5,7 @@ import ./impact { Impact }
 import ./lifetimes { Lifetimes }
 import ./reach { Reach, Route, can_reach }
 
-// However unlikely it is to be clear, a stretch that cuts off addresses gets a look after this
-// long.
+// A stretch that cuts off addresses is due after this long, however unlikely it is to be clear.
 const longest_wait = 24h
 
 pub type Chance = F64 where 0.0 <= it <= 1.0

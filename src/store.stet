@@ -105,6 +105,7 @@ pub fn change_memory(folder: Path, area: Area, change: Change) -> Memory {
     }
   }
 
+  // The map that the change was made for is the one that was checked against the memory.
   claim before save_memory(_, _) {
     last load_memory(_, checked) returned _ and identical(checked, area)
   }
@@ -211,7 +212,7 @@ fn warn_of_late_blockages(memory: Memory, change: Change) {
   Log.line("sidewalks: {system.unquoted_line(warning)}")
 }
 
-// So does this, since no later run can tell that there were such passages.
+// This has to come before the save, since no later run can tell that there were such passages.
 fn warn_of_future_passages(memory: Memory, change: Change, clock: Moment) {
   :learn(reports, _) = change else return
   for stretch in memory.with_passages_to_doubt(reports, clock) {
