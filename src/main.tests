@@ -16,7 +16,6 @@ const monday_csv: Str = embed "../example/monday.csv"
 const idle_csv: Str = embed "../example/idle.csv"
 
 const header = "time,stretch,outcome,obstacle\n"
-const at_ten = "--area town --now 2025-01-13T10:00:00+02:00"
 
 fn with_town(scene: fn()) {
   files: [(Str, [u8])] = [
@@ -37,17 +36,24 @@ fn next_notice() -> Text {
   if read_file("town/memory.json") is none { no_memory } else { "" }
 }
 
-// Runs a command that has to succeed, and returns what it printed.
-fn output_of(command: Str, input: Str = "") -> Text {
+// `time` is a time of day on Monday, 2025-01-13, in UTC.
+fn command_at(time: Str, command: Str) -> Text { "--area town --now 2025-01-13T{time}Z {command}" }
+
+fn run_at(time: Str, command: Str, input: Str = "") -> CommandResult {
+  run_command(command_at(time, command), input: input)
+}
+
+// Runs a command that has to succeed with no warning, and returns what it printed.
+fn output_at(time: Str, command: Str, input: Str = "") -> Text {
   notice = next_notice()
-  result = run_command("{at_ten} {command}", input: input)
+  result = run_at(time, command, input)
   expect (result.exit_code, result.stderr) == (0, notice)
   result.stdout
 }
 
 // The first column of the plan's first table.
 fn closed_stretches() -> List<Text> {
-  rows = output_of("plan").cut_text("\n\n").0.lines()
+  rows = output_at("08:00:00", "plan").cut_text("\n\n").0.lines()
   rows.last_items(max(rows.size - 2, 0)).map(row => copy row.trim().cut(' ').0)
 }
 
@@ -60,14 +66,14 @@ fn refusal(message: Str, exit_code: u8 = 1) -> CommandResult {
 
 test "closures are remembered from one run to the next" with scenarios {
   with_town(() => {
-    expect not output_of("plan").contains("soo-1")
+    expect not output_at("08:00:00", "plan").contains("soo-1")
     expect read_file("town/memory.json") is none
 
-    monday = output_of("update monday.csv")
+    monday = output_at("08:00:00", "update monday.csv")
     expect monday.contains("soo-1")
-    expect output_of("plan") == monday
-    expect output_of("update monday.csv -", input: monday_csv) == monday
-    expect not output_of("update later.csv").contains("soo-1")
+    expect output_at("08:00:00", "plan") == monday
+    expect output_at("08:00:00", "update monday.csv -", input: monday_csv) == monday
+    expect not output_at("08:00:00", "update later.csv").contains("soo-1")
   })
 }
 
@@ -76,7 +82,7 @@ test "an update learns from every file, in any order" with scenarios {
   with_town(() => {
     write_file("blockages.csv", csv_of(["06:00:00Z,soo-1,blocked,", "06:00:00Z,kopli-1,blocked,"]))
     write_file("passages.csv", csv_of(["05:00:00Z,soo-1,passed,", "07:00:00Z,kopli-1,passed,"]))
-    _ = output_of("update {files}", input: csv_of(["06:00:00Z,volta-1,blocked,"]))
+    _ = output_at("08:00:00", "update {files}", input: csv_of(["06:00:00Z,volta-1,blocked,"]))
     expect closed_stretches() == ["soo-1", "volta-1"]
   })
 }
@@ -91,15 +97,15 @@ test "blockages that come after their passages were forgotten get a warning" wit
   blockages = [1, 8].map(day => "2025-01-0{day}T06:00:00Z,soo-1,blocked,scooter\n").join("")
   passages = [1, 8].map(day => "2025-01-0{day}T07:00:00Z,soo-1,passed,\n").join("")
   with_town(() => {
-    _ = output_of("update -", input: header + passages)
-    result = run_command("{at_ten} update -", input: header + blockages)
+    _ = output_at("08:00:00", "update -", input: header + passages)
+    result = run_at("08:00:00", "update -", input: header + blockages)
     expect (result.exit_code, result.stderr)
       == (0, warning_of_late_blockages("2025-01-01T06:00:00.000Z"))
 
     // It's mended as the warning says, and the same blockages don't bring it back.
-    mended = output_of("update -", input: header + passages)
+    mended = output_at("08:00:00", "update -", input: header + passages)
     expect mended.ends_with("scooter  1.1 hours        2     2\n")
-    expect output_of("update -", input: header + blockages) == mended
+    expect output_at("08:00:00", "update -", input: header + blockages) == mended
   })
 }
 
@@ -120,26 +126,26 @@ test "how reports are split among runs changes no plan, once warnings are heeded
     for batch in batches {
       rows.extend(batch)
       notice = next_notice()
-      result = run_command("{at_ten} update -", input: header + batch.join(""))
+      result = run_at("08:00:00", "update -", input: header + batch.join(""))
       expect result.exit_code == 0 and result.stderr.starts_with(notice)
       if result.stderr == notice { continue }
 
       since = result.stderr.trim().cut_last(' ').1 else panic("it has several words")
       expect result.stderr == warning_of_late_blockages(since)
       passages = rows.filter(row => row.contains("passed") and row[..19] >= since[..19])
-      _ = output_of("update -", input: header + passages.join(""))
+      _ = output_at("08:00:00", "update -", input: header + passages.join(""))
     }
 
-    piecemeal = output_of("plan --json")
+    piecemeal = output_at("08:00:00", "plan --json")
     write_file("town/memory.json", `{"histories":{},"holds":{}}`)
-    expect output_of("update - --json", input: header + rows.join("")) == piecemeal
+    expect output_at("08:00:00", "update - --json", input: header + rows.join("")) == piecemeal
   })
 }
 
 test "a reopening that's dated by --now clears only older blockages" with scenarios {
   // Monday's snowbank on soo-1 was reported at 07:15Z.
   (time, is_cleared) = each(("07:14:59", false), ("07:15:00", false), ("07:15:01", true))
-  commands = ["{at_ten} update monday.csv", "--area town --now 2025-01-13T{time}Z reopen soo-1"]
+  commands = [command_at("08:00:00", "update monday.csv"), command_at(time, "reopen soo-1")]
   with_town(() => {
     for command in each(commands.map(text => text), commands.reversed()) {
       expect run_command(command).exit_code == 0
@@ -153,8 +159,9 @@ test "good news from a leap second doesn't override a blockage from just after i
   leap = "2024-12-31T23:59:60.9Z"
   with_town(() => {
     write_file("leap.csv", "{header}{leap},soo-1,passed,\n")
-    _ = output_of("update -", input: "{header}2025-01-01T00:00:00.2Z,soo-1,blocked,\n")
-    command = each("{at_ten} update leap.csv", "--area town --now {leap} reopen soo-1")
+    _ = output_at("08:00:00", "update -", input: "{header}2025-01-01T00:00:00.2Z,soo-1,blocked,\n")
+    command =
+      each(command_at("08:00:00", "update leap.csv"), "--area town --now {leap} reopen soo-1")
     expect run_command(command).exit_code == 0
     expect closed_stretches() == ["soo-1"]
   })
@@ -162,8 +169,8 @@ test "good news from a leap second doesn't override a blockage from just after i
 
 test "a reopening that's dated before a person's closure is refused" with scenarios {
   with_town(() => {
-    _ = output_of("close soo-1 --by Mari")
-    expect run_command("--area town --now 2025-01-13T07:59:59Z reopen soo-1")
+    _ = output_at("08:00:00", "close soo-1 --by Mari")
+    expect run_at("07:59:59", "reopen soo-1")
       == refusal("Mari closed soo-1 later than that, at 2025-01-13T08:00:00.000Z")
     expect closed_stretches() == ["soo-1"]
   })
@@ -177,9 +184,10 @@ fn save_closure_by_mari(at: Str) {
 test "a closure that's later than the clock can be reopened, even off the map" with scenarios {
   with_town(() => {
     save_closure_by_mari("2999-01-13T07:00:00Z")
-    expect output_of("reopen kopli-1").contains("closed by Mari")
-    if each(false, true) { rename("soo-1", "soo-2") }
-    expect run_command("{each(at_ten, "--area town")} reopen soo-1").exit_code == 0
+    expect output_at("08:00:00", "reopen kopli-1").contains("closed by Mari")
+    if each(false, true) { rename_on_map("soo-1", "soo-2") }
+    command = each(command_at("08:00:00", "reopen soo-1"), "--area town reopen soo-1")
+    expect run_command(command).exit_code == 0
     expect closed_stretches() == []
   })
 }
@@ -200,7 +208,7 @@ test "a closure that's made while a reopening is underway isn't from the future"
     (reopening, closing) = sim.pause_at_file_operation(
       operation,
       1m,
-      () => run_command("{at_ten} reopen soo-1"),
+      () => run_at("08:00:00", "reopen soo-1"),
       _ => {
         wait(1s)
         save_closure_by_mari("{Clock.now()}")
@@ -236,7 +244,10 @@ test "a report is taken if it was made while the run waited for it" with scenari
 
 test "the plan lists closures and the addresses that they cut off" with scenarios {
   with_town(() => {
-    expect output_of("close kalaranna-1 --by Mari --note parade") == """
+    options = "--area town --now 2025-01-13T10:00:00+02:00"
+    result = run_command("{options} close kalaranna-1 --by Mari --note parade")
+    expect (result.exit_code, result.stderr) == (0, no_memory)
+    expect result.stdout == """
       Closures: 1
         stretch      why                     since              effect                clear by now  next look
         kalaranna-1  closed by Mari: parade  2025-01-13 08:00Z  cuts off 2 addresses  -             -
@@ -255,34 +266,32 @@ test "the plan lists closures and the addresses that they cut off" with scenario
 
 test "rechecks are limited by --rechecks, in text and in JSON" with scenarios {
   with_town(() => {
-    expect output_of("update monday.csv --rechecks 1").contains("""
+    expect output_at("08:00:00", "update monday.csv --rechecks 1").contains("""
       Rechecks: 1
         stretch      depot       distance  route
         kalaranna-1  Telliskivi  980 m     telliskivi-1 > kopli-2 > malmi-1 > volta-1
 
       """)
-    expect output_of("plan --json -n 0")
+    expect output_at("08:00:00", "plan --json -n 0")
       .contains(`"rechecks":[],"rounds":[],"cut_off":["Kalaranna 8",`)
   })
 }
 
 test "what a person closes, only a person reopens" with scenarios {
   with_town(() => {
-    expect run_command("--area town --now 2025-01-13T06:00:00Z close soo-1 --by Mari").exit_code
-      == 0
-    expect output_of("update later.csv").contains("soo-1")
-    expect not output_of("reopen soo-1").contains("soo-1")
-    expect not output_of("plan").contains("soo-1")
+    expect run_at("06:00:00", "close soo-1 --by Mari").exit_code == 0
+    expect output_at("08:00:00", "update later.csv").contains("soo-1")
+    expect not output_at("08:00:00", "reopen soo-1").contains("soo-1")
+    expect not output_at("08:00:00", "plan").contains("soo-1")
   })
 }
 
 test "a person's word has to name a stretch, and a closure has to name the person" with scenarios {
   with_town(() => {
-    expect run_command("{at_ten} close soo --by Mari")
-      == refusal("the map has no stretch named soo")
-    expect run_command("{at_ten} reopen soo") == refusal("the map has no stretch named soo")
-    expect run_command("{at_ten} close soo-1").exit_code == 2
-    expect run_command("{at_ten} close soo-1 --by '{each("", " ", "\u{a0}")}'")
+    expect run_at("08:00:00", "close soo --by Mari") == refusal("the map has no stretch named soo")
+    expect run_at("08:00:00", "reopen soo") == refusal("the map has no stretch named soo")
+    expect run_at("08:00:00", "close soo-1").exit_code == 2
+    expect run_at("08:00:00", "close soo-1 --by '{each("", " ", "\u{a0}")}'")
       == refusal("--by: can't be blank (see --help)", exit_code: 2)
   })
 }
@@ -290,7 +299,7 @@ test "a person's word has to name a stretch, and a closure has to name the perso
 test "one bad row means that nothing is saved" with scenarios {
   with_town(() => {
     write_file("bad.csv", "{header}2025-01-13T09:50:00+02:00,nowhere,passed,\n")
-    expect run_command("{at_ten} update monday.csv bad.csv")
+    expect run_at("08:00:00", "update monday.csv bad.csv")
       == refusal("bad.csv: the map has no stretch named nowhere, on line 2")
     expect read_file("town/memory.json") is none
   })
@@ -299,7 +308,7 @@ test "one bad row means that nothing is saved" with scenarios {
 test "a report from a clock that was reset is refused, with its batch" with scenarios {
   rows = "2025-01-13T08:00:00Z,lai-1,blocked,scooter\n1970-01-01T00:03:00Z,lai-1,blocked,scooter\n"
   with_street("pikk-2", "lai-1", () => {
-    expect run_command("{at_nine} update -", input: header + rows)
+    expect run_at("09:00:00", "update -", input: header + rows)
       == refusal("-: 1970-01-01T00:03:00.000Z is before 2020, on line 3")
     expect read_file("town/memory.json") is none
   })
@@ -332,7 +341,8 @@ test "--now and what's saved may be dated before 2020" with scenarios {
   with_town(() => {
     history = scooter_at_six.replace("2025", "1970")
     write_file("town/memory.json", "\{\"histories\":\{\"soo-1\":{history}},\"holds\":\{}}")
-    expect output_of("update -", input: header).contains("soo-1    scooter  1970-01-13 06:00Z")
+    expect output_at("08:00:00", "update -", input: header)
+      .contains("soo-1    scooter  1970-01-13 06:00Z")
     command = each("plan", "close soo-1 --by Mari", "reopen soo-1")
     expect run_command("--area town --now 1971-01-01T00:00:00Z {command}").exit_code == 0
     expect closed_stretches().is_empty() == (command == "reopen soo-1")
@@ -343,7 +353,7 @@ test "a damaged memory is reported, and left as it is" with scenarios {
   damaged = each(`{"histories":`, `{"histories":{}}`, `{"histories":{"soo-1":{}},"holds":{}}`)
   with_town(() => {
     write_file("town/memory.json", damaged)
-    result = run_command("{at_ten} update monday.csv")
+    result = run_at("08:00:00", "update monday.csv")
     expect result.exit_code == 1 and result.stderr.contains("memory.json is damaged")
     expect read_file("town/memory.json") == damaged
   })
@@ -361,9 +371,9 @@ test "a run that finds no memory says so once, and otherwise acts as on an empty
   )
   with_town(() => {
     write_file("town/memory.json", `{"histories":{},"holds":{}}`)
-    stdout = output_of(command)
+    stdout = output_at("08:00:00", command)
     remove_file("town/memory.json")
-    expect run_command("{at_ten} {command}") == CommandResult { stdout, stderr: no_memory }
+    expect run_at("08:00:00", command) == CommandResult { stdout, stderr: no_memory }
   })
 }
 
@@ -376,13 +386,14 @@ test "a memory that's a broken link isn't taken for an empty one" with scenarios
       }
     })
 
-    expect run_command("{at_ten} {command}")
+    expect run_at("08:00:00", command)
       == refusal(`"town/memory.json": no such file or folder`, exit_code: 2)
     expect read_file("town/moved.json") is none
   })
 }
 
-fn rename(from: Str, to: Str) {
+// Edits stretches.csv, and runs no command.
+fn rename_on_map(from: Str, to: Str) {
   stretches = read_file("town/stretches.csv") else panic("the town has a map")
   write_file("town/stretches.csv", stretches.replace(from, to))
 }
@@ -412,36 +423,34 @@ test "there's no plan, update or dispatch while a person's closure is off the ma
     "dispatch gone.csv",
   )
   with_town(() => {
-    _ = output_of("update monday.csv")
-    plan = output_of("close {stretch} --by Mari")
+    _ = output_at("08:00:00", "update monday.csv")
+    plan = output_at("08:00:00", "close {stretch} --by Mari")
     saved = read_file("town/memory.json")
-    rename(stretch, "uus-1")
-    expect run_command("{at_ten} {command}") == held_back([("Mari", stretch)])
+    rename_on_map(stretch, "uus-1")
+    expect run_at("08:00:00", command) == held_back([("Mari", stretch)])
     expect read_file("town/memory.json") == saved
 
-    rename("uus-1", stretch)
-    expect output_of("plan") == plan
+    rename_on_map("uus-1", stretch)
+    expect output_at("08:00:00", "plan") == plan
   })
 }
 
 test "a closure moves to a new name by closing that and reopening the old one" with scenarios {
   with_town(() => {
-    _ = output_of("close volta-1 --by Mari")
-    _ = output_of("close soo-1 --by Jaan")
-    rename("volta-1", "volta-2")
-    rename("soo-1", "soo-2")
-    expect run_command("{at_ten} close volta-2 --by Mari")
+    _ = output_at("08:00:00", "close volta-1 --by Mari")
+    _ = output_at("08:00:00", "close soo-1 --by Jaan")
+    rename_on_map("volta-1", "volta-2")
+    rename_on_map("soo-1", "soo-2")
+    expect run_at("08:00:00", "close volta-2 --by Mari")
       == held_back([("Mari", "volta-1"), ("Jaan", "soo-1")], exit_code: 0)
-    expect run_command("{at_ten} reopen volta-1 --json")
+    expect run_at("08:00:00", "reopen volta-1 --json")
       == held_back([("Jaan", "soo-1")], exit_code: 0)
-    expect run_command("{at_ten} close soo-1 --by Jaan")
+    expect run_at("08:00:00", "close soo-1 --by Jaan")
       == refusal("the map has no stretch named soo-1")
-    expect output_of("reopen soo-1").starts_with("Closures: 1")
+    expect output_at("08:00:00", "reopen soo-1").starts_with("Closures: 1")
     expect closed_stretches() == ["volta-2"]
   })
 }
-
-const at_nine = "--area town --now 2025-01-13T09:00:00Z"
 
 const scooter_at_six =
   `{"passages":[],"blockages":[{"at":"2025-01-13T06:00:00.000Z","obstacle":"scooter"}]}`
@@ -465,12 +474,12 @@ test "a saved closure that's off the map holds back the plan until it's reopened
       "town/memory.json",
       "\{\"histories\":\{\"lai-1\":{scooter_at_six}},\"holds\":{holds}}",
     )
-    expect run_command("{at_nine} --json plan") == held_back([("Mari", "pikk-2")])
-    expect run_command("{at_nine} update -", input: csv_of(["08:30:00Z,pikk-1,blocked,snowbank"]))
+    expect run_at("09:00:00", "--json plan") == held_back([("Mari", "pikk-2")])
+    expect run_at("09:00:00", "update -", input: csv_of(["08:30:00Z,pikk-1,blocked,snowbank"]))
       == held_back([("Mari", "pikk-2")])
-    expect run_command("{at_nine} close vene-1 --by Jaan")
+    expect run_at("09:00:00", "close vene-1 --by Jaan")
       == held_back([("Mari", "pikk-2")], exit_code: 0)
-    expect run_command("{at_nine} reopen pikk-2") == CommandResult {
+    expect run_at("09:00:00", "reopen pikk-2") == CommandResult {
       stdout: """
         Closures: 2
           stretch  why             since              effect              clear by now  next look
@@ -502,14 +511,14 @@ test "a blockage that's off the map gets a warning until it's reopened" with sce
     + "Kinds of obstacle: 1\n  kind     typically lasts  seen  cleared\n"
   with_street("pikk-2", "uus-1", () => {
     write_file("town/memory.json", "\{\"histories\":\{\"lai-1\":{scooter_at_six}},\"holds\":\{}}")
-    expect run_command("{at_nine} plan") == CommandResult {
+    expect run_at("09:00:00", "plan") == CommandResult {
       stdout: nothing_closed + "  scooter  2.0 hours        1     0\n",
       stderr: warning_of_blockage("lai-1"),
     }
 
-    expect run_command("{at_nine} reopen lai-1")
+    expect run_at("09:00:00", "reopen lai-1")
       == CommandResult { stdout: nothing_closed + "  scooter  1.8 hours        1     1\n" }
-    expect run_command("{at_nine} reopen lai-1") == refusal("the map has no stretch named lai-1")
+    expect run_at("09:00:00", "reopen lai-1") == refusal("the map has no stretch named lai-1")
   })
 }
 
@@ -615,10 +624,10 @@ test "no closure goes missing unannounced" (steps: List<Step>, is_json: Bool) wi
     for i, step in steps + way_back {
       if step is :toggle(one) {
         if model.missing.has(one) {
-          rename("new-{one.name}", one.id)
+          rename_on_map("new-{one.name}", one.id)
           model.missing.retain(other => other != one)
         } else {
-          rename(one.id, "new-{one.name}")
+          rename_on_map(one.id, "new-{one.name}")
           model.missing.add(one)
         }
       }
@@ -637,7 +646,7 @@ test "no closure goes missing unannounced" (steps: List<Step>, is_json: Bool) wi
       if exit_code != 0 { expect read_file("town/memory.json") == saved }
     }
 
-    expect output_of("plan").starts_with("Closures: none")
+    expect output_at("08:00:00", "plan").starts_with("Closures: none")
   })
 }
 
@@ -669,33 +678,39 @@ table Concurrent | arguments: Str {
 test "two commands at once act as if one ran after the other" with scenarios {
   (first, second) = (each(Concurrent.all), each(Concurrent.all))
   with_town(() => {
-    check_concurrent("{at_ten} {first.arguments}", "{at_ten} {second.arguments}")
+    check_concurrent(
+      command_at("08:00:00", first.arguments),
+      command_at("08:00:00", second.arguments),
+    )
   })
 }
 
 test "two commands at once take turns while a closed stretch is off the map" with scenarios {
   (first, second) = (each(Concurrent.all), each(Concurrent.all))
   with_town(() => {
-    _ = output_of("update -", input: csv_of(["06:00:00Z,soo-1,blocked,"]))
-    if each(false, true) { _ = output_of("close soo-1 --by Jaan") }
-    rename("soo-1", "soo-2")
+    _ = output_at("08:00:00", "update -", input: csv_of(["06:00:00Z,soo-1,blocked,"]))
+    if each(false, true) { _ = output_at("08:00:00", "close soo-1 --by Jaan") }
+    rename_on_map("soo-1", "soo-2")
     write_file("monday.csv", monday_csv.replace("soo-1", "soo-2"))
-    check_concurrent("{at_ten} {first.arguments}", "{at_ten} {second.arguments}")
+    check_concurrent(
+      command_at("08:00:00", first.arguments),
+      command_at("08:00:00", second.arguments),
+    )
   })
 }
 
 test "whatever fails, the memory is the old one or the new one" with scenarios {
   command = each("update monday.csv", "close soo-1 --by Mari", "reopen kopli-1")
   with_town(() => {
-    _ = output_of("update later.csv")
-    _ = output_of("close kopli-1 --by Jaan")
-    check_all_or_nothing("{at_ten} {command}", reads: ["{at_ten} plan"])
+    _ = output_at("08:00:00", "update later.csv")
+    _ = output_at("08:00:00", "close kopli-1 --by Jaan")
+    check_all_or_nothing(command_at("08:00:00", command), reads: [command_at("08:00:00", "plan")])
   })
 }
 
 test "if the plan can't be printed, the exit code says so and the change is kept" with scenarios {
   with_town(() => {
-    update = start_command("{at_ten} update -")
+    update = start_command(command_at("08:00:00", "update -"))
     update.close_output()
     update.type_text(monday_csv)
     update.close_input()
@@ -717,17 +732,6 @@ const monday_json = """
   """
 
 const robots_header = "robot,junction,range\n"
-
-fn run_at(time: Str, command: Str, input: Str = "") -> CommandResult {
-  run_command("--area town --now 2025-01-13T{time}Z {command}", input: input)
-}
-
-// The same for a command that has to succeed with no warning. It returns what that printed.
-fn output_at(time: Str, command: Str, input: Str = "") -> Text {
-  result = run_at(time, command, input)
-  expect (result.exit_code, result.stderr) == (0, "")
-  result.stdout
-}
 
 // R12 set out at 09:00, to try kalaranna-1 and then vabriku-2 by 10:10.
 fn with_round(scene: fn()) {
@@ -804,7 +808,10 @@ test "two dispatches at once take turns" with scenarios {
     write_file("town/memory.json", monday_json)
     write_file("rival.csv", robots_header + rival)
     limit = each(1, 3)
-    check_concurrent("{at_nine} dispatch idle.csv -n {limit}", "{at_nine} dispatch rival.csv")
+    check_concurrent(
+      command_at("09:00:00", "dispatch idle.csv -n {limit}"),
+      command_at("09:00:00", "dispatch rival.csv"),
+    )
   })
 }
 
@@ -914,9 +921,9 @@ test "a round is called back while a stretch ahead is closed, and isn't rerouted
         + `"call_back":["kopli-2"]}]`
     )
 
-    rename("volta-1", "volta-2")
+    rename_on_map("volta-1", "volta-2")
     expect output_at("09:23:00", "plan").contains("call back: volta-1, kopli-2\n")
-    rename("volta-2", "volta-1")
+    rename_on_map("volta-2", "volta-1")
     expect output_at("09:24:00", "reopen kopli-2")
       .contains("10:10Z  volta-1 > try vabriku-2 > malmi-1")
   })
@@ -966,10 +973,10 @@ test "a recall frees the robot's stops" with scenarios {
 test "a recall is saved even when the plan is held back" with scenarios {
   with_round(() => {
     _ = output_at("09:01:00", "close soo-1 --by Mari")
-    rename("soo-1", "soo-2")
+    rename_on_map("soo-1", "soo-2")
     expect run_at("09:02:00", "recall R07") == refusal("R07 has no round out")
     expect run_at("09:02:00", "recall R12") == held_back([("Mari", "soo-1")], exit_code: 0)
-    rename("soo-2", "soo-1")
+    rename_on_map("soo-2", "soo-1")
     expect not output_at("09:03:00", "plan").contains("Rounds")
   })
 }
@@ -978,8 +985,7 @@ test "a round that ends while another run dispatches is ended before it or after
   ending = each("recall R12", "update answers.csv", "close volta-1 --by Mari")
   with_round(() => {
     write_file("answers.csv", csv_of(["09:10:00Z,kalaranna-1,passed,"]))
-    later = "--area town --now 2025-01-13T09:20:00Z"
-    check_concurrent("{later} {ending}", "{later} dispatch idle.csv")
+    check_concurrent(command_at("09:20:00", ending), command_at("09:20:00", "dispatch idle.csv"))
   })
 }
 
@@ -988,7 +994,7 @@ test "whatever fails, a dispatch or a recall is saved completely or not at all" 
     write_file("town/memory.json", monday_json)
     command = each("dispatch idle.csv", "recall R12")
     if command == "recall R12" { _ = output_at("09:00:00", "dispatch idle.csv") }
-    check_all_or_nothing("{at_nine} {command}", reads: ["{at_nine} plan"])
+    check_all_or_nothing(command_at("09:00:00", command), reads: [command_at("09:00:00", "plan")])
   })
 }
 
@@ -1120,10 +1126,10 @@ test "no plan doubles a robot or a stop, or routes through a closure, as time go
 fn with_new_names(scene: fn()) {
   with_round(() => {
     _ = output_at("08:30:00", "close valgevase-1 --by Mari --note 'street fair'")
-    rename("kopli-1", "kopli-3")
-    rename("valgevase-1", "valgevase-2")
-    rename("volta-1", "volta-2")
-    rename("kalaranna-1", "sadama-1")
+    rename_on_map("kopli-1", "kopli-3")
+    rename_on_map("valgevase-1", "valgevase-2")
+    rename_on_map("volta-1", "volta-2")
+    rename_on_map("kalaranna-1", "sadama-1")
     scene()
   })
 }
@@ -1242,10 +1248,10 @@ test "reports under the new names carry on from those under the old" with scenar
 
 test "a rename ends the warning of a blockage that's off the map, and keeps it" with scenarios {
   with_town(() => {
-    plan = output_of("update monday.csv")
-    rename("soo-1", "soo-2")
-    expect run_command("{at_ten} plan").stderr == warning_of_blockage("soo-1")
-    expect output_of("rename soo-1 soo-2") == plan.replace("soo-1", "soo-2")
+    plan = output_at("08:00:00", "update monday.csv")
+    rename_on_map("soo-1", "soo-2")
+    expect run_at("08:00:00", "plan").stderr == warning_of_blockage("soo-1")
+    expect output_at("08:00:00", "rename soo-1 soo-2") == plan.replace("soo-1", "soo-2")
   })
 }
 
@@ -1254,19 +1260,22 @@ test "a rename that comes after the new name's passages were forgotten gets a wa
   blockage = "2025-01-01T06:00:00Z,soo-1,blocked,scooter\n"
   passages = [1, 8].map(day => "2025-01-0{day}T07:00:00Z,soo-2,passed,\n").join("")
   with_town(() => {
-    _ = output_of("update -", input: header + blockage)
-    rename("soo-1", "soo-2")
-    expect run_command("{at_ten} update -", input: header + passages).exit_code == 0
-    result = run_command("{at_ten} rename soo-1 soo-2")
+    _ = output_at("08:00:00", "update -", input: header + blockage)
+    rename_on_map("soo-1", "soo-2")
+    expect run_at("08:00:00", "update -", input: header + passages).exit_code == 0
+    result = run_at("08:00:00", "rename soo-1 soo-2")
     expect (result.exit_code, result.stderr)
       == (0, warning_of_late_blockages("2025-01-01T06:00:00.000Z"))
 
     // Once that's heeded, it's as if the stretch had always had its new name.
-    mended = output_of("update -", input: header + passages)
+    mended = output_at("08:00:00", "update -", input: header + passages)
     expect mended != result.stdout
     remove_file("town/memory.json")
-    expect output_of("update -", input: header + blockage.replace("soo-1", "soo-2") + passages)
-      == mended
+    expect output_at(
+      "08:00:00",
+      "update -",
+      input: header + blockage.replace("soo-1", "soo-2") + passages,
+    ) == mended
   })
 }
 
@@ -1286,7 +1295,7 @@ test "after a rename, plans are those of a town where it always had the new name
     for i in 0..10 {
       now = hour(9) + 5m * (i + 1)
       options = "--now {now} --json"
-      if i == edit_step { rename(id, "uus-1") }
+      if i == edit_step { rename_on_map(id, "uus-1") }
       if i == rename_step {
         expect run_command("--area town {options} rename {id} uus-1")
           == run_command("--area twin {options} plan")
@@ -1319,7 +1328,7 @@ test "after a rename, plans are those of a town where it always had the new name
 // R12 is still on its way to vabriku-2, and R40 has been sent to try it as vabriku-3.
 test "a rename doesn't leave two robots on their way to one stretch" with scenarios {
   with_round(() => {
-    rename("vabriku-2", "vabriku-3")
+    rename_on_map("vabriku-2", "vabriku-3")
     expect run_at("09:05:00", "update -", csv_of(["07:00:00Z,vabriku-3,blocked,scooter"])).exit_code
       == 0
     expect run_at("09:06:00", "dispatch -", "{robots_header}R40,park,9000\n").stdout
@@ -1344,22 +1353,26 @@ test "a rename and another command at once take turns" with scenarios {
     "dispatch rival.csv",
   )
   with_round(() => {
-    rename("vabriku-2", "vabriku-3")
-    rename("volta-1", "volta-2")
+    rename_on_map("vabriku-2", "vabriku-3")
+    rename_on_map("volta-1", "volta-2")
     expect run_at("09:05:00", "update -", csv_of(["07:00:00Z,vabriku-3,blocked,scooter"])).exit_code
       == 0
     write_file("answers.csv", csv_of(["09:10:00Z,vabriku-3,passed,"]))
     write_file("rival.csv", "{robots_header}R40,park,9000\n")
-    later = "--area town --now 2025-01-13T09:20:00Z"
-    check_concurrent("{later} rename vabriku-2 vabriku-3", "{later} {rival}")
+    check_concurrent(
+      command_at("09:20:00", "rename vabriku-2 vabriku-3"),
+      command_at("09:20:00", rival),
+    )
   })
 }
 
 test "whatever fails, a rename is saved completely or not at all" with scenarios {
   with_round(() => {
     _ = output_at("09:00:00", "close vabriku-2 --by Mari")
-    rename("vabriku-2", "vabriku-3")
-    check_all_or_nothing("{at_nine} rename vabriku-2 vabriku-3", reads: ["{at_nine} plan"])
+    rename_on_map("vabriku-2", "vabriku-3")
+    check_all_or_nothing(command_at("09:00:00", "rename vabriku-2 vabriku-3"), reads: [
+      command_at("09:00:00", "plan"),
+    ])
   })
 }
 
@@ -1499,15 +1512,16 @@ test "each person's closure stands until it's lifted, whatever the others do" (s
         6 => expect run_command("{options} reopen {id}").exit_code
           == if sidewalks[here].reopen(none, at) { 0 } else { 1 }
         else => {
-          rename(id, "uus-1")
+          rename_on_map(id, "uus-1")
           expect run_command("{options} rename {id} {sidewalks[1 - here].id}").exit_code == 0
-          rename("uus-1", id)
-          _ = output_of("update -", input: csv_of(["06:00:00Z,{id},blocked,scooter"]))
+          rename_on_map("uus-1", id)
+          _ = output_at("08:00:00", "update -", input: csv_of(["06:00:00Z,{id},blocked,scooter"]))
           sidewalks.edit_two(1 - here, here, (to, from) => to.take_over(edit from))
         }
       }
 
-      (printed, plan) = (json.decode<Printed>(output_of("plan --json")), output_of("plan"))
+      (printed, plan) =
+        (json.decode<Printed>(output_at("08:00:00", "plan --json")), output_at("08:00:00", "plan"))
       for sidewalk in sidewalks { sidewalk.expect_in(printed, plan) }
     }
   })
@@ -1515,12 +1529,12 @@ test "each person's closure stands until it's lifted, whatever the others do" (s
 
 test "closures that are off the map name each person, and are lifted one at a time" with scenarios {
   with_town(() => {
-    for by in ["Mari", "Jaan"] { _ = output_of("close volta-1 --by {by}") }
-    rename("volta-1", "volta-2")
-    expect run_command("{at_ten} plan") == held_back([("Jaan", "volta-1"), ("Mari", "volta-1")])
-    expect run_command("{at_ten} reopen volta-1 --by Jaan")
+    for by in ["Mari", "Jaan"] { _ = output_at("08:00:00", "close volta-1 --by {by}") }
+    rename_on_map("volta-1", "volta-2")
+    expect run_at("08:00:00", "plan") == held_back([("Jaan", "volta-1"), ("Mari", "volta-1")])
+    expect run_at("08:00:00", "reopen volta-1 --by Jaan")
       == held_back([("Mari", "volta-1")], exit_code: 0)
-    expect output_of("reopen volta-1 --by Mari").starts_with("Closures: none")
+    expect output_at("08:00:00", "reopen volta-1 --by Mari").starts_with("Closures: none")
   })
 }
 
@@ -1528,8 +1542,8 @@ test "people who close and reopen one stretch at once take turns" with scenarios
   first = each("close soo-1 --by Mari", "reopen soo-1 --by Jaan", "reopen soo-1")
   second = each("close soo-1 --by Liis", "reopen soo-1 --by Mari")
   with_town(() => {
-    _ = output_of("close soo-1 --by Jaan")
-    check_concurrent("{at_ten} {first}", "{at_ten} {second}")
+    _ = output_at("08:00:00", "close soo-1 --by Jaan")
+    check_concurrent(command_at("08:00:00", first), command_at("08:00:00", second))
   })
 }
 
@@ -1541,9 +1555,9 @@ test "a run that waits for its input through a rename is refused" with scenarios
   with_town(() => {
     write_file("town/memory.json", monday_json)
     _ = output_at("09:00:00", "update -", csv_of(["08:50:00Z,volta-1,blocked,snowbank"]))
-    waiting = start_command("{at_nine} {command}")
+    waiting = start_command(command_at("09:00:00", command))
     wait(1m)
-    rename("volta-1", "volta-2")
+    rename_on_map("volta-1", "volta-2")
     _ = output_at("09:00:00", "rename volta-1 volta-2")
     saved = read_file("town/memory.json")
 
@@ -1567,7 +1581,7 @@ fn outcome_of(run: CommandResult, renaming: CommandResult) -> (Int, Text, Int, M
 }
 
 fn rename_volta() -> CommandResult {
-  rename("volta-1", "volta-2")
+  rename_on_map("volta-1", "volta-2")
   run_at("09:00:00", "rename volta-1 volta-2")
 }
 
@@ -1637,7 +1651,7 @@ test "a waiting run goes by the map that it began with, if that still has the ri
   )
   with_town(() => {
     write_file("town/memory.json", monday_json)
-    waiting = start_command("{at_nine} dispatch -")
+    waiting = start_command(command_at("09:00:00", "dispatch -"))
     wait(1m)
     write_file("town/stretches.csv", edited)
     waiting.type_text(idle_csv)
@@ -1692,7 +1706,7 @@ test "a passage from the future is believed once the clock reaches it, whatever 
 
 test "a reopening that's saved while an update waits isn't from the future" with scenarios {
   with_town(() => {
-    _ = output_of("update later.csv")
+    _ = output_at("08:00:00", "update later.csv")
     update = start_command("--area town update -")
     wait(10m)
     expect run_command("--area town reopen soo-1").exit_code == 0
@@ -1740,11 +1754,11 @@ test "putting a name back warns of the passages that the other name forgot" with
   (on_13th, on_20th) =
     ("--area town --now 2025-01-13T10:00:00Z", "--area town --now 2025-01-20T10:00:00Z")
   with_town(() => {
-    _ = output_of("update -", input: csv_of(["08:00:00Z,volta-1,blocked,scooter"]))
-    rename("volta-1", "volta-2")
+    _ = output_at("08:00:00", "update -", input: csv_of(["08:00:00Z,volta-1,blocked,scooter"]))
+    rename_on_map("volta-1", "volta-2")
     expect run_command("{on_13th} update -", input: header + passages[0]).exit_code == 0
     expect run_command("{on_20th} update -", input: header + passages[1]).exit_code == 0
-    rename("volta-2", "volta-1")
+    rename_on_map("volta-2", "volta-1")
     result = run_command("{on_20th} rename volta-2 volta-1")
     expect (result.exit_code, result.stderr)
       == (0, warning_of_late_blockages("2025-01-13T08:00:00.000Z"))
@@ -1791,7 +1805,7 @@ test "however a stretch is renamed over weeks, no lifetime changes, once warning
       now += 12h * rng.below(10)
       options = "--area town --now {now}"
       next_name = names[rng.below(3)]
-      rename(name, next_name)
+      rename_on_map(name, next_name)
       rows = rows.map(row => row.replace(name, next_name))
       name = next_name
 
