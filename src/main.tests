@@ -1,4 +1,5 @@
 // These tests run the real main on a simulated machine.
+import csv
 import file_details
 import json { Json }
 import random
@@ -59,6 +60,48 @@ fn closed_stretches() -> List<Text> {
 
 // Reports from 2025-01-13, whose rows begin with the time of day.
 fn csv_of(rows: [Str]) -> Text { header + rows.map(row => "2025-01-13T{row}\n").join("") }
+
+data ReportRow { time: Moment, stretch: Text, outcome: Text, obstacle: Text }
+data OldBlockage { at: Moment, obstacle: Text }
+data OldHistory { passages: List<Moment> = [], blockages: List<OldBlockage> = [] }
+data OldMemory { histories: Map<Text, OldHistory>, holds: Map<Text, Hold> }
+
+ReportRow is csv.Csv
+OldMemory is Json
+
+// Writes memory.json in its oldest form, which has no rounds and one closure for each stretch.
+// `reports` is CSV, as for `update`, but it may have any date and any stretch.
+fn write_memory(reports: Str = header, holds: [(Text, Hold)] = []) {
+  var histories = Map<Text, OldHistory>()
+  for row in csv.decode<ReportRow>(reports, ',') {
+    edit history = histories.get_or_insert(row.stretch, OldHistory {})
+    if row.outcome == "passed" {
+      history.passages.push(row.time)
+    } else {
+      history.blockages.push(OldBlockage { at: row.time, obstacle: row.obstacle })
+    }
+  }
+
+  write_file("town/memory.json", json.encode(OldMemory { histories, holds: Map.of_pairs(holds) }))
+}
+
+test "the memories that these tests write are in the oldest form" with scenarios {
+  expected = [
+    `{"histories":{"soo-1":{"passages":["2025-01-13T05:00:00.000Z"],`,
+    `"blockages":[{"at":"2025-01-13T06:00:00.000Z","obstacle":"scooter"}]}},`,
+    `"holds":{"volta-1":{"by":"Mari","at":"2025-01-13T07:00:00.000Z"}}}`,
+  ]
+  with_town(() => {
+    reports = csv_of(["05:00:00Z,soo-1,passed,", "06:00:00Z,soo-1,blocked,scooter"])
+    write_memory(reports, holds: [("volta-1", by_mari(hour(7)))])
+    expect read_file("town/memory.json") == expected.join("")
+  })
+}
+
+fn by_mari(at: Moment) -> Hold { Hold { by: "Mari", at, note: none } }
+
+// 2999-01-13T07:00:00Z, which is later than the simulated clock.
+const far_future = Moment.from_seconds(32_473_206_000)
 
 fn refusal(message: Str, exit_code: u8 = 1) -> CommandResult {
   CommandResult { exit_code, stderr: "sidewalks: {message}\n" }
@@ -137,7 +180,7 @@ test "how reports are split among runs changes no plan, once warnings are heeded
     }
 
     piecemeal = output_at("08:00:00", "plan --json")
-    write_file("town/memory.json", `{"histories":{},"holds":{}}`)
+    write_memory()
     expect output_at("08:00:00", "update - --json", input: header + rows.join("")) == piecemeal
   })
 }
@@ -176,14 +219,9 @@ test "a reopening that's dated before a person's closure is refused" with scenar
   })
 }
 
-fn save_closure_by_mari(at: Str) {
-  holds = `{"soo-1":{"by":"Mari","at":"TIME"}}`.replace("TIME", at)
-  write_file("town/memory.json", "\{\"histories\":\{},\"holds\":{holds}}")
-}
-
 test "a closure that's later than the clock can be reopened, even off the map" with scenarios {
   with_town(() => {
-    save_closure_by_mari("2999-01-13T07:00:00Z")
+    write_memory(holds: [("soo-1", by_mari(far_future))])
     expect output_at("08:00:00", "reopen kopli-1").contains("closed by Mari")
     if each(false, true) { rename_on_map("soo-1", "soo-2") }
     command = each(command_at("08:00:00", "reopen soo-1"), "--area town reopen soo-1")
@@ -194,8 +232,7 @@ test "a closure that's later than the clock can be reopened, even off the map" w
 
 test "a blockage that's later than the clock outlasts a reopening" with scenarios {
   with_town(() => {
-    history = scooter_at_six.replace("2025", "2999")
-    write_file("town/memory.json", "\{\"histories\":\{\"soo-1\":{history}},\"holds\":\{}}")
+    write_memory("{header}2999-01-13T06:00:00Z,soo-1,blocked,scooter\n")
     expect run_command("--area town reopen soo-1").exit_code == 0
     expect closed_stretches() == ["soo-1"]
   })
@@ -204,14 +241,14 @@ test "a blockage that's later than the clock outlasts a reopening" with scenario
 test "a closure that's made while a reopening is underway isn't from the future" with scenarios {
   operation = each(1..=40)
   with_town(() => {
-    save_closure_by_mari("{Clock.now()}")
+    write_memory(holds: [("soo-1", by_mari(Clock.now()))])
     (reopening, closing) = sim.pause_at_file_operation(
       operation,
       1m,
       () => run_at("08:00:00", "reopen soo-1"),
       _ => {
         wait(1s)
-        save_closure_by_mari("{Clock.now()}")
+        write_memory(holds: [("soo-1", by_mari(Clock.now()))])
       },
     )
 
@@ -339,8 +376,7 @@ test "an area can begin with a report from the first moment of 2020" with scenar
 
 test "--now and what's saved may be dated before 2020" with scenarios {
   with_town(() => {
-    history = scooter_at_six.replace("2025", "1970")
-    write_file("town/memory.json", "\{\"histories\":\{\"soo-1\":{history}},\"holds\":\{}}")
+    write_memory("{header}1970-01-13T06:00:00Z,soo-1,blocked,scooter\n")
     expect output_at("08:00:00", "update -", input: header)
       .contains("soo-1    scooter  1970-01-13 06:00Z")
     command = each("plan", "close soo-1 --by Mari", "reopen soo-1")
@@ -370,7 +406,7 @@ test "a run that finds no memory says so once, and otherwise acts as on an empty
     "dispatch idle.csv",
   )
   with_town(() => {
-    write_file("town/memory.json", `{"histories":{},"holds":{}}`)
+    write_memory()
     stdout = output_at("08:00:00", command)
     remove_file("town/memory.json")
     expect run_at("08:00:00", command) == CommandResult { stdout, stderr: no_memory }
@@ -452,9 +488,6 @@ test "a closure moves to a new name by closing that and reopening the old one" w
   })
 }
 
-const scooter_at_six =
-  `{"passages":[],"blockages":[{"at":"2025-01-13T06:00:00.000Z","obstacle":"scooter"}]}`
-
 // Three stretches lead from the depot to the market, the school and the harbor.
 fn with_street(second: Str, third: Str, scene: fn()) {
   stretches = "stretch,from,to,meters\npikk-1,depot,market,100\n{second},market,school,200\n"
@@ -468,12 +501,8 @@ fn with_street(second: Str, third: Str, scene: fn()) {
 }
 
 test "a saved closure that's off the map holds back the plan until it's reopened" with scenarios {
-  holds = `{"pikk-2":{"by":"Mari","at":"2025-01-13T07:00:00.000Z"}}`
   with_street("vene-1", "lai-1", () => {
-    write_file(
-      "town/memory.json",
-      "\{\"histories\":\{\"lai-1\":{scooter_at_six}},\"holds\":{holds}}",
-    )
+    write_memory(csv_of(["06:00:00Z,lai-1,blocked,scooter"]), holds: [("pikk-2", by_mari(hour(7)))])
     expect run_at("09:00:00", "--json plan") == held_back([("Mari", "pikk-2")])
     expect run_at("09:00:00", "update -", input: csv_of(["08:30:00Z,pikk-1,blocked,snowbank"]))
       == held_back([("Mari", "pikk-2")])
@@ -510,7 +539,7 @@ test "a blockage that's off the map gets a warning until it's reopened" with sce
   nothing_closed = "Closures: none\n\nRechecks: none\n\nAddresses cut off: none\n\n"
     + "Kinds of obstacle: 1\n  kind     typically lasts  seen  cleared\n"
   with_street("pikk-2", "uus-1", () => {
-    write_file("town/memory.json", "\{\"histories\":\{\"lai-1\":{scooter_at_six}},\"holds\":\{}}")
+    write_memory(csv_of(["06:00:00Z,lai-1,blocked,scooter"]))
     expect run_at("09:00:00", "plan") == CommandResult {
       stdout: nothing_closed + "  scooter  2.0 hours        1     0\n",
       stderr: warning_of_blockage("lai-1"),
@@ -719,24 +748,12 @@ test "if the plan can't be printed, the exit code says so and the change is kept
   })
 }
 
-// What Monday's reports left, before there were rounds.
-const monday_json = """
-  \{"histories":\{
-    "kopli-1":\{"passages":["2025-01-13T05:55:00.000Z"],
-      "blockages":[\{"at":"2025-01-13T05:10:00.000Z","obstacle":"scooter"}]},
-    "kalaranna-1":\{"passages":["2025-01-13T06:05:00.000Z"],
-      "blockages":[\{"at":"2025-01-13T06:20:00.000Z","obstacle":"scooter"}]},
-    "vabriku-2":\{"passages":[],"blockages":[\{"at":"2025-01-13T06:40:00.000Z","obstacle":"scooter"}]},
-    "soo-1":\{"passages":[],"blockages":[\{"at":"2025-01-13T07:15:00.000Z","obstacle":"snowbank"}]}},
-  "holds":\{}}
-  """
-
 const robots_header = "robot,junction,range\n"
 
 // R12 set out at 09:00, to try kalaranna-1 and then vabriku-2 by 10:10.
 fn with_round(scene: fn()) {
   with_town(() => {
-    write_file("town/memory.json", monday_json)
+    write_memory(monday_csv)
     _ = output_at("09:00:00", "dispatch idle.csv")
     scene()
   })
@@ -744,7 +761,7 @@ fn with_round(scene: fn()) {
 
 test "a dispatch makes rounds, which are remembered and take the rechecks' place" with scenarios {
   with_town(() => {
-    write_file("town/memory.json", monday_json)
+    write_memory(monday_csv)
     printed = output_at("09:00:00", "dispatch -", input: idle_csv)
     expect printed == """
       Closures: 3
@@ -776,7 +793,7 @@ test "a dispatch makes rounds, which are remembered and take the rechecks' place
 test "a robot that's out gets nothing, and nor is a stop that's ahead given out again"
     with scenarios {
   with_town(() => {
-    write_file("town/memory.json", monday_json)
+    write_memory(monday_csv)
     _ = output_at("09:00:00", "dispatch idle.csv -n 1")
     printed = output_at("09:01:00", "dispatch -", input: "{robots_header}R12,school,9000\n")
     expect printed.contains("Rechecks: 1") and printed.contains("Rounds: 1")
@@ -805,7 +822,7 @@ test "one bad robot means that none is sent" with scenarios {
 test "two dispatches at once take turns" with scenarios {
   rival = each("R12,museum,9000", "R40,museum,9000")
   with_town(() => {
-    write_file("town/memory.json", monday_json)
+    write_memory(monday_csv)
     write_file("rival.csv", robots_header + rival)
     limit = each(1, 3)
     check_concurrent(
@@ -931,7 +948,7 @@ test "a round is called back while a stretch ahead is closed, and isn't rerouted
 
 test "a closure that's behind a robot doesn't call it back" with scenarios {
   with_town(() => {
-    write_file("town/memory.json", monday_json)
+    write_memory(monday_csv)
     _ = output_at("09:00:00", "dispatch -", "{robots_header}R07,station,9000\n")
     expect output_at("09:05:00", "close kopli-1 --by Mari").contains("call back: kopli-1\n")
     expect output_at("09:20:00", "reopen kalaranna-1").contains("Z  volta-1 > try vabriku-2")
@@ -991,7 +1008,7 @@ test "a round that ends while another run dispatches is ended before it or after
 
 test "whatever fails, a dispatch or a recall is saved completely or not at all" with scenarios {
   with_town(() => {
-    write_file("town/memory.json", monday_json)
+    write_memory(monday_csv)
     command = each("dispatch idle.csv", "recall R12")
     if command == "recall R12" { _ = output_at("09:00:00", "dispatch idle.csv") }
     check_all_or_nothing(command_at("09:00:00", command), reads: [command_at("09:00:00", "plan")])
@@ -999,10 +1016,9 @@ test "whatever fails, a dispatch or a recall is saved completely or not at all" 
 }
 
 test "a recheck that fits nobody stays listed, and a round is gone at its until" with scenarios {
-  holds = `"holds":{"valgevase-1":{"by":"Mari","at":"2999-01-13T07:00:00.000Z"}}`
   idle = "{robots_header}R12,depot,1959\nR07,station,710\nR08,station,800\n"
   with_town(() => {
-    write_file("town/memory.json", monday_json.replace(`"holds":{}`, holds))
+    write_memory(monday_csv, holds: [("valgevase-1", by_mari(far_future))])
     dispatched = output_at("09:00:00", "--rechecks 1 dispatch -", idle)
     expect dispatched == """
       Closures: 4
@@ -1106,7 +1122,7 @@ test "no plan doubles a robot or a stop, or routes through a closure, as time go
 ) with scenarios {
   var rng = random.new(seed)
   with_town(() => {
-    write_file("town/memory.json", monday_json)
+    write_memory(monday_csv)
     for i in 0..16 {
       now = hour(9) + 5m * i + 10m * rng.below(6)
       (command, input) = random_command(edit rng, now)
@@ -1376,8 +1392,8 @@ test "whatever fails, a rename is saved completely or not at all" with scenarios
   })
 }
 
-const gas_leak = `{"by":"Jaan","at":"2025-01-13T08:00:00.000Z","note":"gas leak"}`
-const street_fair = `{"by":"Mari","at":"2025-01-13T09:00:00.000Z","note":"street fair"}`
+const gas_leak = Hold { by: "Jaan", at: hour(8), note: "gas leak" }
+const street_fair = Hold { by: "Mari", at: hour(9), note: "street fair" }
 
 const closed_by_both = """
   Closures: 1
@@ -1391,22 +1407,18 @@ const closed_by_both = """
 
   """
 
-// It's in the form that was saved while a stretch could have only one person's closure.
-fn save_memory_of(histories: Str, holds: Str = "") {
-  write_file("town/memory.json", "\{\"histories\":\{{histories}},\"holds\":\{{holds}}}")
-}
-
 test "a gas leak outlasts someone else's street fair" with scenarios {
   kinds = "\nKinds of obstacle: 1\n  kind     typically lasts  seen  cleared\n"
     + "  scooter  2.0 hours        1     0\n"
   as_json = [
     `{"closures":[{"stretch":"vene-1","effect":{"cuts_off":1},`,
-    "\"person\":{street_fair},\"earlier\":[{gas_leak}]}],",
+    `"person":{"by":"Mari","at":"2025-01-13T09:00:00.000Z","note":"street fair"},`,
+    `"earlier":[{"by":"Jaan","at":"2025-01-13T08:00:00.000Z","note":"gas leak"}]}],`,
     `"rechecks":[],"rounds":[],"cut_off":["Sadama 5"],`,
     `"obstacles":[{"kind":"scooter","typical_minutes":120,"seen":1,"cleared":0}]}`,
   ]
   with_street("vene-1", "lai-1", () => {
-    save_memory_of("\"vene-1\":{scooter_at_six.replace("T06", "T07")}", "\"vene-1\":{gas_leak}")
+    write_memory(csv_of(["07:00:00Z,vene-1,blocked,scooter"]), holds: [("vene-1", gas_leak)])
     expect output_at("09:00:00", "close vene-1 --by Mari --note 'street fair'")
       == closed_by_both + kinds
     expect output_at("09:05:00", "--json plan") == "{as_json.join("")}\n"
@@ -1435,7 +1447,7 @@ test "a gas leak outlasts someone else's street fair" with scenarios {
 
 test "a rename that merges keeps a gas leak beside someone else's street fair" with scenarios {
   with_street("vene-1", "lai-1", () => {
-    save_memory_of("", "\"vene-0\":{gas_leak},\"vene-1\":{street_fair}")
+    write_memory(holds: [("vene-0", gas_leak), ("vene-1", street_fair)])
     expect output_at("09:30:00", "rename vene-0 vene-1")
       == "{closed_by_both}\nKinds of obstacle: none\n"
   })
@@ -1494,10 +1506,8 @@ test "each person's closure stands until it's lifted, whatever the others do" (s
     // Jaan's first closure was made while the clock was fast.
     first = Hold { by: "Jaan", at: Clock.now() + 24h, note: "fast" }
     sidewalks[0].close(first)
-    save_memory_of(
-      "\"soo-1\":{scooter_at_six},\"volta-1\":{scooter_at_six}",
-      "\"soo-1\":\{\"by\":\"Jaan\",\"at\":\"{first.at}\",\"note\":\"fast\"}",
-    )
+    scooters = csv_of(["06:00:00Z,soo-1,blocked,scooter", "06:00:00Z,volta-1,blocked,scooter"])
+    write_memory(scooters, holds: [("soo-1", first)])
     for i in 0..12 {
       (here, at) = (rng.below(2), hour(7 + rng.below(3)))
       (id, by) = (copy sidewalks[here].id, ["Jaan", "Mari", "mari"][rng.below(3)])
@@ -1553,7 +1563,7 @@ test "a run that waits for its input through a rename is refused" with scenarios
     ("update -", csv_of(["08:55:00Z,volta-1,blocked,roadworks"])),
   )
   with_town(() => {
-    write_file("town/memory.json", monday_json)
+    write_memory(monday_csv)
     _ = output_at("09:00:00", "update -", csv_of(["08:50:00Z,volta-1,blocked,snowbank"]))
     waiting = start_command(command_at("09:00:00", command))
     wait(1m)
@@ -1600,7 +1610,7 @@ test "a run that overlaps a rename acts as if before it or after it, or else is 
     "rename uus-1 volta-1",
   )
   with_town(() => {
-    write_file("town/memory.json", monday_json.replace("soo-1", "uus-1"))
+    write_memory(monday_csv.replace("soo-1", "uus-1"))
     write_file("snow.csv", csv_of(["08:55:00Z,volta-1,blocked,snowbank"]))
     setup = csv_of(["08:50:00Z,volta-1,blocked,snowbank"])
     expect run_at("09:00:00", "update -", setup).exit_code == 0
@@ -1650,7 +1660,7 @@ test "a waiting run goes by the map that it began with, if that still has the ri
     ),
   )
   with_town(() => {
-    write_file("town/memory.json", monday_json)
+    write_memory(monday_csv)
     waiting = start_command(command_at("09:00:00", "dispatch -"))
     wait(1m)
     write_file("town/stretches.csv", edited)
@@ -1685,7 +1695,7 @@ test "a new blockage isn't hidden by a passage from the future" with scenarios {
 
     """
   with_street("vene-1", "lai-1", () => {
-    save_memory_of(`"lai-1":{"passages":["2999-01-13T07:00:00.000Z"],"blockages":[]}`)
+    write_memory("{header}{far_future},lai-1,passed,\n")
     expect run_at("09:00:00", "update -", input)
       == CommandResult { stdout, stderr: warning_of_future_passages("lai-1") }
     expect output_at("09:00:00", "update -", input) == stdout
@@ -1696,7 +1706,7 @@ test "a passage from the future is believed once the clock reaches it, whatever 
     with scenarios {
   has_come = each(false, true)
   with_town(() => {
-    save_memory_of("\"soo-1\":\{\"passages\":[\"{Clock.now() + 1h}\"],\"blockages\":[]}")
+    write_memory("{header}{Clock.now() + 1h},soo-1,passed,\n")
     wait(if has_come { 1h } else { 59m })
     result = run_at("09:00:00", "update -", csv_of(["08:50:00Z,soo-1,blocked,snowbank"]))
     expect result.stderr == if has_come { "" } else { warning_of_future_passages("soo-1") }
@@ -1724,7 +1734,7 @@ test "one misnamed obstacle cuts addresses off for only a day before the next lo
     "08:30:00Z,lai-1,blocked,scooter",
   ])
   with_street("vene-1", "lai-1", () => {
-    save_memory_of("")
+    write_memory()
     expect run_command("--area town --now 2025-01-14T08:30:00Z update -", input: input)
       == CommandResult {
         stdout: """
@@ -1769,10 +1779,9 @@ test "putting a name back warns of the passages that the other name forgot" with
 }
 
 test "a rename warns of an old blockage under the new name" with scenarios {
-  blockage = scooter_at_six.replace("T06", "T08")
-  passage = `{"passages":["2025-01-20T09:30:00.000Z"],"blockages":[]}`
+  rows = "2025-01-13T08:00:00Z,vene-1,blocked,scooter\n2025-01-20T09:30:00Z,vene-2,passed,\n"
   with_street("vene-1", "lai-1", () => {
-    save_memory_of("\"vene-1\":{blockage},\"vene-2\":{passage}")
+    write_memory(header + rows)
     expect run_command("--area town --now 2025-01-20T10:00:00Z rename vene-2 vene-1")
       == CommandResult {
         stdout: "Closures: none\n\nRechecks: none\n\nAddresses cut off: none\n\nKinds of obstacle: 1\n"
@@ -1824,7 +1833,7 @@ test "however a stretch is renamed over weeks, no lifetime changes, once warning
     }
 
     renamed = run_command("--area town --now {now} --json plan")
-    save_memory_of("")
+    write_memory()
     expect run_command("--area town --now {now} --json update -", input: header + rows.join(""))
       == renamed
   })
