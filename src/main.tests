@@ -152,6 +152,24 @@ test "blockages that come after their passages were forgotten get a warning" wit
   })
 }
 
+// Runs a command, and does what any warning of late blockages says. `rows` are all the reports so
+// far, under the name that's on the map. Returns all else that was printed on standard error.
+fn run_and_heed(options: Str, command: Str, input: Str, rows: [Text]) -> Text {
+  result = run_command("{options} {command}", input: input)
+  expect result.exit_code == 0 or result.stderr.contains("nothing is remembered")
+
+  warning =
+    result.stderr.lines().first_where(line => line.contains("days late")) else return result.stderr
+  since = warning.cut_last(' ').1 else panic("it has several words")
+  (before, some(after)) = result.stderr.cut_text(warning_of_late_blockages(since))
+    else panic("the warning has other words")
+
+  passages = rows.filter(row => row.contains("passed") and row[..19] >= since[..19])
+  again = run_command("{options} update -", input: header + passages.join(""))
+  expect again.exit_code == 0
+  "{before}{after}{again.stderr}"
+}
+
 // A report on one of two stretches, from the first twelve days of 2025.
 fn random_row(edit rng: random.Rng) -> Text {
   time = "2025-01-{(1 + rng.below(12)).zero_pad(2)}T{(8 * rng.below(3)).zero_pad(2)}:00:00Z"
@@ -169,14 +187,8 @@ test "how reports are split among runs changes no plan, once warnings are heeded
     for batch in batches {
       rows.extend(batch)
       notice = next_notice()
-      result = run_at("08:00:00", "update -", input: header + batch.join(""))
-      expect result.exit_code == 0 and result.stderr.starts_with(notice)
-      if result.stderr == notice { continue }
-
-      since = result.stderr.trim().cut_last(' ').1 else panic("it has several words")
-      expect result.stderr == warning_of_late_blockages(since)
-      passages = rows.filter(row => row.contains("passed") and row[..19] >= since[..19])
-      _ = output_at("08:00:00", "update -", input: header + passages.join(""))
+      expect run_and_heed("--area town --now {hour(8)}", "update -", header + batch.join(""), rows)
+        == notice
     }
 
     piecemeal = output_at("08:00:00", "plan --json")
@@ -1791,18 +1803,6 @@ test "a rename warns of an old blockage under the new name" with scenarios {
   })
 }
 
-// Runs a command, and does what any warning of late blockages says. `rows` are all the reports so
-// far, under the name that's on the map.
-fn run_and_heed(options: Str, command: Str, input: Str, rows: [Text]) {
-  result = run_command("{options} {command}", input: input)
-  expect result.exit_code == 0 or result.stderr.contains("nothing is remembered")
-
-  warning = result.stderr.lines().first_where(line => line.contains("days late")) else return
-  since = warning.cut_last(' ').1 else panic("it has several words")
-  passages = rows.filter(row => row.contains("passed") and row[..19] >= since[..19])
-  expect run_command("{options} update -", input: header + passages.join("")).exit_code == 0
-}
-
 test "however a stretch is renamed over weeks, no lifetime changes, once warnings are heeded" (
   seed: u64,
 ) with scenarios {
@@ -1824,10 +1824,10 @@ test "however a stretch is renamed over weeks, no lifetime changes, once warning
       })
 
       rows.extend(batch)
-      run_and_heed(options, "update -", header + batch.join(""), rows)
+      _ = run_and_heed(options, "update -", header + batch.join(""), rows)
       for other in names {
         if other != name and (i == 7 or rng.below(4) == 0) {
-          run_and_heed(options, "rename {other} {name}", "", rows)
+          _ = run_and_heed(options, "rename {other} {name}", "", rows)
         }
       }
     }
