@@ -290,7 +290,7 @@ fn run(options: Options) -> Text? {
   if options.json { export.text(plan, area) } else { display.text(plan, area) }
 }
 
-fn main() -> u8 {
+pub fn main() -> u8 {
   claim before io.write_stdout(printed) {
     last run returned some(output) and printed == output.bytes
   }
