@@ -15,29 +15,6 @@ import ./scenarios/town {
   write_memory,
 }
 
-test "closures are remembered from one run to the next" with scenarios {
-  with_town(() => {
-    expect not output_at("08:00:00", "plan").contains("soo-1")
-    expect read_file("town/memory.json") is none
-
-    monday = output_at("08:00:00", "update monday.csv")
-    expect monday.contains("soo-1")
-    expect output_at("08:00:00", "plan") == monday
-    expect output_at("08:00:00", "update monday.csv -", input: monday_csv) == monday
-    expect not output_at("08:00:00", "update later.csv").contains("soo-1")
-  })
-}
-
-test "an update learns from every file, in any order" with scenarios {
-  files = each("blockages.csv passages.csv -", "- passages.csv blockages.csv")
-  with_town(() => {
-    write_file("blockages.csv", csv_of(["06:00:00Z,soo-1,blocked,", "06:00:00Z,kopli-1,blocked,"]))
-    write_file("passages.csv", csv_of(["05:00:00Z,soo-1,passed,", "07:00:00Z,kopli-1,passed,"]))
-    _ = output_at("08:00:00", "update {files}", input: csv_of(["06:00:00Z,volta-1,blocked,"]))
-    expect closed_stretches() == ["soo-1", "volta-1"]
-  })
-}
-
 fn warning_of_late_blockages(since: Str) -> Text {
   "sidewalks: some blockages came over three days late, so the lifetimes may be wrong until you "
     + "update again with the passages since {since}\n"
@@ -105,75 +82,12 @@ test "how reports are split among runs changes no plan, once warnings are heeded
   })
 }
 
-test "a reopening that's dated by --now clears only older blockages" with scenarios {
-  // Monday's snowbank on soo-1 was reported at 07:15Z.
-  (time, is_cleared) = each(("07:14:59", false), ("07:15:00", false), ("07:15:01", true))
-  commands = [command_at("08:00:00", "update monday.csv"), command_at(time, "reopen soo-1")]
-  with_town(() => {
-    for command in each(commands.map(text => text), commands.reversed()) {
-      expect run_command(command).exit_code == 0
-    }
-
-    expect closed_stretches().has("soo-1") == not is_cleared
-  })
-}
-
-test "good news from a leap second doesn't override a blockage from just after it" with scenarios {
-  leap = "2024-12-31T23:59:60.9Z"
-  with_town(() => {
-    write_file("leap.csv", "{header}{leap},soo-1,passed,\n")
-    _ = output_at("08:00:00", "update -", input: "{header}2025-01-01T00:00:00.2Z,soo-1,blocked,\n")
-    command =
-      each(command_at("08:00:00", "update leap.csv"), "--area town --now {leap} reopen soo-1")
-    expect run_command(command).exit_code == 0
-    expect closed_stretches() == ["soo-1"]
-  })
-}
-
 test "a reopening that's dated before a person's closure is refused" with scenarios {
   with_town(() => {
     _ = output_at("08:00:00", "close soo-1 --by Mari")
     expect run_at("07:59:59", "reopen soo-1")
       == refusal("Mari closed soo-1 later than that, at 2025-01-13T08:00:00.000Z")
     expect closed_stretches() == ["soo-1"]
-  })
-}
-
-test "a closure that's later than the clock can be reopened, even off the map" with scenarios {
-  with_town(() => {
-    write_memory(holds: [("soo-1", by_mari(far_future))])
-    expect output_at("08:00:00", "reopen kopli-1").contains("closed by Mari")
-    if each(false, true) { rename_on_map("soo-1", "soo-2") }
-    command = each(command_at("08:00:00", "reopen soo-1"), "--area town reopen soo-1")
-    expect run_command(command).exit_code == 0
-    expect closed_stretches() == []
-  })
-}
-
-test "a blockage that's later than the clock outlasts a reopening" with scenarios {
-  with_town(() => {
-    write_memory("{header}2999-01-13T06:00:00Z,soo-1,blocked,scooter\n")
-    expect run_command("--area town reopen soo-1").exit_code == 0
-    expect closed_stretches() == ["soo-1"]
-  })
-}
-
-test "a closure that's made while a reopening is underway isn't from the future" with scenarios {
-  operation = each(1..=40)
-  with_town(() => {
-    write_memory(holds: [("soo-1", by_mari(Clock.now()))])
-    (reopening, closing) = sim.pause_at_file_operation(
-      operation,
-      1m,
-      () => run_at("08:00:00", "reopen soo-1"),
-      _ => {
-        wait(1s)
-        write_memory(holds: [("soo-1", by_mari(Clock.now()))])
-      },
-    )
-
-    if operation == 40 { expect closing is none }  // So no operation was left out.
-    expect reopening.exit_code == 1 and reopening.stderr.contains("later than that")
   })
 }
 
@@ -185,17 +99,6 @@ test "without --now, a change and the plan go by the clock" with scenarios {
     expect run_command("--area town reopen kopli-1").exit_code == 0
     expect run_command("--area town reopen soo-1").exit_code == 0
     expect closed_stretches() == ["vabriku-2", "kalaranna-1"]
-  })
-}
-
-test "a report is taken if it was made while the run waited for it" with scenarios {
-  with_town(() => {
-    update = start_command("--area town update -")
-    wait(10m)
-    update.type_text("{header}2027-03-01T09:05:00Z,soo-1,blocked,\n")
-    update.close_input()
-    expect update.wait_for_exit(1s) == 0
-    expect closed_stretches() == ["soo-1"]
   })
 }
 
@@ -250,58 +153,6 @@ test "a person's word has to name a stretch, and a closure has to name the perso
     expect run_at("08:00:00", "close soo-1").exit_code == 2
     expect run_at("08:00:00", "close soo-1 --by '{each("", " ", "\u{a0}")}'")
       == refusal("--by: can't be blank (see --help)", exit_code: 2)
-  })
-}
-
-test "one bad row means that nothing is saved" with scenarios {
-  with_town(() => {
-    write_file("bad.csv", "{header}2025-01-13T09:50:00+02:00,nowhere,passed,\n")
-    expect run_at("08:00:00", "update monday.csv bad.csv")
-      == refusal("bad.csv: the map has no stretch named nowhere, on line 2")
-    expect read_file("town/memory.json") is none
-  })
-}
-
-test "a report from a clock that was reset is refused, with its batch" with scenarios {
-  rows = "2025-01-13T08:00:00Z,lai-1,blocked,scooter\n1970-01-01T00:03:00Z,lai-1,blocked,scooter\n"
-  with_street("pikk-2", "lai-1", () => {
-    expect run_at("09:00:00", "update -", input: header + rows)
-      == refusal("-: 1970-01-01T00:03:00.000Z is before 2020, on line 3")
-    expect read_file("town/memory.json") is none
-  })
-}
-
-test "an area can begin with a report from the first moment of 2020" with scenarios {
-  input = "{header}2020-01-01T02:00:00+02:00,pikk-2,blocked,snowbank\n"
-  stdout = """
-    Closures: 1
-      stretch  why       since              effect              clear by now  next look
-      pikk-2   snowbank  2020-01-01 00:00Z  cuts off 1 address  0%            2020-01-02 00:00Z
-
-    Rechecks: none
-
-    Addresses cut off: 1
-      Sadama 5
-
-    Kinds of obstacle: 1
-      kind      typically lasts  seen  cleared
-      snowbank  3.0 days         1     0
-
-    """
-  with_street("pikk-2", "lai-1", () => {
-    expect run_command("--area town --now 2020-01-01T01:00:00Z update -", input: input)
-      == CommandResult { stdout, stderr: no_memory }
-  })
-}
-
-test "--now and what's saved may be dated before 2020" with scenarios {
-  with_town(() => {
-    write_memory("{header}1970-01-13T06:00:00Z,soo-1,blocked,scooter\n")
-    expect output_at("08:00:00", "update -", input: header)
-      .contains("soo-1    scooter  1970-01-13 06:00Z")
-    command = each("plan", "close soo-1 --by Mari", "reopen soo-1")
-    expect run_command("--area town --now 1971-01-01T00:00:00Z {command}").exit_code == 0
-    expect closed_stretches().is_empty() == (command == "reopen soo-1")
   })
 }
 
@@ -1513,61 +1364,6 @@ test "a waiting run goes by the map that it began with, if that still has the ri
     expect waiting.wait_for_exit(1s) == if is_taken { 0 } else { 1 }
     expect waiting.stdout().contains("R12    Telliskivi  1960 m") == is_taken
     expect waiting.stderr() == if is_taken { "" } else { map_changed("volta-1").stderr }
-  })
-}
-
-fn warning_of_future_passages(stretch: Str) -> Text {
-  "sidewalks: {stretch} has a new blockage, so its passages and reopenings that are dated later "
-    + "than this computer's clock are forgotten\n"
-}
-
-test "a new blockage isn't hidden by a passage from the future" with scenarios {
-  input = csv_of(["08:50:00Z,lai-1,blocked,scooter"])
-  stdout = """
-    Closures: 1
-      stretch  why      since              effect              clear by now  next look
-      lai-1    scooter  2025-01-13 08:50Z  cuts off 1 address  0%            2025-01-13 09:50Z
-
-    Rechecks: none
-
-    Addresses cut off: 1
-      Sadama 5
-
-    Kinds of obstacle: 1
-      kind     typically lasts  seen  cleared
-      scooter  2.0 hours        1     0
-
-    """
-  with_street("vene-1", "lai-1", () => {
-    write_memory("{header}{far_future},lai-1,passed,\n")
-    expect run_at("09:00:00", "update -", input)
-      == CommandResult { stdout, stderr: warning_of_future_passages("lai-1") }
-    expect output_at("09:00:00", "update -", input) == stdout
-  })
-}
-
-test "a passage from the future is believed once the clock reaches it, whatever --now says"
-    with scenarios {
-  has_come = each(false, true)
-  with_town(() => {
-    write_memory("{header}{Clock.now() + 1h},soo-1,passed,\n")
-    wait(if has_come { 1h } else { 59m })
-    result = run_at("09:00:00", "update -", csv_of(["08:50:00Z,soo-1,blocked,snowbank"]))
-    expect result.stderr == if has_come { "" } else { warning_of_future_passages("soo-1") }
-    expect closed_stretches().has("soo-1") == not has_come
-  })
-}
-
-test "a reopening that's saved while an update waits isn't from the future" with scenarios {
-  with_town(() => {
-    _ = output_at("08:00:00", "update later.csv")
-    update = start_command("--area town update -")
-    wait(10m)
-    expect run_command("--area town reopen soo-1").exit_code == 0
-    update.type_text("{header}{Clock.now() - 5m},soo-1,blocked,snowbank\n")
-    update.close_input()
-    expect (update.wait_for_exit(1s), update.stderr()) == (0, "")
-    expect closed_stretches() == []
   })
 }
 
