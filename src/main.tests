@@ -1,9 +1,9 @@
 // The options, the printed plan and the exit codes. The command's other tests are in scenarios/, by
 // subject.
-import server/scenarios { CommandResult, run_command, start_command }
+import server/scenarios { CommandResult, run_command, start_command, write_file }
 import ./scenarios/town {
-  closed_stretches, command_at, csv_of, monday_csv, no_memory, output_at, refusal, with_street,
-  with_town, write_memory,
+  closed_stretches, command_at, csv_of, monday_csv, no_memory, output_at, refusal, run_at,
+  with_street, with_town, with_two_depots, write_memory,
 }
 
 test "without --now, a change and the plan go by the clock" with scenarios {
@@ -109,5 +109,80 @@ test "one misnamed obstacle cuts addresses off for only a day before the next lo
 
           """,
       }
+  })
+}
+
+test "a night's reports make a plan, and refused runs leave it for a forecast" with scenarios {
+  night_csv = """
+    robot,obstacle,outcome,stretch,time
+    R1,Scooter,blocked,pikk-2,2025-01-13T07:00:00+02:00
+    R2,scooter,blocked,aia-1,2025-01-13T06:00:00Z
+    R3,SCOOTER,blocked,uus-1,2025-01-13T06:30:00Z
+    R1,,blocked,vene-1,2025-01-13T08:00:00Z
+
+    """
+  input = csv_of([
+    "05:00:00Z,pikk-2,passed,",
+    "07:00:00Z,vene-1,passed,",
+    "06:00:00Z,aia-1,blocked,scooter",
+  ])
+  plan = """
+    Closures: 4
+      stretch  why      since              effect              clear by now  next look
+      pikk-2   scooter  2025-01-13 05:00Z  no way around       80%           2025-01-13 07:00Z
+      aia-1    scooter  2025-01-13 06:00Z  dead end            69%           2025-01-13 08:00Z
+      vene-1   unknown  2025-01-13 08:00Z  cuts off 1 address  0%            2025-01-13 20:00Z
+      uus-1    scooter  2025-01-13 06:30Z  100 m detour        60%           2025-01-13 08:30Z
+
+    Rechecks: 3
+      stretch  depot  distance  route
+      pikk-2   Hub    100 m     pikk-1
+      uus-1    Port   0 m       at the depot
+      aia-1    Hub    0 m       at the depot
+
+    Addresses cut off: 2
+      Kiriku 1
+      Saare 3
+
+    Kinds of obstacle: 2
+      kind     typically lasts  seen  cleared
+      scooter  2.0 hours        3     0
+      unknown  24.0 hours       1     0
+
+    """
+  forecast = """
+    Closures: 4
+      stretch  why      since              effect              clear by now  next look
+      pikk-2   scooter  2025-01-13 05:00Z  no way around       99%           2025-01-13 07:00Z
+      aia-1    scooter  2025-01-13 06:00Z  dead end            99%           2025-01-13 08:00Z
+      vene-1   unknown  2025-01-13 08:00Z  cuts off 1 address  99%           2025-01-13 20:00Z
+      uus-1    scooter  2025-01-13 06:30Z  100 m detour        99%           2025-01-13 08:30Z
+
+    Rechecks: 2
+      stretch  depot  distance  route
+      vene-1   Hub    100 m     pikk-1
+      pikk-2   Hub    100 m     pikk-1
+
+    Addresses cut off: 2
+      Kiriku 1
+      Saare 3
+
+    Kinds of obstacle: 2
+      kind     typically lasts  seen  cleared
+      scooter  2.0 hours        3     0
+      unknown  24.0 hours       1     0
+
+    """
+  with_two_depots(() => {
+    write_file("night.csv", night_csv)
+    expect run_at("09:00:00", "--rechecks 5 update night.csv -", input)
+      == CommandResult { stdout: plan, stderr: no_memory }
+
+    in_2099 = "--area town --now 2099-01-01T00:00:00Z"
+    expect run_command("{in_2099} close pikk-1 --by Mari")
+      == refusal("only plan can be given a --now in the future")
+    expect run_at("09:00:00", "update gone.csv")
+      == refusal(`"gone.csv": no such file or folder`, exit_code: 2)
+    expect run_command("{in_2099} --rechecks 2 plan") == CommandResult { stdout: forecast }
   })
 }

@@ -5,7 +5,7 @@ import server/scenarios { CommandResult, remove_file, run_command }
 import ../samples { hour }
 import ./town {
   csv_of, header, next_notice, output_at, rename_on_map, run_at, with_street, with_town,
-  write_memory,
+  with_two_depots, write_memory,
 }
 
 fn warning_of_late_blockages(since: Str) -> Text {
@@ -45,6 +45,27 @@ test "blockages that come after their passages were forgotten get a warning" wit
     mended = output_at("08:00:00", "update -", input: header + passages)
     expect mended.ends_with("scooter  1.1 hours        2     2\n")
     expect output_at("08:00:00", "update -", input: header + blockages) == mended
+  })
+}
+
+test "a late blockage gets the warning even if its passage was kept" with scenarios {
+  stdout = """
+    Closures: none
+
+    Rechecks: none
+
+    Addresses cut off: 1
+      Saare 3
+
+    Kinds of obstacle: 1
+      kind     typically lasts  seen  cleared
+      scooter  1.4 hours        1     1
+
+    """
+  with_two_depots(() => {
+    write_memory("{header}2025-01-08T07:00:00Z,lai-1,passed,\n")
+    expect run_at("09:00:00", "update -", "{header}2025-01-08T06:00:00Z,lai-1,blocked,scooter\n")
+      == CommandResult { stdout, stderr: warning_of_late_blockages("2025-01-08T06:00:00.000Z") }
   })
 }
 

@@ -4,8 +4,11 @@ import server/scenarios { read_file, run_command, write_file }
 import ../samples { hour }
 import ./town {
   csv_of, held_back, output_at, random_command, refusal, rename_on_map, robots_header, run_at,
-  with_round,
+  with_round, with_two_depots,
 }
+
+// A memory in today's form. R12 is on its way to vene-0 until 09:19, and R40 to vene-1.
+const two_rounds_json: Str = embed "two_rounds.json"
 
 // Mari closed valgevase-1 and R12 set out, and then four stretches got new names on the map.
 fn with_new_names(scene: fn()) {
@@ -51,6 +54,36 @@ test "a rename doesn't leave two robots on their way to one stretch" with scenar
 
     expect run_at("09:08:00", "recall {each("R12", "R40")}").exit_code == 0
     expect output_at("09:09:00", "rename vabriku-2 vabriku-3").count("try vabriku-3") == 1
+  })
+}
+
+test "a rename that two rounds are in the way of is taken once one is over" with scenarios {
+  stdout = """
+    Closures: 2
+      stretch  why                                       since              effect              clear by now  next look
+      vene-1   scooter                                   2025-01-13 06:00Z  cuts off 1 address  63%           2025-01-13 07:34Z
+      uus-1    closed by Jaan: gas leak; closed by Mari  2025-01-13 07:30Z  100 m detour        -             -
+
+    Rechecks: none
+
+    Rounds: 1
+      robot  depot  distance  until              route
+      R40    Hub    200 m     2025-01-13 09:29Z  pikk-1 > try vene-1 > pikk-1
+
+    Addresses cut off: 2
+      Kiriku 1
+      Saare 3
+
+    Kinds of obstacle: 1
+      kind     typically lasts  seen  cleared
+      scooter  2.2 hours        1     0
+
+    """
+  with_two_depots(() => {
+    write_file("town/memory.json", two_rounds_json)
+    expect run_at("09:00:00", "rename vene-0 vene-1")
+      == refusal("vene-1 would be a stop for both R12 and R40. Recall one of them first")
+    expect output_at("09:19:00", "rename vene-0 vene-1") == stdout
   })
 }
 

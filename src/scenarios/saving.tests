@@ -31,7 +31,7 @@ test "a damaged memory is reported, and left as it is" with scenarios {
   damaged = each(`{"histories":`, `{"histories":{}}`, `{"histories":{"soo-1":{}},"holds":{}}`)
   with_town(() => {
     write_file("town/memory.json", damaged)
-    result = run_at("08:00:00", "update monday.csv")
+    result = run_at("08:00:00", each("update monday.csv", "plan"))
     expect result.exit_code == 1 and result.stderr.contains("memory.json is damaged")
     expect read_file("town/memory.json") == damaged
   })

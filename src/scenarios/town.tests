@@ -56,6 +56,29 @@ pub fn with_street(second: Str, third: Str, scene: fn()) {
   scenarios.run(main.main, autostart: false, files: files, scene)
 }
 
+// One street joins the depots Hub and Port, and no sidewalk leads to Saare 3.
+pub fn with_two_depots(scene: fn()) {
+  stretches = """
+    stretch,from,to,meters
+    pikk-1,depot,market,100
+    pikk-2,market,school,200
+    lai-1,school,harbor,300
+    aia-1,depot,yard,40
+    vene-1,market,church,80
+    uus-1,harbor,pier,60
+    uus-2,harbor,mill,70
+    uus-3,mill,pier,90
+    saare-1,isle,beach,10
+
+    """
+  files: [(Str, [u8])] = [
+    ("town/stretches.csv", stretches),
+    ("town/addresses.csv", "name,junction\nTuru 2,market\nKiriku 1,church\nSaare 3,isle\n"),
+    ("town/depots.csv", "name,junction\nHub,depot\nPort,harbor\n"),
+  ]
+  scenarios.run(main.main, autostart: false, files: files, scene)
+}
+
 // Edits stretches.csv, and runs no command.
 pub fn rename_on_map(from: Str, to: Str) {
   stretches = read_file("town/stretches.csv") else panic("the town has a map")
