@@ -1,6 +1,6 @@
 // All that's remembered from one run to the next: what robots saw, what people closed, and who
 // is out on a round.
-part memory/holds, memory/rounds
+part memory/holds, memory/rounds, memory/forgetting
 
 import json { Json }
 import ./area { Area }
@@ -8,9 +8,6 @@ import ./history { Blockage, History, Obstacle }
 import ./robots { Robots }
 import ./round { Round, are_apart }
 import ./rows { Problem }
-
-// For this long every passage is kept, so that a blockage that's reported late is timed exactly.
-const detail_period = 72h
 
 pub type Outcome = passed | blocked(Obstacle)
 
@@ -43,11 +40,6 @@ pub spec fn Memory.has_blockage(self, stretch: Text, blockage: Blockage) -> Bool
 
 pub spec fn Memory.was_passed_after(self, stretch: Text, moment: Moment) -> Bool {
   @histories.get(stretch) is some(history) and history.was_passed_after(moment)
-}
-
-spec fn Memory.was_passed_between(self, stretch: Text, moment: Moment, latest: Moment) -> Bool {
-  @histories.get(stretch) is some(history)
-    and any passage in history.passages { moment < passage <= latest }
 }
 
 // Whether a stop would be answered, if `a` and `b` were one stretch.
@@ -114,29 +106,6 @@ spec fn Change.tells_of(self, stretch: Text, blockage: Blockage) -> Bool {
   self is :learn(reports, _) and any report in reports { report.tells_of(stretch, blockage) }
 }
 
-spec fn Memory.gains_blockage(self, stretch: Text, reports: [Report]) -> Bool {
-  any report in reports {
-    report.stretch == stretch
-      and report.outcome is :blocked(obstacle)
-      and not @has_blockage(stretch, Blockage { at: report.at, obstacle })
-  }
-}
-
-// Whether a passage after `moment` is known, and is still believed once the change has come.
-spec fn Memory.keeps_passage_after(
-  self,
-  stretch: Text,
-  moment: Moment,
-  change: Change,
-  clock: Moment,
-) -> Bool {
-  if change is :learn(reports, _) and @gains_blockage(stretch, reports) {
-    @was_passed_between(stretch, moment, clock)
-  } else {
-    @was_passed_after(stretch, moment)
-  }
-}
-
 spec fn Change.has_passage_after(self, was: Memory, stretch: Text, moment: Moment) -> Bool {
   match self {
     :learn(reports, _) => any report in reports { report.is_passage_after(stretch, moment) }
@@ -164,18 +133,6 @@ pub spec fn keeps_sightings(was: Memory, now: Memory, change: Change, clock: Mom
     }
 }
 
-// Nor may a blockage that's just been reported be hidden by a passage that can't have happened yet.
-pub spec fn heeds_new_blockages(was: Memory, now: Memory, change: Change, clock: Moment) -> Bool {
-  every stretch: Text, blockage: Blockage {
-    if change.tells_of(stretch, blockage)
-        and not was.has_blockage(stretch, blockage)
-        and not was.was_passed_between(stretch, blockage.at, clock)
-        and not change.has_passage_after(was, stretch, blockage.at) {
-      now.has_blockage(stretch, blockage) and not now.was_passed_after(stretch, blockage.at)
-    }
-  }
-}
-
 // Nothing is left under the old name. Every third stretch keeps just the reports and the closure
 // that it had, and `keeps_rounds` says that it keeps its places.
 pub spec fn moves_one_stretch(was: Memory, now: Memory, from: Text, to: Text) -> Bool {
@@ -198,34 +155,6 @@ pub fn Memory.is_closed(self, stretch: Text) -> Bool {
       })
 
   @holds.has(stretch) or (@histories.get(stretch) is some(history) and history.is_blocked())
-}
-
-// The time of the earliest new blockage that's so late that passages after it may be forgotten.
-// Without those, several short-lived obstacles look like one that stayed.
-pub fn Memory.earliest_late_blockage(self, change: Change) -> Moment? {
-  match change {
-    :learn(reports, now) => @earliest_late_among(reports, now)
-    :rename(from, to, now) => @earliest_late_between(from, to, now)
-    :close(_, _) | :reopen(_, _, _) | :dispatch(_, _, _) | :recall(_, _) => none
-  }
-}
-
-fn Memory.earliest_late_among(self, reports: [Report], now: Moment) -> Moment? {
-  late = reports.filter(report => {
-    report.at < now - detail_period
-      and @is_new_blockage(report)
-      and @histories.get(report.stretch) is some(history)
-      and history.passages.any(passage => passage > report.at)
-  })
-
-  late.map(report => report.at).min()
-}
-
-// Each name forgets its passages with no regard for the other's blockages, cleared or not.
-fn Memory.earliest_late_between(self, from: Text, to: Text, now: Moment) -> Moment? {
-  (old_name, new_name) = (try @histories.get(from), try @histories.get(to))
-  times = old_name.blockages_cleared_by(new_name) + new_name.blockages_cleared_by(old_name)
-  times.filter(at => at < now - detail_period).min()
 }
 
 // `clock` is the computer's, whatever time the change is dated with.
@@ -449,64 +378,6 @@ fn Memory.learn(edit self, reports: [Report], now: Moment, clock: Moment) {
   @forget_future_passages(reports, clock)
   @record_all(reports)
   @forget_routine_passages(now - detail_period)
-}
-
-// A passage that's later than the clock was saved while the clock was fast, and would hide every
-// blockage until its date.
-fn Memory.forget_future_passages(edit self, reports: [Report], clock: Moment) {
-  claim every stretch: Text, blockage: Blockage {
-    @has_blockage(stretch, blockage) == (old self).has_blockage(stretch, blockage)
-  }
-
-  claim every stretch: Text, moment: Moment {
-    @was_passed_after(stretch, moment)
-      == if (old self).gains_blockage(stretch, reports) {
-        (old self).was_passed_between(stretch, moment, clock)
-      } else {
-        (old self).was_passed_after(stretch, moment)
-      }
-  }
-
-  blocked = @newly_blocked(reports)
-  for stretch, edit history in @histories {
-    if blocked.has(stretch) { history.forget_passages_after(clock) }
-  }
-}
-
-// The stretches that lose such passages, if these reports are learned.
-pub fn Memory.with_passages_to_doubt(self, reports: [Report], clock: Moment) -> List<Text> {
-  @newly_blocked(reports).keys().filter(stretch => {
-    @histories.get(stretch) is some(history) and history.passages.any(passage => passage > clock)
-  })
-}
-
-fn Memory.newly_blocked(self, reports: [Report]) -> Set<Text> {
-  claim every stretch: Text { result.has(stretch) == @gains_blockage(stretch, reports) }
-
-  var stretches = Set<Text>()
-  for report in reports {
-    if @is_new_blockage(report) { stretches.add(report.stretch) }
-  }
-
-  stretches
-}
-
-fn Memory.is_new_blockage(self, report: Report) -> Bool {
-  :blocked(obstacle) = report.outcome else return false
-  history = @histories.get(report.stretch) else return true
-  not history.blockages.has(Blockage { at: report.at, obstacle })
-}
-
-fn Memory.forget_routine_passages(edit self, horizon: Moment) {
-  claim every stretch: Text, blockage: Blockage {
-    @has_blockage(stretch, blockage) == (old self).has_blockage(stretch, blockage)
-  }
-
-  claim every stretch: Text, moment: Moment {
-    @was_passed_after(stretch, moment) == (old self).was_passed_after(stretch, moment)
-  }
-
-  for _, edit history in @histories { history.forget_routine_passages(horizon) }
 }
 
 fn Memory.record_all(edit self, reports: [Report]) {
