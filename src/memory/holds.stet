@@ -6,22 +6,19 @@ pub data Hold { by: Text, at: Moment, note: Text? }
 
 pub Hold is Json
 
-// The closures of one stretch, in the order in which they're shown.
-pub data Holds { list: List<Hold> } where not list.is_empty() and are_in_order(list)
+// The closures of one stretch, as they're shown. Each is a different person's. The oldest is first,
+// and ties go by name.
+pub data Holds { list: List<Hold> }
+  where not list.is_empty() and every i in 0..list.size {
+    every j in 0..i {
+      list[j].by != list[i].by and (list[j].at, list[j].by[..]) < (list[i].at, list[i].by[..])
+    }
+  }
 
 // In older memories, a stretch has just one closure.
 pub Holds is Json {
   version = 2
   fn upgrade(take old: Hold) -> Holds { Holds { list: [old] } }
-}
-
-// Each is a different person's. The oldest is first, and ties go by name.
-fn are_in_order(holds: [Hold]) -> Bool {
-  every i in 0..holds.size {
-    every j in 0..i {
-      holds[j].by != holds[i].by and (holds[j].at, holds[j].by[..]) < (holds[i].at, holds[i].by[..])
-    }
-  }
 }
 
 // Keeps each person's later closure. In a tie, that's the one in `second`.
@@ -35,6 +32,12 @@ fn merged(first: [Hold], second: [Hold]) -> Holds {
   kept = first.filter(hold => not second.any(own => own.by == hold.by and own.at >= hold.at))
     + second.filter(hold => not first.any(own => own.by == hold.by and own.at > hold.at))
   Holds { list: kept.sorted_by(hold => (hold.at, hold.by[..])) }
+}
+
+fn Holds.remove(edit self, i: Size) {
+  require i < @list.size and @list.size > 1
+
+  _ = @list.remove(i)
 }
 
 fn Memory.holds_on(self, stretch: Text) -> [Hold] {
@@ -75,15 +78,16 @@ fn Memory.reopen(edit self, stretch: Text, by: Text?, at: Moment, clock: Moment)
     }
   }
 
-  if holds.first_where(hold => by is none or by == hold.by) is some(hold)
-      and at < hold.at <= clock {
-    fail Problem { message: "{hold.by} closed {stretch} later than that, at {hold.at}" }
-  }
+  if holds.find_where(hold => by is none or by == hold.by) is some(i) {
+    hold = holds[i]
+    if at < hold.at <= clock {
+      fail Problem { message: "{hold.by} closed {stretch} later than that, at {hold.at}" }
+    }
 
-  others = holds.filter(hold => by is not none and by != hold.by)
-  if not others.is_empty() {
-    @holds[stretch] = Holds { list: others }
-    return
+    if holds.size > 1 {
+      @holds[stretch].remove(i)
+      return
+    }
   }
 
   // With no closure left, the person vouches that it's clear, which counts as a passage.
@@ -120,15 +124,11 @@ pub spec fn keeps_holds(was: Memory, now: Memory, change: Change) -> Bool {
     had = was.has_hold(stretch, hold)
     now.has_hold(stretch, hold) == match change {
       :reopen(reopened, by, _) if reopened == stretch => had and by is not none and by != hold.by
-      :close(closed, new) if closed == stretch and new.by == hold.by => if was.outdates(
-        stretch, new,
-      ) {
-        had
-      } else {
-        hold == new
+      :close(closed, new) if closed == stretch and new.by == hold.by => {
+        if was.has_later_hold(stretch, new) { had } else { hold == new }
       }
-      :rename(from, to, _) if to == stretch => (had and not was.outdates(from, hold))
-        or (was.has_hold(from, hold) and not was.replaces(to, hold))
+      :rename(from, to, _) if to == stretch => (had and not was.has_later_hold(from, hold))
+        or (was.has_hold(from, hold) and not was.has_later_or_tied_hold(to, hold))
       else => had and not change.moves(stretch)
     }
   }
@@ -188,13 +188,12 @@ spec fn Memory.is_closed_by(self, stretch: Text, person: Text) -> Bool {
 }
 
 // Whether the same person has a later closure of that stretch.
-spec fn Memory.outdates(self, stretch: Text, hold: Hold) -> Bool {
+spec fn Memory.has_later_hold(self, stretch: Text, hold: Hold) -> Bool {
   @holds.get(stretch) is some(holds)
     and any own in holds.list { own.by == hold.by and own.at > hold.at }
 }
 
-// The same, but a tie counts too.
-spec fn Memory.replaces(self, stretch: Text, hold: Hold) -> Bool {
+spec fn Memory.has_later_or_tied_hold(self, stretch: Text, hold: Hold) -> Bool {
   @holds.get(stretch) is some(holds)
     and any own in holds.list { own.by == hold.by and own.at >= hold.at }
 }
