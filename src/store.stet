@@ -215,7 +215,7 @@ fn warn_of_late_blockages(memory: Memory, change: Change) {
 // This has to come before the save, since no later run can tell that there were such passages.
 fn warn_of_future_passages(memory: Memory, change: Change, clock: Moment) {
   :learn(reports, _) = change else return
-  for stretch in memory.with_passages_to_doubt(reports, clock) {
+  for stretch in memory.stretches_losing_future_passages(reports, clock) {
     warning = "{stretch} has a new blockage, so its passages and reopenings that are dated later "
       + "than this computer's clock are forgotten"
     Log.line("sidewalks: {system.unquoted_line(warning)}")

@@ -61,17 +61,28 @@ fn Memory.forget_future_passages(edit self, reports: [Report], clock: Moment) {
       }
   }
 
-  blocked = @newly_blocked(reports)
+  doubted = @stretches_losing_future_passages(reports, clock)
   for stretch, edit history in @histories {
-    if blocked.has(stretch) { history.forget_passages_after(clock) }
+    if doubted.has(stretch) { history.forget_passages_after(clock) }
   }
 }
 
-// The stretches that lose such passages, if these reports are learned.
-pub fn Memory.with_passages_to_doubt(self, reports: [Report], clock: Moment) -> List<Text> {
-  @newly_blocked(reports).keys().filter(stretch => {
+// They're in the order in which the reports first block them.
+pub fn Memory.stretches_losing_future_passages(
+  self,
+  reports: [Report],
+  clock: Moment,
+) -> Set<Text> {
+  claim every stretch: Text {
+    result.has(stretch) == (@gains_blockage(stretch, reports) and @was_passed_after(stretch, clock))
+  }
+
+  var stretches = @newly_blocked(reports)
+  stretches.retain(stretch => {
     @histories.get(stretch) is some(history) and history.passages.any(passage => passage > clock)
   })
+
+  stretches
 }
 
 fn Memory.newly_blocked(self, reports: [Report]) -> Set<Text> {

@@ -62,7 +62,7 @@ test "a new blockage makes its own stretch forget the passages that are later th
   ]
   news: List<Report> = [blocked("a", each(0, 2)), blocked("a", 3), blocked("c", 2), passed("d", 2)]
   var memory = memory_of(kept + [passed("a", 6), passed("a", 8)])
-  expect memory.with_passages_to_doubt(news, hour(5)) == ["a"]
+  expect memory.stretches_losing_future_passages(news, hour(5)).keys() == ["a"]
 
   // The update is dated before a passage that's kept.
   memory.apply(:learn(news, hour(3)), hour(5))

@@ -73,7 +73,8 @@ fn Memory.recall(edit self, robot: Text, at: Moment) {
   @rounds.retain(round => round.robot != robot)
 }
 
-// An answer is never taken back, so what's behind a robot can be forgotten too.
+// The stops that are behind a robot go too. They don't come back, even if one was answered by a
+// passage from the future that's later forgotten.
 fn Memory.forget_finished_rounds(edit self, now: Moment) {
   claim identical(@histories, old @histories) and identical(@holds, old @holds)
   claim if are_apart(old @rounds) { are_apart(@rounds) }
