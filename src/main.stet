@@ -1,11 +1,11 @@
 // The command line. Each command may change the memory, and then prints the plan, if there is one.
 import cli
 import io
-import system
 import ./area { Area, Name }
 import ./display
 import ./export
 import ./memory { Change, Hold, Memory, Report, time_of }
+import ./messages
 import ./off_map
 import ./plan { Plan }
 import ./reports
@@ -281,7 +281,7 @@ fn run(options: Options) -> Text? {
 
   off_map.check_holds(area, memory) catch e {
     if options.command is not :close(_, _) | :reopen(_, _) | :rename(_, _) | :recall(_) { fail e }
-    Log.line("sidewalks: {system.unquoted_line(e.message)}")
+    messages.say(e.message)
     return none
   }
 
@@ -298,12 +298,12 @@ pub fn main() -> u8 {
   options = cli.read<Options>("sidewalks") catch e { return cli.report(e) }
   planned = run(options) catch e {
     return match e {
-      Problem(problem) => io.report(1, "sidewalks: {system.unquoted_line(problem.message)}")
-      io.Error(error) => io.report(2, "sidewalks: {error}")
+      Problem(problem) => messages.give_up(1, problem.message)
+      io.Error(error) => messages.give_up(2, "{error}")
     }
   }
 
   output = planned else return 0
-  io.write_stdout(output) catch e { return io.report(3, "sidewalks: the output was lost: {e}") }
+  io.write_stdout(output) catch e { return messages.give_up(3, "the output was lost: {e}") }
   0
 }

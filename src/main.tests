@@ -69,6 +69,13 @@ test "a missing file and a change in the future are refused" with scenarios {
   })
 }
 
+test "a name can't forge a line on standard error" with scenarios {
+  with_town(() => {
+    expect run_at("08:00:00", "update -", csv_of(["06:00:00Z,\"a\nsidewalks: b\",passed,"]))
+      == refusal(`-: the map has no stretch named a\x0asidewalks: b, on line 2`)
+  })
+}
+
 test "if the plan can't be printed, the exit code says so and the change is kept" with scenarios {
   with_town(() => {
     update = start_command(command_at("08:00:00", "update -"))

@@ -1,8 +1,8 @@
 // Closed stretches that have left the map. One that was only renamed is open under its new name,
 // though nobody has said that it's clear.
-import system
 import ./area { Area }
 import ./memory { Memory }
+import ./messages
 import ./rows { Problem }
 
 // Names each person's closure that's off the map, and fails if there are any.
@@ -13,8 +13,7 @@ pub fn check_holds(area: Area, memory: Memory) {
   if missing.is_empty() { return }
   for stretch, holds in missing {
     for hold in holds.list {
-      line = "{hold.by} closed {stretch}, which is no longer on the map"
-      Log.line("sidewalks: {system.unquoted_line(line)}")
+      messages.say("{hold.by} closed {stretch}, which is no longer on the map")
     }
   }
 
@@ -28,9 +27,10 @@ pub fn check_holds(area: Area, memory: Memory) {
 pub fn warn_of_blockages(area: Area, memory: Memory) {
   for stretch, history in memory.histories {
     if area.has_stretch(stretch) or not history.is_blocked() { continue }
-    line = "robots found {stretch} blocked, and it's no longer on the map. If it was renamed, it's "
-      + "open under its new name until you run rename OLD NEW. If it's gone, reopen it to end this "
-      + "warning"
-    Log.line("sidewalks: {system.unquoted_line(line)}")
+    messages.say(
+      "robots found {stretch} blocked, and it's no longer on the map. If it was renamed, it's open "
+        + "under its new name until you run rename OLD NEW. If it's gone, reopen it to end this "
+        + "warning"
+    )
   }
 }

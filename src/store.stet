@@ -1,13 +1,13 @@
 // An area's folder, which has the map that people keep and the memory that this program keeps.
 import io
 import json
-import system
 import ./area { Area }
 import ./dispatch
 import ./memory {
   Change, Memory, heeds_new_blockages, keeps_holds, keeps_rounds, keeps_sightings, loses_no_closure,
   moves_one_stretch,
 }
+import ./messages
 import ./off_map
 import ./plan { open_flags }
 import ./round { are_apart }
@@ -201,24 +201,26 @@ pub fn change_memory(folder: Path, area: Area, change: Change) -> Memory {
 
 // This has to come before the save, since no later run can tell that the memory was missing.
 fn warn_of_no_memory() {
-  Log.line("sidewalks: there was no memory.json, so this run started with nothing closed")
+  messages.say("there was no memory.json, so this run started with nothing closed")
 }
 
 // This has to come before the save, since the same blockages aren't late a second time.
 fn warn_of_late_blockages(memory: Memory, change: Change) {
   since = memory.earliest_late_blockage(change) else return
-  warning = "some blockages came over three days late, so the lifetimes may be wrong until you "
-    + "update again with the passages since {since}"
-  Log.line("sidewalks: {system.unquoted_line(warning)}")
+  messages.say(
+    "some blockages came over three days late, so the lifetimes may be wrong until you update "
+      + "again with the passages since {since}"
+  )
 }
 
 // This has to come before the save, since no later run can tell that there were such passages.
 fn warn_of_future_passages(memory: Memory, change: Change, clock: Moment) {
   :learn(reports, _) = change else return
   for stretch in memory.stretches_losing_future_passages(reports, clock) {
-    warning = "{stretch} has a new blockage, so its passages and reopenings that are dated later "
-      + "than this computer's clock are forgotten"
-    Log.line("sidewalks: {system.unquoted_line(warning)}")
+    messages.say(
+      "{stretch} has a new blockage, so its passages and reopenings that are dated later than this "
+        + "computer's clock are forgotten"
+    )
   }
 }
 
