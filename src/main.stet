@@ -21,7 +21,7 @@ claim before Plan.new(area, memory, _, _) { memory.has_every_hold_on(area) }
 
 // Nor is one made from a memory that was loaded for another map, which may have other names.
 claim before Plan.new(area, _, _, _) {
-  last store.load_memory(_, checked) returned _ and identical(checked, area)
+  last store.load_and_recheck_map(_, checked) returned _ and identical(checked, area)
 }
 
 // No report from before 2020 reaches the memory. Fifty years from 1970 have 12 leap days.
@@ -163,7 +163,7 @@ fn change_for(options: Options, area: Area) -> Change? {
 // A closure that's off the map is told of in place of bad input, since mending that wouldn't be
 // enough.
 fn check_saved_holds(options: Options, area: Area) {
-  off_map.check_holds(area, store.load_memory(options.area.path(), area).memory)
+  off_map.check_holds(area, store.load_and_recheck_map(options.area.path(), area).memory)
 }
 
 fn read_reports(options: Options, area: Area, files: [cli.FileOrDash]) -> Change {
@@ -216,14 +216,14 @@ fn run(options: Options) -> Text? {
 
   // A run that succeeds says once that it found no memory, or else it did find one.
   claim if succeeds {
-    last store.load_memory returned loaded
+    last store.load_and_recheck_map returned loaded
       and store.warn_of_no_memory.calls.size == if loaded.was_missing { 1 } else { 0 }
   }
 
   // The plan is made from the memory as it's saved, and is what gets printed.
   claim before Plan.new(_, memory, _, _) {
     if options.command is :plan {
-      last store.load_memory returned saved and identical(saved.memory, memory)
+      last store.load_and_recheck_map returned saved and identical(saved.memory, memory)
     } else {
       last store.change_memory returned saved and identical(saved, memory)
     }
@@ -276,7 +276,7 @@ fn run(options: Options) -> Text? {
   area = store.load_area(folder)
   memory = match change_for(options, area) {
     some(change) => store.change_memory(folder, area, change)
-    none => store.read_memory(folder, area)
+    none => store.load_and_warn_if_missing(folder, area)
   }
 
   off_map.check_holds(area, memory) catch e {

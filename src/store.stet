@@ -32,10 +32,10 @@ pub data Loaded { memory: Memory, was_missing: Bool }
 
 // A rename may have been saved since `area` was read, and the memory would then know a sidewalk by
 // a name that `area` doesn't. The map is always edited before a rename, so that shows in the map.
-pub fn load_memory(folder: Path, area: Area) -> Loaded {
-  claim before io.read_text(_, _) { load_memory_file returned _ }
+pub fn load_and_recheck_map(folder: Path, area: Area) -> Loaded {
+  claim before io.read_text(_, _) { read_memory_file returned _ }
   claim if succeeds {
-    last load_memory_file returned loaded
+    last read_memory_file returned loaded
       and identical(loaded, result)
       and last io.read_text(_, _) returned stretches_csv
       and last Area.first_changed_in(checked, later_csv) returned none
@@ -43,7 +43,7 @@ pub fn load_memory(folder: Path, area: Area) -> Loaded {
       and later_csv == stretches_csv
   }
 
-  loaded = load_memory_file(folder)
+  loaded = read_memory_file(folder)
   if area.first_changed_in(io.read_text("{folder}/stretches.csv")) is some(stretch) {
     fail Problem {
       message: "{stretch} changed on the map during this run, so nothing was saved. Run it again",
@@ -53,7 +53,7 @@ pub fn load_memory(folder: Path, area: Area) -> Loaded {
   loaded
 }
 
-fn load_memory_file(folder: Path) -> Loaded {
+fn read_memory_file(folder: Path) -> Loaded {
   // It's the memory that was written to the file. An empty one is only made up if nothing at all
   // has that name, not even a broken link.
   claim if succeeds {
@@ -82,8 +82,8 @@ fn load_memory_file(folder: Path) -> Loaded {
 }
 
 // For a run that changes nothing.
-pub fn read_memory(folder: Path, area: Area) -> Memory {
-  Loaded { memory, was_missing } = load_memory(folder, area)
+pub fn load_and_warn_if_missing(folder: Path, area: Area) -> Memory {
+  Loaded { memory, was_missing } = load_and_recheck_map(folder, area)
   if was_missing { warn_of_no_memory() }
   memory
 }
@@ -91,7 +91,7 @@ pub fn read_memory(folder: Path, area: Area) -> Memory {
 // Every change is saved here. Runs take turns, and nothing is saved if the change is refused.
 pub fn change_memory(folder: Path, area: Area, change: Change) -> Memory {
   claim before save_memory(_, now) {
-    last load_memory returned was
+    last load_and_recheck_map returned was
       and keeps_holds(was.memory, now, change)
       and loses_no_closure(was.memory, now, change)
       and last Clock.now returned clock
@@ -101,13 +101,13 @@ pub fn change_memory(folder: Path, area: Area, change: Change) -> Memory {
 
   claim before save_memory(_, now) {
     if change is :rename(from, to, _) and from != to {
-      last load_memory returned was and moves_one_stretch(was.memory, now, from, to)
+      last load_and_recheck_map returned was and moves_one_stretch(was.memory, now, from, to)
     }
   }
 
   // The map that the change was made for is the one that was checked against the memory.
   claim before save_memory(_, _) {
-    last load_memory(_, checked) returned _ and identical(checked, area)
+    last load_and_recheck_map(_, checked) returned _ and identical(checked, area)
   }
 
   // No reports or rounds are saved while a person's closure is off the map.
@@ -118,20 +118,21 @@ pub fn change_memory(folder: Path, area: Area, change: Change) -> Memory {
   // A stretch that has left the map can be reopened exactly if it's closed.
   claim before save_memory(_, _) {
     if change is :reopen(stretch, _, _) {
-      area.has_stretch(stretch) or (last load_memory returned was and was.memory.is_closed(stretch))
+      area.has_stretch(stretch)
+        or (last load_and_recheck_map returned was and was.memory.is_closed(stretch))
     }
   }
 
   claim before Area.check_has_stretch(_, stretch) {
-    last load_memory returned was and not was.memory.is_closed(stretch)
+    last load_and_recheck_map returned was and not was.memory.is_closed(stretch)
   }
 
   // A reopening has to say whose closure it lifts, if there are several. One that's dated before
   // the closure lifts it exactly if that's later than the clock, as that's read after the memory.
-  claim before Clock.now { load_memory returned _ }
+  claim before Clock.now { load_and_recheck_map returned _ }
   claim before save_memory(_, _) {
     if change is :reopen(stretch, by, at) {
-      last load_memory returned was
+      last load_and_recheck_map returned was
         and last Clock.now returned clock
         and not was.memory.bars_reopening(stretch, by, at, clock)
     }
@@ -140,7 +141,7 @@ pub fn change_memory(folder: Path, area: Area, change: Change) -> Memory {
   claim before Memory.apply(_, _, clock) { last Clock.now returned clock }
 
   claim before save_memory(_, now) {
-    last load_memory returned was and keeps_rounds(was.memory, now, change)
+    last load_and_recheck_map returned was and keeps_rounds(was.memory, now, change)
   }
 
   // A dispatch saves the rounds that were made for it.
@@ -154,7 +155,8 @@ pub fn change_memory(folder: Path, area: Area, change: Change) -> Memory {
 
   // No save gives a robot two rounds, or puts a stretch in two.
   claim before save_memory(_, now) {
-    last load_memory returned was and (are_apart(now.rounds) or not are_apart(was.memory.rounds))
+    last load_and_recheck_map returned was
+      and (are_apart(now.rounds) or not are_apart(was.memory.rounds))
   }
 
   // Only a dispatch sends robots out, and only on rounds that they can complete as things stand.
@@ -170,13 +172,13 @@ pub fn change_memory(folder: Path, area: Area, change: Change) -> Memory {
   claim never uses files except [files.read, io.lock, save_memory]
 
   // The memory is read after the lock is taken, and the one that's returned has been saved.
-  claim before load_memory(_, _) { io.lock returned _ }
+  claim before load_and_recheck_map(_, _) { io.lock returned _ }
   claim if succeeds {
     last save_memory(_, saved) returned _ and identical(saved, result)
   }
 
   _lock = io.lock("{folder}/")
-  loaded = load_memory(folder, area)
+  loaded = load_and_recheck_map(folder, area)
   var memory = take loaded.memory
   match change {
     :learn(_, _) | :dispatch(_, _, _) => off_map.check_holds(area, memory)
