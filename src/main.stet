@@ -105,11 +105,7 @@ spec fn Command.asks_for(self, change: Change?) -> Bool {
 
 // Returns none for a command that changes nothing.
 fn change_for(options: Options, area: Area) -> Change? {
-  // Only a person's own command can reopen what a person closed.
-  claim if succeeds and result is some(:reopen(stretch, _, _)) {
-    options.command is :reopen(named, _) and named == stretch
-  }
-
+  // Among other things, this says that only a person's own command can reopen a stretch.
   claim if succeeds { options.command.asks_for(result) }
 
   claim if succeeds and result is some(:close(stretch, _)) { area.has_stretch(stretch) }
@@ -149,6 +145,8 @@ fn change_for(options: Options, area: Area) -> Change? {
       area.check_has_stretch(stretch)
       :close(stretch, Hold { by: closing.by, at: time_of_change(options), note: closing.note })
     }
+    // A name that's off the map can be reopened if it's closed, and only the memory can tell that.
+    // So store.change_memory checks this stretch, once it has the lock.
     :reopen(stretch, reopening) => :reopen(stretch, reopening.by, time_of_change(options))
     :rename(from, to) => {
       if area.has_stretch(from) { fail Problem { message: "{from} is still on the map" } }
