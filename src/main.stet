@@ -133,14 +133,8 @@ fn change_for(options: Options, area: Area) -> Change? {
   }
 
   match options.command {
-    :update(files) => read_reports(options, area, files) catch e {
-      check_saved_holds(options, area)
-      fail e
-    }
-    :dispatch(file) => read_robots(options, area, file) catch e {
-      check_saved_holds(options, area)
-      fail e
-    }
+    :update(files) => read_reports(options, area, files)
+    :dispatch(file) => read_robots(options, area, file)
     :close(stretch, closing) => {
       area.check_has_stretch(stretch)
       :close(stretch, Hold { by: closing.by, at: time_of_change(options), note: closing.note })
@@ -156,12 +150,6 @@ fn change_for(options: Options, area: Area) -> Change? {
     :recall(robot) => :recall(robot, time_of_change(options))
     :plan => none
   }
-}
-
-// A closure that's off the map is told of in place of bad input, since mending that wouldn't be
-// enough.
-fn check_saved_holds(options: Options, area: Area) {
-  off_map.check_holds(area, store.load_and_recheck_map(options.area.path(), area).memory)
 }
 
 fn read_reports(options: Options, area: Area, files: [cli.FileOrDash]) -> Change {
@@ -197,15 +185,26 @@ fn read_text(file: cli.FileOrDash) -> Text {
   reader.read_all().into_text() else fail Problem { message: "{file.text()}: it isn't UTF-8" }
 }
 
+// A person's word is still taken, since that's how the fleet gets back to a plan.
+table off_map_rule(command: Command) -> off_map.Rule {
+  :update(_) or :dispatch(_) or :plan                          => :refuse
+  :close(_, _) or :reopen(_, _) or :rename(_, _) or :recall(_) => :save_without_plan
+}
+
+// It's written apart from `off_map_rule`, which it checks.
+spec fn Command.is_persons_word(self) -> Bool {
+  self is :close(_, _) | :reopen(_, _) | :rename(_, _) | :recall(_)
+}
+
 // Returns none if a person's word was saved, but the plan has to be held back.
 fn run(options: Options) -> Text? {
   // Nothing is saved but the change that the command asks for, and that's saved if the run
   // succeeds.
-  claim before store.change_memory(_, _, change) {
+  claim before store.change_memory(_, _, change, _) {
     last change_for returned some(asked) and asked == change
   }
 
-  claim before store.change_memory(_, area, _) {
+  claim before store.change_memory(_, area, _, _) {
     last store.load_area returned loaded and identical(loaded, area)
   }
 
@@ -254,17 +253,13 @@ fn run(options: Options) -> Text? {
 
   // Closures that are off the map aren't looked for until a person's word has been saved.
   claim before off_map.check_holds(_, _) {
-    options.command is :update(_) | :dispatch(_) | :plan or store.change_memory returned _
+    not options.command.is_persons_word() or store.change_memory returned _
   }
 
   // A person's word succeeds once it's saved, and lacks a plan only if a closure is off the map.
-  claim if options.command is :close(_, _) | :reopen(_, _) | :rename(_, _) | :recall(_)
-      and store.change_memory returned _ {
-    succeeds
-  }
-
+  claim if options.command.is_persons_word() and store.change_memory returned _ { succeeds }
   claim if succeeds and result is none {
-    options.command is :close(_, _) | :reopen(_, _) | :rename(_, _) | :recall(_)
+    options.command.is_persons_word()
       and last store.load_area returned loaded
       and last store.change_memory returned saved
       and not saved.has_every_hold_on(loaded)
@@ -272,17 +267,22 @@ fn run(options: Options) -> Text? {
 
   folder = options.area.path()
   area = store.load_area(folder)
-  memory = match change_for(options, area) {
-    some(change) => store.change_memory(folder, area, change)
+  rule = off_map_rule(options.command)
+  asked = change_for(options, area) catch e {
+    // Mending the input wouldn't be enough, so a closure that's off the map is told of instead.
+    if rule is :refuse {
+      off_map.check_holds(area, store.load_and_recheck_map(folder, area).memory)
+    }
+
+    fail e
+  }
+
+  memory = match asked {
+    some(change) => store.change_memory(folder, area, change, rule)
     none => store.load_and_warn_if_missing(folder, area)
   }
 
-  off_map.check_holds(area, memory) catch e {
-    if options.command is not :close(_, _) | :reopen(_, _) | :rename(_, _) | :recall(_) { fail e }
-    messages.say(e.message)
-    return none
-  }
-
+  if not off_map.allows_plan(area, memory, rule) { return none }
   off_map.warn_of_blockages(area, memory)
   plan = Plan(area, memory, options.now?.moment else Clock.now(), options.rechecks)
   if options.json { export.text(plan, area) } else { display.text(plan, area) }

@@ -5,6 +5,25 @@ import ./memory { Memory }
 import ./messages
 import ./rows { Problem }
 
+// What a command does while a person's closure is off the map. No plan is made either way.
+pub type Rule =
+  | refuse             // It fails, ahead of any fault in its input, and saves nothing.
+  | save_without_plan  // It's saved, says what's still missing, and succeeds.
+
+// This is for the memory as a run leaves it, since its own change may have ended the trouble.
+pub fn allows_plan(area: Area, memory: Memory, rule: Rule) -> Bool {
+  claim fails == (rule is :refuse and not memory.has_every_hold_on(area))
+  claim if succeeds { result == memory.has_every_hold_on(area) }
+
+  check_holds(area, memory) catch e {
+    if rule is :refuse { fail e }
+    messages.say(e.message)
+    return false
+  }
+
+  true
+}
+
 // Names each person's closure that's off the map, and fails if there are any.
 pub fn check_holds(area: Area, memory: Memory) {
   claim succeeds == memory.has_every_hold_on(area)

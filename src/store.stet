@@ -89,7 +89,9 @@ pub fn load_and_warn_if_missing(folder: Path, area: Area) -> Memory {
 }
 
 // Every change is saved here. Runs take turns, and nothing is saved if the change is refused.
-pub fn change_memory(folder: Path, area: Area, change: Change) -> Memory {
+pub fn change_memory(folder: Path, area: Area, change: Change, rule: off_map.Rule) -> Memory {
+  proved require if change is :learn(_, _) | :dispatch(_, _, _) { rule is :refuse }
+
   claim before save_memory(_, now) {
     last load_and_recheck_map returned was
       and keeps_holds(was.memory, now, change)
@@ -180,10 +182,11 @@ pub fn change_memory(folder: Path, area: Area, change: Change) -> Memory {
   _lock = io.lock("{folder}/")
   loaded = load_and_recheck_map(folder, area)
   var memory = take loaded.memory
-  match change {
-    :learn(_, _) | :dispatch(_, _, _) => off_map.check_holds(area, memory)
-    :close(_, _) | :recall(_, _) | :rename(_, _, _) => {}
-    :reopen(stretch, _, _) => if not memory.is_closed(stretch) { area.check_has_stretch(stretch) }
+  if rule is :refuse { off_map.check_holds(area, memory) }
+
+  // A stretch that has left the map can be reopened if it's closed, or nothing could lift that.
+  if change is :reopen(stretch, _, _) and not memory.is_closed(stretch) {
+    area.check_has_stretch(stretch)
   }
 
   // By an earlier reading of the clock, what another run has just saved would seem to be from the
