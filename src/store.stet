@@ -92,36 +92,47 @@ pub fn load_and_warn_if_missing(folder: Path, area: Area) -> Memory {
 pub fn change_memory(folder: Path, area: Area, change: Change, rule: off_map.Rule) -> Memory {
   proved require if change is :learn(_, _) | :dispatch(_, _, _) { rule is :refuse }
 
+  // Saving: the lock is taken, the memory is read and checked against this map, and then the clock
+  // is read. The memory that's returned has been saved.
+  claim never uses files except [files.read, io.lock, save_memory]
+  claim before load_and_recheck_map(_, _) { io.lock returned _ }
+  claim before Clock.now { load_and_recheck_map returned _ }
+  claim before Memory.apply(_, _, clock) { last Clock.now returned clock }
+  claim before save_memory(_, _) {
+    last load_and_recheck_map(_, checked) returned _ and identical(checked, area)
+  }
+
+  claim if succeeds {
+    last save_memory(_, saved) returned _ and identical(saved, result)
+  }
+
+  // Reports: none is lost or made up, and no passage from the future hides a new blockage.
   claim before save_memory(_, now) {
     last load_and_recheck_map returned was
-      and keeps_holds(was.memory, now, change)
-      and loses_no_closure(was.memory, now, change)
       and last Clock.now returned clock
       and keeps_sightings(was.memory, now, change, clock)
       and heeds_new_blockages(was.memory, now, change, clock)
   }
 
+  // People's closures: each is kept until it's lifted, by a reopening that isn't barred.
   claim before save_memory(_, now) {
-    if change is :rename(from, to, _) and from != to {
-      last load_and_recheck_map returned was and moves_one_stretch(was.memory, now, from, to)
-    }
+    last load_and_recheck_map returned was
+      and keeps_holds(was.memory, now, change)
+      and loses_no_closure(was.memory, now, change)
+      and last Clock.now returned clock
+      and if change is :reopen(stretch, by, at) {
+        not was.memory.bars_reopening(stretch, by, at, clock)
+      }
   }
 
-  // The map that the change was made for is the one that was checked against the memory.
-  claim before save_memory(_, _) {
-    last load_and_recheck_map(_, checked) returned _ and identical(checked, area)
-  }
-
-  // No reports or rounds are saved while a person's closure is off the map.
+  // Names that have left the map: a person's closure of one keeps reports and rounds from being
+  // saved. One can be reopened exactly if it's closed, and renaming it moves no other stretch.
   claim before save_memory(_, now) {
-    if change is :learn(_, _) | :dispatch(_, _, _) { now.has_every_hold_on(area) }
-  }
-
-  // A stretch that has left the map can be reopened exactly if it's closed.
-  claim before save_memory(_, _) {
-    if change is :reopen(stretch, _, _) {
-      area.has_stretch(stretch)
-        or (last load_and_recheck_map returned was and was.memory.is_closed(stretch))
+    last load_and_recheck_map returned was and match change {
+      :learn(_, _) | :dispatch(_, _, _) => now.has_every_hold_on(area)
+      :reopen(stretch, _, _) => area.has_stretch(stretch) or was.memory.is_closed(stretch)
+      :rename(from, to, _) => from == to or moves_one_stretch(was.memory, now, from, to)
+      :close(_, _) | :recall(_, _) => true
     }
   }
 
@@ -129,36 +140,17 @@ pub fn change_memory(folder: Path, area: Area, change: Change, rule: off_map.Rul
     last load_and_recheck_map returned was and not was.memory.is_closed(stretch)
   }
 
-  // A reopening has to say whose closure it lifts, if there are several. One that's dated before
-  // the closure lifts it exactly if that's later than the clock, as that's read after the memory.
-  claim before Clock.now { load_and_recheck_map returned _ }
-  claim before save_memory(_, _) {
-    if change is :reopen(stretch, by, at) {
-      last load_and_recheck_map returned was
-        and last Clock.now returned clock
-        and not was.memory.bars_reopening(stretch, by, at, clock)
-    }
-  }
-
-  claim before Memory.apply(_, _, clock) { last Clock.now returned clock }
-
-  claim before save_memory(_, now) {
-    last load_and_recheck_map returned was and keeps_rounds(was.memory, now, change)
-  }
-
-  // A dispatch saves the rounds that were made for it.
-  claim before save_memory(_, now) {
-    if change is :dispatch(_, max_stops, _) {
-      last dispatch.new_rounds(_, _, _, limit, _) returned made
-        and limit == max_stops
-        and every round in made { now.rounds.has(round) }
-    }
-  }
-
-  // No save gives a robot two rounds, or puts a stretch in two.
+  // Rounds: each is kept until it's over, and no save gives a robot two, or puts a stretch in two.
+  // A dispatch saves those that were made for it.
   claim before save_memory(_, now) {
     last load_and_recheck_map returned was
+      and keeps_rounds(was.memory, now, change)
       and (are_apart(now.rounds) or not are_apart(was.memory.rounds))
+      and if change is :dispatch(_, max_stops, _) {
+        last dispatch.new_rounds(_, _, _, limit, _) returned made
+          and limit == max_stops
+          and every round in made { now.rounds.has(round) }
+      }
   }
 
   // Only a dispatch sends robots out, and only on rounds that they can complete as things stand.
@@ -171,20 +163,12 @@ pub fn change_memory(folder: Path, area: Area, change: Change, rule: off_map.Rul
     }
   }
 
-  claim never uses files except [files.read, io.lock, save_memory]
-
-  // The memory is read after the lock is taken, and the one that's returned has been saved.
-  claim before load_and_recheck_map(_, _) { io.lock returned _ }
-  claim if succeeds {
-    last save_memory(_, saved) returned _ and identical(saved, result)
-  }
-
   _lock = io.lock("{folder}/")
   loaded = load_and_recheck_map(folder, area)
   var memory = take loaded.memory
   if rule is :refuse { off_map.check_holds(area, memory) }
 
-  // A stretch that has left the map can be reopened if it's closed, or nothing could lift that.
+  // A stretch that has left the map can be reopened if it's closed, since it may be gone for good.
   if change is :reopen(stretch, _, _) and not memory.is_closed(stretch) {
     area.check_has_stretch(stretch)
   }

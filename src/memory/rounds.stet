@@ -6,6 +6,15 @@ pub fn Memory.send_out(edit self, rounds: [Round]) {
   claim @rounds == old @rounds + rounds
   claim every round in rounds { @rounds.has(round) }
 
+  // Adding a dispatch's own rounds doesn't undo what `apply` has claimed of it.
+  claim every was: Memory, change: Change {
+    if change is :dispatch(_, _, at)
+        and (every round in rounds { round.sent_at == at })
+        and keeps_rounds(was, old self, change) {
+      keeps_rounds(was, self, change)
+    }
+  }
+
   @rounds.extend(rounds)
 }
 
