@@ -2,10 +2,11 @@
 import time
 import unicode
 import ./area { Area }
+import ./closure { Closure }
 import ./impact { Impact }
 import ./lifetimes { Lifetime }
 import ./outing { Outing }
-import ./plan { Closure, Plan }
+import ./plan { Plan }
 import ./rechecks { Recheck }
 
 pub fn text(plan: Plan, area: Area) -> Text {

@@ -1,10 +1,11 @@
 // The plan as JSON, for the fleet's own programs.
 import json { Json }
 import ./area { Area }
+import ./closure { Closure }
 import ./impact { Impact }
 import ./memory { Hold, Holds }
 import ./outing { Outing }
-import ./plan { Closure, Plan }
+import ./plan { Plan }
 import ./rechecks { Recheck }
 import ./round { Round, Stop }
 

@@ -1,12 +1,11 @@
 // What a run tells the fleet. It's worked out afresh each time, from the map and the memory.
 import ./area { Area }
-import ./history { Blockage }
-import ./impact { Impact, Survey }
+import ./closure { Closure, list_closures }
 import ./lifetimes { Lifetimes }
-import ./memory { Holds, Memory }
+import ./memory { Memory }
 import ./outing { Outing }
 import ./reach { Reach, can_reach }
-import ./rechecks { Belief, Candidate, Recheck }
+import ./rechecks { Candidate, Recheck }
 import ./round { Round, has_stop_at, stretches_to_try }
 
 pub data Plan {
@@ -16,11 +15,6 @@ pub data Plan {
   cut_off: List<Text>,  // addresses
   lifetimes: Lifetimes,
 }
-
-// `stretch` is a position in the Area.
-pub data Closure { stretch: Size, cause: Cause, impact: Impact }
-
-pub type Cause = person(Holds) | robots(Belief)
 
 pub fn Plan.new(area: Area, memory: Memory, now: Moment, max_rechecks: Size) -> Plan {
   // Each recheck has a route over open sidewalks, to a closure that isn't a person's, and that no
@@ -135,22 +129,6 @@ fn unassigned(closures: [Closure], area: Area, rounds: [Round]) -> List<Candidat
     .filter(candidate => not taken.has(area.stretches[candidate.stretch].id))
 }
 
-spec fn Closure.names_holds(self, holds: Holds?) -> Bool {
-  match @cause {
-    :person(named) => holds == named
-    :robots(_) => holds is none
-  }
-}
-
-// Whatever the obstacle is called, a cut-off address waits at most a day after its newest report.
-spec fn Closure.is_due_in_time(self, area: Area, memory: Memory) -> Bool {
-  if @cause is :robots(belief) and @impact is :cuts_off(_) {
-    area.stretches.get(@stretch) is some(stretch) and any blockage: Blockage {
-      memory.has_blockage(stretch.id, blockage) and belief.next_look <= blockage.at + 24h
-    }
-  }
-}
-
 // One for each closure that isn't a person's.
 fn candidates_among(closures: [Closure]) -> List<Candidate> {
   claim every closure in closures {
@@ -194,34 +172,4 @@ fn cut_off_addresses(reach: Reach) -> List<Text> {
   reach.area.addresses
     .filter(address => not reach.has(address.junction))
     .map(address => address.name)
-}
-
-fn list_closures(reach: Reach, memory: Memory, lifetimes: Lifetimes, now: Moment) -> List<Closure> {
-  claim every i, is_open in reach.is_open {
-    is_open == not any closure in result { closure.stretch == i }
-  }
-
-  claim every closure in result {
-    reach.area.stretches.get(closure.stretch) is some(stretch)
-      and closure.names_holds(memory.holds.get(stretch.id))
-  }
-
-  claim result.all_distinct(closure => closure.stretch)
-  claim every closure in result { closure.is_due_in_time(reach.area, memory) }
-
-  var closures = List<Closure>(), survey = Survey(reach, memory)
-  for i, stretch in reach.area.stretches {
-    invariant every closure in closures { closure.stretch < i }
-
-    if reach.is_open[i] { continue }
-    impact = survey.impact_of(i)
-    cause: Cause = match memory.holds.get(stretch.id) {
-      some(holds) => :person(holds)
-      none => :robots(Belief(memory.histories[stretch.id].current_spells(), impact, lifetimes, now))
-    }
-
-    closures.push(Closure { stretch: i, cause, impact })
-  }
-
-  closures
 }

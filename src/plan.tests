@@ -1,5 +1,6 @@
 import json
 import random
+import ./impact { Impact }
 import ./memory { Change, Report }
 import ./samples { area_of, blocked, clock, closed_by_mari, hour, memory_of, passed }
 

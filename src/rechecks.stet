@@ -1,49 +1,13 @@
-// Chooses when each closure deserves another look, and which to send a robot to now.
+// Chooses which closures to send a robot to now.
 import ./area { Area }
-import ./history { Spell, last_seen_of }
+import ./closure { Belief }
 import ./impact { Impact }
-import ./lifetimes { Lifetimes }
 import ./reach { Reach, Route, can_reach }
-
-// A stretch that cuts off addresses is due after this long, however unlikely it is to be clear.
-const longest_wait = 24h
-
-pub type Chance = F64 where 0.0 <= it <= 1.0
-
-// What's thought of a stretch where robots were blocked.
-pub data Belief { spells: List<Spell>, chance_clear: Chance, next_look: Moment }
 
 pub data Candidate { stretch: Size, belief: Belief, impact: Impact }
 
 // The route ends at `junction`, which is one end of the stretch to try.
 pub data Recheck { stretch: Size, junction: Size, route: Route }
-
-// How likely a stretch has to be clear before it's worth a trip.
-table chance_needed(impact: Impact) -> F64 {
-  :cuts_off(_) => 0.2
-  :no_way_around or :detour(_) or :dead_end or :out_of_reach => 0.5
-}
-
-pub fn Belief.new(
-  take spells: List<Spell>,
-  impact: Impact,
-  lifetimes: Lifetimes,
-  now: Moment,
-) -> Belief {
-  claim if impact is :cuts_off(_) {
-    any spell in spells { result.next_look <= spell.last_seen + 24h }
-  }
-
-  chance_clear = lifetimes.chance_clear(spells, now)
-  var next_look = lifetimes.time_of_chance(spells, chance_needed(impact))
-  if impact is :cuts_off(_) {
-    next_look = min(next_look, last_seen_of(spells) + longest_wait)
-  }
-
-  Belief { spells, chance_clear, next_look }
-}
-
-pub fn Belief.since(self) -> Moment { @spells[0].first_seen }
 
 // The lowest comes first. Addresses outrank any detour, and within each class, what's at stake is
 // weighed by the chance of winning it back.
