@@ -5,8 +5,8 @@ import ./lifetimes { Lifetimes }
 import ./memory { Memory }
 import ./outing { Outing }
 import ./reach { Reach, can_reach }
-import ./rechecks { Candidate, Recheck }
-import ./round { Round, has_stop_at, stretches_to_try }
+import ./rechecks { Recheck }
+import ./round { Round, has_stop_at }
 
 pub data Plan {
   closures: List<Closure>,
@@ -45,7 +45,8 @@ pub fn Plan.new(area: Area, memory: Memory, now: Moment, max_rechecks: Size) -> 
 
   claim rechecks.is_best_first(
     result.rechecks,
-    unassigned(result.closures, area, memory.rounds_out(now)),
+    result.closures,
+    memory.rounds_out(now),
     area,
     open_flags(area, memory),
     now,
@@ -85,7 +86,7 @@ pub fn Plan.new(area: Area, memory: Memory, now: Moment, max_rechecks: Size) -> 
   lifetimes = Lifetimes.learn(memory)
   closures = list_closures(reach, memory, lifetimes, now)
   rounds = memory.rounds_out(now)
-  chosen = rechecks.choose(unassigned(closures, area, rounds), reach, now, max_rechecks)
+  chosen = rechecks.choose(closures, rounds, reach, now, max_rechecks)
   outings = rounds.map(round => Outing(round, area, memory))
   Plan { closures, rechecks: chosen, outings, cut_off: cut_off_addresses(reach), lifetimes }
 }
@@ -100,65 +101,7 @@ pub fn due_stretches(reach: Reach, memory: Memory, rounds: [Round], now: Moment)
   }
 
   closures = list_closures(reach, memory, Lifetimes.learn(memory), now)
-  rechecks.shortlist(unassigned(closures, reach.area, rounds), reach, now).map(each => each.stretch)
-}
-
-fn unassigned(closures: [Closure], area: Area, rounds: [Round]) -> List<Candidate> {
-  claim every candidate in result {
-    area.stretches.get(candidate.stretch) is some(stretch)
-      and not has_stop_at(rounds, stretch.id)
-      and any closure in closures {
-        closure.stretch == candidate.stretch and closure.cause is :robots(_)
-      }
-  }
-
-  claim every closure in closures {
-    if closure.cause is :robots(belief)
-        and area.stretches.get(closure.stretch) is some(stretch)
-        and not has_stop_at(rounds, stretch.id) {
-      any candidate in result {
-        identical(candidate, Candidate { stretch: closure.stretch, belief, impact: closure.impact })
-      }
-    }
-  }
-
-  claim if closures.all_distinct(each => each.stretch) { result.all_distinct(each => each.stretch) }
-
-  taken = stretches_to_try(rounds)
-  candidates_among(closures)
-    .filter(candidate => not taken.has(area.stretches[candidate.stretch].id))
-}
-
-// One for each closure that isn't a person's.
-fn candidates_among(closures: [Closure]) -> List<Candidate> {
-  claim every closure in closures {
-    if closure.cause is :robots(belief) {
-      any candidate in result {
-        identical(candidate, Candidate { stretch: closure.stretch, belief, impact: closure.impact })
-      }
-    }
-  }
-
-  claim every candidate in result {
-    any closure in closures {
-      closure.stretch == candidate.stretch and closure.cause is :robots(_)
-    }
-  }
-
-  claim if closures.all_distinct(each => each.stretch) { result.all_distinct(each => each.stretch) }
-
-  var candidates = List<Candidate>()
-  for i, closure in closures {
-    invariant every candidate in candidates {
-      any each in closures[..i] { each.stretch == candidate.stretch }
-    }
-
-    if closure.cause is :robots(belief) {
-      candidates.push(Candidate { stretch: closure.stretch, belief, impact: closure.impact })
-    }
-  }
-
-  candidates
+  rechecks.shortlist(closures, rounds, reach, now).map(each => each.stretch)
 }
 
 pub fn open_flags(area: Area, memory: Memory) -> List<Bool> {
