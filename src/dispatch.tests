@@ -47,8 +47,8 @@ test "rounds are in the robots' order, and each ends at the depot that's nearest
     == ["a:0 tries af at a, and is at a after 0 m", "b:99 tries ce at c, and is at d after 11 m"]
 }
 
-// The model below is written from the ticket. It knows every distance, and measures each round from
-// its start every time.
+// The model below is written from the rules for rounds in README.md and NOTES.md. It knows every
+// distance, and measures each round from its start every time.
 const unreachable = 1_000_000
 
 type Model { area: Area, is_open: List<Bool>, meters: List<List<Int>> }

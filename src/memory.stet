@@ -1,6 +1,6 @@
 // All that's remembered from one run to the next: what robots saw, what people closed, and who
-// is out on a round.
-part memory/holds, memory/rounds, memory/forgetting, memory/renames, memory/reports
+// is out on a round. This file has the one way to change it, and each part has one subject.
+part memory/reports, memory/forgetting, memory/holds, memory/rounds, memory/renames
 
 import json { Json }
 import ./area { Area }

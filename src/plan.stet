@@ -1,4 +1,17 @@
 // What a run tells the fleet. It's worked out afresh each time, from the map and the memory.
+//
+// Three types tell of a closed stretch:
+// - A Blockage (history.stet) is one report that a robot couldn't get through. It's saved for good,
+//   and closes its stretch until there's a later passage.
+// - A Hold (memory/holds.stet) is one person's closure of a stretch. It's saved until it's lifted.
+// - A Closure (closure.stet) is a plan's entry for a stretch that either of those has closed, with
+//   its cause and its effect. It's never saved.
+//
+// Four are stages of a robot's round of rechecks, in this order:
+// - A Draft (dispatch.stet) is a round that may yet get more stops, while a dispatch shares them.
+// - A Tour (tour.stet) is a finished round by positions in the Area, where it's checked.
+// - A Round (round.stet) is that tour by names. It's the only one of the four that's saved.
+// - An Outing (outing.stet) is a plan's entry for a Round: what's ahead, and what calls it back.
 import ./area { Area }
 import ./closure { Closure, list_closures }
 import ./lifetimes { Lifetimes }
