@@ -1,13 +1,18 @@
 # Sidewalks Worth Trying Again
 
-`sidewalks` turns delivery robots' reports into a remembered map of closed sidewalks. It learns how
-long each kind of obstacle lasts, picks the closures that deserve another look, sends robots on
-rounds to try them, and lists the addresses that are cut off.
+`sidewalks` is a command for people who run a fleet of delivery robots. It turns the robots' reports
+into a remembered map of closed sidewalks, and learns how long each kind of obstacle lasts. Robots
+avoid a closed sidewalk, so it picks the closures that deserve another look, and can send robots on
+rounds to try them. It also lists the addresses that are cut off.
 
 ## Try it
+The main job is `update`, which reads new reports and prints a plan. The examples on this page run
+in order, from the project's folder, on a copy of the small area in `example/`. Its reports are from
+a Monday in 2025, so `--now` acts as if it were that morning.
 
     stet build -o tmp/sidewalks
-    tmp/sidewalks --area example --now 2025-01-13T11:00:00+02:00 update example/monday.csv
+    rm -rf tmp/town && mkdir tmp/town && cp example/*.csv tmp/town
+    tmp/sidewalks --area tmp/town --now 2025-01-13T11:00:00+02:00 update example/monday.csv
 
     Closures: 3
       stretch      why       since              effect                clear by now  next look
@@ -29,14 +34,18 @@ rounds to try them, and lists the addresses that are cut off.
       scooter   1.4 hours        3     1
       snowbank  3.0 days         1     0
 
-    tmp/sidewalks --area example close volta-1 --by Mari --note "street fair"
-    tmp/sidewalks --area example plan --rechecks 5 --json
-    tmp/sidewalks --area example reopen volta-1
+A *stretch* is a sidewalk between two junctions. A robot's report is a *passage* if it got through,
+and a *blockage* if it didn't. A *recheck* is a closed stretch that's worth trying now, and comes
+with a route from a depot. `--rechecks` says how many to list, which is otherwise 3.
+
+`plan` prints the plan and changes nothing, and with a `--now` in the future it's a forecast. Any
+command prints JSON with `--json`.
+
+    tmp/sidewalks --area tmp/town plan --rechecks 5 --json
 
 Every command prints the plan, with times in UTC, unless a person's closure has left the map (see
-below). `plan` changes nothing, and with a `--now` in the future it's a forecast. The exit code is 1
-for refused input, 2 for a wrong command line or a file that can't be read or saved, and 3 if the
-plan couldn't be printed.
+"Renaming a stretch"). The exit code is 1 for refused input, 2 for a wrong command line or a file
+that can't be read or saved, and 3 if the plan couldn't be printed.
 
 ## Files
 An area is a folder. You write its map, and the program keeps `memory.json` beside it. A run that
@@ -72,10 +81,14 @@ forgotten, so blockages that follow them in a later run can teach wrong lifetime
 you, and says which passages to read again. What's closed doesn't depend on this, unless that
 run also forgets a passage from the future, which can leave the stretch closed until you do.
 
-## When several people close a stretch
-    tmp/sidewalks --area example close volta-1 --by Jaan --note "gas leak"
-    tmp/sidewalks --area example close volta-1 --by Mari --note "street fair"
-    tmp/sidewalks --area example reopen volta-1 --by Mari
+## Closing a stretch by hand
+A person can close a stretch, whatever the robots report. Here two people close the same one, and it
+opens only after the last line.
+
+    tmp/sidewalks --area tmp/town close volta-1 --by Jaan --note "gas leak"
+    tmp/sidewalks --area tmp/town close volta-1 --by Mari --note "street fair"
+    tmp/sidewalks --area tmp/town reopen volta-1 --by Mari
+    tmp/sidewalks --area tmp/town reopen volta-1 --by Jaan
 
 Each person's closure is kept, and the stretch stays closed until all of them have been lifted.
 Closing it again replaces only your own, and names have to match exactly. Its row shows them all,
@@ -87,13 +100,17 @@ it exits with 1 and names the people if there are several. Only a reopening that
 counts as a passage, which clears older blockages and can answer a round's stop.
 
 ## Sending robots on rounds
-    tmp/sidewalks --area example --now 2025-01-13T11:00:00+02:00 dispatch example/idle.csv
+`dispatch` takes a list of idle robots, and adds their rounds to the plan.
+
+    tmp/sidewalks --area tmp/town --now 2025-01-13T11:00:00+02:00 dispatch example/idle.csv
 
     Rounds: 1
       robot  depot       distance  until              route
       R12    Telliskivi  1960 m    2025-01-13 10:10Z  telliskivi-1 > kopli-2 > malmi-1 > volta-1 > try kalaranna-1 > volta-1 > try vabriku-2 > malmi-1 > kopli-2 > telliskivi-1
 
-    tmp/sidewalks --area example --now 2025-01-13T11:25:00+02:00 recall R12
+`recall` ends a robot's round.
+
+    tmp/sidewalks --area tmp/town --now 2025-01-13T11:25:00+02:00 recall R12
 
 `dispatch` gives out the rechecks that are due, best first, up to `--rechecks`. Each becomes the last
 stop of the new round that it lengthens least, among those that stay within their robot's range. A
@@ -117,7 +134,8 @@ rerouted, and stays out until it's over or recalled.
 A stretch is known by its name. So after you rename `volta-1` to `volta-2` in `stretches.csv`, carry
 its memory over:
 
-    tmp/sidewalks --area example rename volta-1 volta-2
+    sed 's/^volta-1,/volta-2,/' example/stretches.csv > tmp/town/stretches.csv
+    tmp/sidewalks --area tmp/town rename volta-1 volta-2
 
 That moves the robots' reports, each person's closure with its name, time and note, and the
 stretch's places in the rounds that are out. The plan is then what it would have been had the
