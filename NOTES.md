@@ -63,8 +63,8 @@
 - An `update` or `dispatch` that's refused because a person's closure is off the map says so in
   place of any fault in its input.
 - If one person closed both names of a renamed stretch at the same time, the new name's closure is
-  kept. A reopening from before the rename lifts no closure of the other name, though it can count
-  as a passage. A report or such a reopening under either name can answer a stop under the other.
+  kept. A reopening from before the rename lifts no closure of the other name. A report under either
+  name can answer a stop under the other, and so can a reopening that counted as a passage.
 - A name isn't remembered for being in a round that's over, or in the part that's behind its robot.
 - A run is refused if `stretches.csv` can no longer be read when it reads the memory. It takes no
   notice of a new length, stretch or address. So if its map had neither name of a rename, it may
@@ -91,6 +91,5 @@
   `from` end. A robot that's already out, or can't reach a depot, gets nothing.
 - A run that saves forgets the rounds that are over by its `--now`, or else by the clock. A
   `dispatch` saves even if it makes no round.
-- A robot whose last stop is answered is no longer out, so its way home isn't shown or called back.
 - Rounds are shown in the order they were saved, and within a dispatch in the robots' order. What a
   round is called back for is listed once each, in driving order.

@@ -171,9 +171,6 @@ A run goes by the map that it read when it began. If one of that map's stretches
 or its junctions by the time that the run reads the memory, it exits with 1 and saves nothing, so
 run it again. That way, a run that overlaps a rename can't mix the old map with the new memory.
 
-A name that's moved to another sidewalk can't be noticed. The closure goes with the name, and the
-sidewalk that was closed is open.
-
 ## How rechecks are chosen
 - Each kind of obstacle has a typical lifetime. It starts as a guess (2 hours for a `scooter`, 3 days
   for a `snowbank`, 14 for `roadworks` and 1 for anything else), and is then fitted to the reports.
@@ -181,6 +178,20 @@ sidewalk that was closed is open.
   at 20%, or 24 hours after its newest blockage if that's sooner. A failed look puts off the next.
 - Of those that are due, closures that cut off addresses come first, then those with no way around,
   and then the longest detours. Addresses and meters are weighed by the chance that it's clear.
+
+## Limits
+- A forgotten reopening can't be read again, since no file of reports has it. So heeding the warning
+  of late blockages can't always restore the lifetimes.
+- A name that's moved to another sidewalk can't be noticed. The closure goes with the name, and the
+  sidewalk that was closed is open. So renumber a street with one edit and one `rename` at a time.
+- A mistyped rename can't be renamed back, so close and reopen the stretches by hand.
+- After a rename, an earlier reopening of the old name counts as a passage of the new one.
+- Lifting the last person's closure also clears robots' older blockages, which its row didn't show.
+- Recall the rounds over a stretch before you split it, since they know only its old name.
+- No robot is called back from the way to a stop that's been answered, or from its way home after
+  its last answer.
+- A last row that's cut short in its obstacle's name is believed.
+- A file that links out of the area's folder is refused.
 
 ## What's proved, and what's tested
 The proofs cover a run that doesn't panic, from its input once that's been read, to the memory that
@@ -260,7 +271,7 @@ closures are out of order or have a person twice. It's proved that once these ch
   and its depot the nearest, its `until`, and the order of rounds and of what calls them back.
 - That repeating reports, or splitting them among runs, doesn't change the lifetimes, once you've
   done what any warning of late blockages says. That can't bring back an old reopening that was
-  forgotten, since no file of reports has it (bug 4 in REVIEWS.md).
+  forgotten, since no file of reports has it.
 - That the plan after a rename, with its lifetimes, is what it would have been had the stretch
   always had its new name, once you've done what any warning of late blockages says.
 - The warning of blockages that have left the map, and that `reopen` then gets back to a plan.
