@@ -195,99 +195,48 @@ run it again. That way, a run that overlaps a rename can't mix the old map with 
 
 ## What's proved, and what's tested
 The proofs cover a run that doesn't panic, from its input once that's been read, to the memory that
-it saves and the JSON that it prints. The plan's text is only tested.
+it saves and the JSON that it prints. They know a sidewalk only by its name, on the map that the run
+read when it began, and they believe every saved date that the clock has reached.
 
-They know a sidewalk only by its name, on the map that the run read when it began. They also believe
-every saved date that the clock has reached.
+SPEC.md has three rules:
+1. **A stretch closed by a person reopens only on a person's word.** This is proved. Each closure is
+   kept until a `reopen` lifts it, and until then no robot is sent to try that stretch.
+2. **An older passage never overrides a newer blockage, whichever report arrives first.** This is
+   proved. A blockage stands until its own stretch has a passage or a reopening with a later date.
+3. **Every recheck is reachable over open sidewalks, and every cut-off address is listed.** This is
+   checked on every run. The search for routes isn't proved, so the program checks its answers, and
+   stops if one is wrong. It's proved that the rule holds once that check passes.
 
-**Proved:**
-- A command that succeeds has saved the change that it asks for, dated by `--now` or else the clock,
-  and never in the future. An update takes every report that was read from its files. Nothing else
-  changes, except that passages that are old or from the future, and the finished parts of rounds,
-  may be forgotten.
-- The plan is made from the memory as it was saved, for `--now` or else the clock, and with room for
-  as many rechecks as were asked for.
-- No report that's dated before 2020 is added to the memory. A run that's refused saves nothing.
-- A person's closure keeps its time and note, until it's lifted or they close that stretch again
-  with a date that's no earlier. Only `close` adds one, and only `rename` moves one or merges two.
-  While a stretch has any, it counts as closed, and is never chosen for a recheck or a round.
-- A reopening lifts only the closure of the person that it names, or else the stretch's only one. It
-  counts as a passage exactly if none is left. It's refused if that person has none, if it names
-  nobody and there are several, or if it's dated before the closure, unless that's dated later than
-  the clock.
-- No command loses a blockage, or adds one that wasn't reported. A blockage stands until its own
-  stretch has a passage or reopening with a later date, whichever arrived first. Neither reading a
-  report twice nor forgetting old passages changes that.
-- An update that brings a stretch a new blockage forgets the passages saved for it that are later
-  than the clock, so none of those can hide it. No command otherwise loses a stretch's latest
-  passage.
-- A rename gives the new name the blockages and the latest passage of both names, and the old name's
-  places in the rounds. Everyone who closed either name keeps their later closure. It leaves nothing
-  under the old name, and changes nothing about any third stretch, but for forgetting the finished
-  parts of rounds.
-- A rename is refused if the old name is still on the map or has nothing remembered, if the new one
-  isn't on the map, or if two robots would have the stretch ahead as a stop.
-- What's saved in `memory.json` reads back as the same memory. One that can't be read or decoded is
-  never taken for an empty one. A run that succeeds gives one notice if there was no `memory.json`,
-  and otherwise none.
-- While a stretch that a person closed is missing from the map, no plan is made, and no update or
-  dispatch is saved. That doesn't stop `close`, `reopen`, `rename` or `recall` from being saved, and
-  nothing else holds back their plan.
-- Nothing is saved and no plan is made unless the map was read again after the memory, and compared
-  with the run's own. That the comparison notices a rename is only tested.
-- No run gives a robot two rounds, or makes a stretch a stop in two, unless the memory that it read
-  already did. No stop that's ahead is listed as a recheck.
-- Only `dispatch` adds a round. It's in the plan, and what's ahead of it is remembered, exactly
-  until it's over or recalled.
-- A round is called back for exactly the stretches in its way. None of its routes in the plan drives
-  over a closed stretch, and it's called back if a person has closed one of its stops.
-- A robots' closure that the plan shows as cutting off addresses has its next look within 24 hours
-  of its newest blockage. Telling which closures cut off addresses is only tested.
-- The plan lists every closed stretch on the map once, and no other.
-- The JSON has all of the plan's closures, rechecks, rounds and cut-off addresses, and gives each
-  recheck and round its own route. A stretch that people closed has each of their closures.
+These are proved too:
+- A command that succeeds has saved the change that it asks for, and a refused one saves nothing.
+  The plan is made from the memory as it was saved, and a damaged memory isn't taken for a new one.
+- No blockage is lost or made up, no report from before 2020 is added, and a saved passage that's
+  later than the clock can't hide a newly reported blockage.
+- A rename carries over the blockages, the latest passage, each person's later closure and the
+  stretch's places in the rounds, and leaves nothing under the old name.
+- While a person's closure is off the map, no plan is made, and no update or dispatch is saved.
+- The plan lists each closed stretch on the map once, and no other. Its rechecks are the best of
+  those that are due, going by the effects, chances and next looks, which are only tested.
+- No run gives a robot a second round, or makes a stretch a stop in a second one. A round is called
+  back for exactly the stretches in its way, so no route in the plan crosses a closure.
 
-**Checked on every run:** the searches for routes aren't proved, so their answers are checked, and
-the program stops if one is wrong. It stops too if a chance isn't between 0 and 1, or if a stretch's
-closures are out of order or have a person twice. It's proved that once these checks pass:
-- Each recheck's route runs from a depot, over open stretches alone, to an end of the closed one.
-- Each round, as it's dispatched, takes its robot to an end of each of its stops and then a depot,
-  over open stretches alone. It's as long as it says, and within the robot's range.
-- An address is listed as cut off exactly if no open route leads to it from a depot.
-- The rechecks are the best of the robots' closures that are due, in reach and not ahead in a round,
-  in the order above. None is listed twice, and none is left out while there's room. Working out
-  each closure's effect, chance and next look, which decide that order, is only tested.
+As with rechecks, it's checked on every dispatch that each new round can be driven over open
+sidewalks, within its robot's range. `stet prove --list-claims` prints every claim.
 
-**Only tested:**
-- Reading the command line and the CSV files, that each file and folder is the one that was named,
-  and the rest of what's printed.
-- That a good command isn't refused, and that a `memory.json` from an older version still opens.
-- Which passages are kept besides each stretch's latest, and that a rename moves those too. They
-  don't affect what's closed, unless the latest is from the future and gets forgotten.
-- The lifetimes, chances, exact next looks, detours, and the number of addresses behind each
-  closure.
-- That routes are the shortest, each recheck's distance, and how ties between rechecks are broken.
-- Which rechecks a dispatch gives out, how many and to whom, that a round's ways are the shortest
-  and its depot the nearest, its `until`, and the order of rounds and of what calls them back.
-- That repeating reports, or splitting them among runs, doesn't change the lifetimes, once you've
-  done what any warning of late blockages says. That can't bring back an old reopening that was
-  forgotten, since no file of reports has it.
-- That the plan after a rename, with its lifetimes, is what it would have been had the stretch
-  always had its new name, once you've done what any warning of late blockages says.
-- The warning of blockages that have left the map, and that `reopen` then gets back to a plan.
-- The warning that passages from the future have been forgotten.
-- That a crash or a second run can't spoil a change, and that a run which overlaps a rename acts as
-  if it ran before or after, or else is refused.
+The rest is only tested:
+- Tests cover reading the command line and the CSV files, the plan's text and the warnings. They
+  check that good commands aren't refused, and that an older `memory.json` still opens.
+- Slow models check each closure's effect, chance and next look, that routes are the shortest, and
+  which robot gets which stops. The lifetimes have tests of their own.
+- Random histories check that neither splitting reports among runs nor renaming a stretch changes
+  the plan, once you've done what any warning of late blockages says.
+- Simulations check that a crash or a second run can't spoil a change, and that a run which overlaps
+  a rename acts as if it ran before or after, or else is refused.
+- Scripts check the plans for a city of 80,000 stretches.
 
-A slow model checks the closures and their effects, the chances and next looks, the choice of
-rechecks, the routes' lengths and the cut-off addresses. It takes the typical lifetimes from the
-program, so those have tests of their own. A script checks the printed routes and cut-off addresses
-of a city of 80,000 stretches with a million reports, which takes about a second and 200 MB. Each
-detour takes its own search, so a city that's contrived to have 40,000 very long ones takes about
-20 seconds.
+## How long it takes
+In that city, an update with a million reports takes about a second and 200 MB. Each detour takes
+its own search, so a city that's contrived to have 40,000 very long ones takes about 20 seconds.
 
-Another slow model checks who gets which stops, and each round's length. A script drives the printed
-rounds of 100 robots, in a city of that size with 4,000 closures due. That `dispatch` takes under a
-second if nothing fits, and about a second with ranges of 20 km. Each robot and each stop that's
-given out can take a search of the whole city, so giving out all 4,000 takes about 12 seconds. Each
-robot's search takes up to about 1 MB.
+With 100 robots and 4,000 closures due, `dispatch` takes about a second for ranges of 20 km, and
+about 12 seconds to give out all 4,000. Each robot's search takes up to about 1 MB.
