@@ -67,6 +67,7 @@ pub fn list_closures(
 
   var closures = List<Closure>(), survey = Survey(reach, memory)
   for i, stretch in reach.area.stretches {
+    // They're in the map's order, so none is listed twice.
     invariant every closure in closures { closure.stretch < i }
 
     if reach.is_open[i] { continue }

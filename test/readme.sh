@@ -1,5 +1,5 @@
 #!/bin/sh
-# Runs README.md's examples in order. Each has to succeed, and print the lines that are shown for it.
+# Runs README.md's examples in order. Each has to succeed, and print the lines shown for it.
 set -eu
 
 project="$(dirname "$0")/.."
