@@ -199,8 +199,8 @@ it saves and the JSON that it prints. They know a sidewalk only by its name, on 
 read when it began, and they believe every saved date that the clock has reached.
 
 SPEC.md has three rules:
-1. **A stretch closed by a person reopens only on a person's word.** This is proved. Each closure is
-   kept until a `reopen` lifts it, and until then no robot is sent to try that stretch.
+1. **A stretch closed by a person reopens only on a person's word.** This is proved. A person's
+   closure lasts until a `reopen` lifts it, and until then no robot is sent to try that stretch.
 2. **An older passage never overrides a newer blockage, whichever report arrives first.** This is
    proved. A blockage stands until its own stretch has a passage or a reopening with a later date.
 3. **Every recheck is reachable over open sidewalks, and every cut-off address is listed.** This is
@@ -215,13 +215,16 @@ These are proved too:
 - A rename carries over the blockages, the latest passage, each person's later closure and the
   stretch's places in the rounds, and leaves nothing under the old name.
 - While a person's closure is off the map, no plan is made, and no update or dispatch is saved.
-- The plan lists each closed stretch on the map once, and no other. Its rechecks are the best of
-  those that are due, going by the effects, chances and next looks, which are only tested.
-- No run gives a robot a second round, or makes a stretch a stop in a second one. A round is called
-  back for exactly the stretches in its way, so no route in the plan crosses a closure.
+- The plan lists each closed stretch on the map once, and no other. One that it shows as blocked and
+  cutting off addresses is due for a look within 24 hours of its newest blockage.
+- The rechecks are the best closures that are due, in reach and not ahead in a round. Working out
+  each closure's effect, chance and next look, which decide that, is only tested.
+- No run gives a robot two rounds, or makes a stretch a stop in two, unless the memory that it read
+  already did. A round is called back for exactly the stretches in its way.
 
-As with rechecks, it's checked on every dispatch that each new round can be driven over open
-sidewalks, within its robot's range. `stet prove --list-claims` prints every claim.
+Every dispatch also checks that each new round can be driven over open sidewalks, within its robot's
+range. A run stops too if a chance isn't between 0 and 1, or if a stretch's closures would be out of
+order or have a person twice. `stet prove --list-claims` prints every claim.
 
 The rest is only tested:
 - Tests cover reading the command line and the CSV files, the plan's text and the warnings. They
